@@ -1,0 +1,27 @@
+# Notes
+
+## Open questions
+- **Does a punch count if it's timed before the start or after the finish?** Here it doesn't, or a
+  runner could stop the clock and then go back for a control. The price is that a control whose
+  clock is far out fails everyone who visits it, until the jury voids it.
+- **Which courses does a void affect?** Here, every course of the event that visits the control,
+  at each visit.
+- **Can the jury take a void back?** The spec doesn't provide for it, so a void is final.
+- **Who appoints the jury?** Here the server's admin does. An organizer who could issue a jury
+  token could void controls.
+- **Can a runner be moved to another course, or given another chip, after their download?** Here
+  not, since a move to a course without the faulty control would be a void without the jury. So a
+  clerical slip that's only noticed after the download can't be put right.
+
+## Rules that must always hold
+1. My run counts exactly when I started, punched my course's required controls in order, and
+   finished. Extra punches never cost me, and a control that's visited twice needs two punches.
+2. Nobody slower is placed ahead of me, and nobody whose run doesn't count is placed at all.
+3. Only my event's jury can void a control, and their reason stays on record. Nobody can get the
+   same effect by editing a course or an entry once it has been run.
+4. A void applies to everyone on my course alike, and never costs me a run that counted.
+5. My download is never altered or lost.
+6. I have one result, however often my chip is read.
+7. Other runners can't see why my run didn't count, and other events' people see nothing of mine.
+
+## Other rules
