@@ -1,21 +1,45 @@
 // Who may do what. Handlers don't test the caller themselves.
+import codec
 import error
 import keys
 import server/auth
 import server/http
 import server/saved_state { Tx }
-import ./state { admin_role }
+import ./state { admin_role, database, Role, State }
 
 pub fn sign_in(admin_token: keys.Key, request: http.SignInRequest) -> auth.SignIn<Text> {
   admin = auth.verify_key("ADMIN_TOKEN", request.bearer(), admin_token) catch e {
     return auth.key_unavailable(e)
   }
 
-  auth.by_proof(admin, admin_role)
+  if admin is not none { return auth.by_proof(admin, admin_role) }
+
+  auth.by_hash(request.bearer(), hash => {
+    (id, _) =
+      database.state().people.find(it => it.token_hash, codec.hex(hash)) else return :unknown
+    :found(id, 0)
+  })
 }
 
 // The admin's routes already refuse everyone else. Asking again inside the change is what lets the
 // rules be proved.
 pub fn permit_admin(tx: Tx) {
   if tx.role != admin_role { fail error.forbidden(code: "not_allowed") }
+}
+
+// Someone at an event. A token belongs to one event, so paths don't name it, and handlers reach
+// rows by `key`, which can't lead to another event's.
+pub check Viewer {
+  pub readonly id: Text,
+  pub readonly event: Text,
+  pub readonly name: Text,
+  pub readonly role: Role,
+}
+
+pub fn Viewer.key(self, id: Str) -> (Text, Text) { (@event, id) }
+
+// The admin belongs to no event, and so is refused.
+pub fn viewer(state: State, user_id: Str) -> Viewer {
+  person = state.people.get(user_id) else fail error.forbidden(code: "not_allowed")
+  Viewer { id: user_id, event: person.event, name: person.name, role: person.role }
 }

@@ -1,5 +1,6 @@
 // Helpers for the tests that run the real server on a simulated network, disk and clock.
-import server/scenarios { TestClient, as_user }
+import json
+import server/scenarios { Reply, TestClient, as_user }
 import ./main
 
 const admin_token = "the-admin-token-for-tests"
@@ -8,6 +9,30 @@ pub fn with_server(scene: fn()) {
   scenarios.run(main.main, settings: ["ADMIN_TOKEN={admin_token}"], scene)
 }
 
-pub fn admin() -> TestClient {
-  as_user("admin").with_header("authorization", "Bearer {admin_token}")
+pub fn with_token(name: Str, token: Str) -> TestClient {
+  as_user(name).with_header("authorization", "Bearer {token}")
+}
+
+pub fn admin() -> TestClient { with_token("admin", admin_token) }
+
+pub fn appoint(event: Str, name: Str, role: Str) -> Reply {
+  admin()
+    .post("/events/{event}/officials", json.object().put("name", name).put("role", role).finish())
+}
+
+// An event, with a client for each kind of official.
+pub data Meet { id: Text, organizer: TestClient, staff: TestClient, jury: TestClient }
+
+pub fn new_meet(name: Str = "spring") -> Meet {
+  id = admin().post("/events", json.object().put("name", name).finish()).text_at("id")
+  Meet {
+    id,
+    organizer: official(id, "{name} organizer", "organizer"),
+    staff: official(id, "{name} staff", "finish_staff"),
+    jury: official(id, "{name} jury", "jury"),
+  }
+}
+
+fn official(event: Str, name: Str, role: Str) -> TestClient {
+  with_token(name, appoint(event, name, role).text_at("token"))
 }

@@ -1,4 +1,6 @@
 // The stored data, and the rules that every change to it has to follow.
+import error
+import json
 import unicode
 import server/saved_state { Tx }
 import server/store
@@ -12,18 +14,46 @@ pub type Name = Text
 
 pub data Event { name: Name }
 
-pub type State { pub events: store.Table<Text, Event> = store.Table() }
+pub type Role = organizer | finish_staff | jury | runner
+pub Role is json.Json
+
+// Someone who holds a token, which gives them one role at one event.
+pub data Person { event: Text, name: Name, role: Role, token_hash: Text }
+pub data PersonIndexes { token_hash: store.Index<Text>, event: store.Index<Text> }
+
+pub PersonIndexes is store.Indexes<Text, Person> {
+  fn add_keys(edit self, _id: Text, person: Person) {
+    @token_hash.add_unique(person.token_hash)
+    @event.add(person.event)
+  }
+}
+
+pub type State {
+  pub events: store.Table<Text, Event> = store.Table(),
+  pub people: store.Table<Text, Person, store.InMemory, PersonIndexes> = store.Table(),
+}
+
 pub State is store.Tables
 
 pub const database = saved_state.Database<State>.new()
 
 pub State is saved_state.Stored {
+  // A token may be revoked while its request is waiting to be saved.
+  fn check_caller(self, user: saved_state.AppUser, _now: Moment) {
+    hash = user.key_hash else return
+    if not (@people.get(user.id) is some(person) and person.token_hash == hash) {
+      fail error.new(401, code: "token_revoked")
+    }
+  }
+
   // This runs after every change, whichever route made it. If a rule is broken, nothing is saved.
   fn rules(before: State, after: State, edit tx: Tx) {
-    State { events } = after  // A new table won't compile until it's listed here.
+    State { events, people } = after  // A new table won't compile until it's listed here.
 
-    by_admin = events.all_changes(before.events, (_, _, _) => tx.role == admin_role)
-    kept_by_admin = tx.keeps_rule("only the admin sets up events", by_admin)
+    by_admin = tx.role == admin_role
+      or (events.all_changes(before.events, (_, _, _) => false)
+        and people.all_changes(before.people, (_, _, _) => false))
+    kept_by_admin = tx.keeps_rule("only the admin sets up events and their officials", by_admin)
     proved require kept_by_admin
   }
 }
