@@ -25,3 +25,4 @@
 7. Other runners can't see why my run didn't count, and other events' people see nothing of mine.
 
 ## Other rules
+- The order of punches is the order in which the chip recorded them, even if their times disagree.

@@ -1,0 +1,115 @@
+// Decides whether one run counts.
+import json { Json }
+
+pub type Control = Int where 1 <= it <= 65_535
+
+pub data Punch is Json { control: Control, time: Moment }
+
+// What a chip held when it was read. The punches are in the order that it recorded them.
+pub data Readout { start: Moment?, finish: Moment?, punches: List<Punch> }
+
+pub type Verdict =
+  | valid(seconds: Int)
+  | no_start
+  | no_finish
+  | finish_not_after_start
+  | mispunch(found: Size)  // how many of the required controls came before the first missing one
+
+// Whether `wanted` is what's left of `punched` once some punches are struck out. This tries both
+// using and striking out each punch, so it doesn't depend on how the code chooses.
+pub spec fn appear_in_order(wanted: [Control], punched: [Control]) -> Bool {
+  control = wanted.last() else return true
+  punch = punched.last() else return false
+  earlier = punched[..punched.size - 1]
+  appear_in_order(wanted, earlier)
+    or (punch == control and appear_in_order(wanted[..wanted.size - 1], earlier))
+}
+
+spec fn punched_between(punches: [Punch], start: Moment, finish: Moment) -> [Control] {
+  punches.filter(punch => start <= punch.time <= finish).map(punch => punch.control)
+}
+
+pub spec fn counts(required: [Control], readout: Readout) -> Bool {
+  readout.start is some(start)
+    and readout.finish is some(finish)
+    and start < finish
+    and appear_in_order(required, punched_between(readout.punches, start, finish))
+}
+
+pub fn judge(required: [Control], readout: Readout) -> Verdict {
+  claim (result is :valid(_)) == counts(required, readout)
+  claim (result is :no_start) == (readout.start is none)
+  claim (result is :no_finish) == (readout.start is not none and readout.finish is none)
+  claim if readout.start is some(start) and readout.finish is some(finish) {
+    (result is :finish_not_after_start) == (finish <= start)
+  }
+
+  // The time is from start to finish, less any fraction of a second.
+  claim if result is :valid(seconds)
+      and readout.start is some(start)
+      and readout.finish is some(finish) {
+    0 <= (finish - start).micros() - seconds * 1_000_000 < 1_000_000
+  }
+
+  // A mispunch names the first control that can't be accounted for.
+  claim if result is :mispunch(found) {
+    found < required.size
+      and counts(required[..found], readout)
+      and not counts(required[..found + 1], readout)
+  }
+
+  start = readout.start else return :no_start
+  finish = readout.finish else return :no_finish
+  if finish <= start { return :finish_not_after_start }
+
+  during_run = readout.punches.filter(punch => start <= punch.time <= finish)
+  found = count_found(required, during_run.map(punch => punch.control))
+  if found == required.size { :valid((finish - start).seconds()) } else { :mispunch(found) }
+}
+
+// Returns how many controls, from the first, were punched in order.
+fn count_found(required: [Control], punched: [Control]) -> Size {
+  claim result <= required.size
+  claim every n in 0..=required.size { appear_in_order(required[..n], punched) == (n <= result) }
+
+  var found = 0
+  for at, control in punched {
+    invariant 0 <= found <= required.size
+    invariant every n in 0..=required.size {
+      appear_in_order(required[..n], punched[..at]) == (n <= found)
+    }
+
+    if found < required.size and control == required[found] { found += 1 }
+  }
+
+  found
+}
+
+// A control that the course visits twice needs two punches, and so on.
+pub proof fn each_visit_needs_a_punch(wanted: [Control], punched: [Control], control: Control) {
+  claim if appear_in_order(wanted, punched) {
+    wanted.count(each => each == control) <= punched.count(each => each == control)
+  }
+
+  if wanted.size > 0 and punched.size > 0 {
+    each_visit_needs_a_punch(wanted, punched[..punched.size - 1], control)
+    each_visit_needs_a_punch(wanted[..wanted.size - 1], punched[..punched.size - 1], control)
+  }
+}
+
+// One more punch, of any control and at any point, never spoils a run.
+pub proof fn an_extra_punch_is_harmless(
+  wanted: [Control],
+  earlier: [Control],
+  extra: Control,
+  later: [Control],
+) {
+  claim if appear_in_order(wanted, earlier + later) {
+    appear_in_order(wanted, earlier + [extra] + later)
+  }
+
+  if wanted.size > 0 and later.size > 0 {
+    an_extra_punch_is_harmless(wanted, earlier, extra, later[..later.size - 1])
+    an_extra_punch_is_harmless(wanted[..wanted.size - 1], earlier, extra, later[..later.size - 1])
+  }
+}
