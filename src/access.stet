@@ -43,3 +43,18 @@ pub fn viewer(state: State, user_id: Str) -> Viewer {
   person = state.people.get(user_id) else fail error.forbidden(code: "not_allowed")
   Viewer { id: user_id, event: person.event, name: person.name, role: person.role }
 }
+
+// Everyone at an event may see its courses and results. Anything more is one of these.
+pub type Action = set_up
+
+table may(role: Role, action: Action) -> Bool {
+  :organizer | :set_up => true
+  _          | _       => false
+}
+
+// Like `viewer`, but fails unless their role allows the action.
+pub fn permit(state: State, user_id: Str, action: Action) -> Viewer {
+  permitted = viewer(state, user_id)
+  if not may(permitted.role, action) { fail error.forbidden(code: "not_allowed") }
+  permitted
+}

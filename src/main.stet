@@ -10,10 +10,12 @@ import server/http
 import server/saved_state
 import ./access
 import ./events
+import ./courses
 import ./state { admin_role, database }
 
 fn add_routes(edit router: http.Router<Text>) {
   events.add_routes(edit router)
+  courses.add_routes(edit router)
   router.health("/healthz", () => true)
 }
 

@@ -36,3 +36,12 @@ pub fn new_meet(name: Str = "spring") -> Meet {
 fn official(event: Str, name: Str, role: Str) -> TestClient {
   with_token(name, appoint(event, name, role).text_at("token"))
 }
+
+pub fn course_body(name: Str, controls: List<Int>) -> Text {
+  json.object().put("name", name).put("controls", controls).finish()
+}
+
+// Returns the course's id.
+pub fn Meet.add_course(self, controls: List<Int>, name: Str = "Long") -> Text {
+  @organizer.post("/courses", course_body(name, controls)).text_at("id")
+}

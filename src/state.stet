@@ -4,6 +4,7 @@ import json
 import unicode
 import server/saved_state { Tx }
 import server/store
+import ./judging { Control }
 
 // The library's role for whoever holds ADMIN_TOKEN. Everyone else has 0.
 pub const admin_role = 1
@@ -28,9 +29,14 @@ pub PersonIndexes is store.Indexes<Text, Person> {
   }
 }
 
+pub type Controls = List<Control> where 1 <= it.size <= 200, "must have 1 to 200 controls"
+pub data Course { name: Name, controls: Controls }
+
+// A pair as a key is an event's id and the row's own.
 pub type State {
   pub events: store.Table<Text, Event> = store.Table(),
   pub people: store.Table<Text, Person, store.InMemory, PersonIndexes> = store.Table(),
+  pub courses: store.Table<(Text, Text), Course> = store.Table(),
 }
 
 pub State is store.Tables
@@ -48,12 +54,24 @@ pub State is saved_state.Stored {
 
   // This runs after every change, whichever route made it. If a rule is broken, nothing is saved.
   fn rules(before: State, after: State, edit tx: Tx) {
-    State { events, people } = after  // A new table won't compile until it's listed here.
+    State { events, people, courses } = after  // A new table won't compile until it's listed here.
 
     by_admin = tx.role == admin_role
       or (events.all_changes(before.events, (_, _, _) => false)
         and people.all_changes(before.people, (_, _, _) => false))
     kept_by_admin = tx.keeps_rule("only the admin sets up events and their officials", by_admin)
     proved require kept_by_admin
+
+    by_organizer = courses.all_changes(
+      before.courses,
+      ((event, _), _, _) => before.has_role(tx.user_id, :organizer, event),
+    )
+    kept_by_organizer = tx.keeps_rule("only an event's organizers set it up", by_organizer)
+    proved require kept_by_organizer
   }
+}
+
+// Whether the person with this id has the role at this event.
+fn State.has_role(self, id: Str, role: Role, event: Str) -> Bool {
+  @people.get(id) is some(person) and person.role == role and person.event == event
 }

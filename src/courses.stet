@@ -1,0 +1,64 @@
+// The routes for courses.
+import error
+import json { Json }
+import server/http { Created, Reply, Request, Response, SignedIn }
+import server/verbs { Verbs }
+import ./access
+import ./judging { Control }
+import ./state { Controls, Course, database, Name }
+
+pub fn add_routes(edit router: http.Router<Text>) {
+  router.write("POST /courses", add)
+  router.read("GET /courses", list)
+  router.write("PUT /courses/:id", change)
+  router.write("DELETE /courses/:id", remove)
+}
+
+const max_courses = 500
+
+data CourseForm is Json { name: Name, controls: Controls }
+data CourseView is Json { id: Text, name: Text, controls: List<Control> }
+data CourseList is Json { courses: List<CourseView> }
+
+fn view(id: Str, course: Course) -> CourseView {
+  CourseView { id, name: course.name, controls: course.controls }
+}
+
+fn add(caller: SignedIn<Text>, request: Request, form: CourseForm) -> Response {
+  database.write(request, caller, (state, tx) => {
+    organizer = access.permit(state, tx.user_id, :set_up)
+    if state.courses.count_under(organizer.event) >= max_courses {
+      fail error.conflict("An event can have {max_courses} courses.", code: "too_many_courses")
+    }
+
+    (id, course) = (tx.new_id(), Course { name: form.name, controls: form.controls })
+    state.courses.insert(organizer.key(id), course)
+    Created(view(id, course)).respond()
+  })
+}
+
+fn list(caller: SignedIn<Text>, request: Request) -> CourseList {
+  database.read(request, state => {
+    rows = state.courses.all().under(access.viewer(state, caller.id).event)
+    CourseList { courses: rows.map(row => view(row.key().1, row.value())) }
+  })
+}
+
+fn change(caller: SignedIn<Text>, request: Request, id: Str, form: CourseForm) -> Response {
+  database.write(request, caller, (state, tx) => {
+    key = access.permit(state, tx.user_id, :set_up).key(id)
+    _ = error.found(state.courses.get(key))
+    course = Course { name: form.name, controls: form.controls }
+    state.courses.put(key, course)
+    http.json_of(200, view(id, course))
+  })
+}
+
+fn remove(caller: SignedIn<Text>, request: Request, id: Str) -> Response {
+  database.write(request, caller, (state, tx) => {
+    key = access.permit(state, tx.user_id, :set_up).key(id)
+    _ = error.found(state.courses.get(key))
+    state.courses.remove(key)
+    http.empty(204)
+  })
+}
