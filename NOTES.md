@@ -26,3 +26,5 @@
 
 ## Other rules
 - The order of punches is the order in which the chip recorded them, even if their times disagree.
+- A chip belongs to one entry in an event, and a course with entries can't be removed.
+- A runner has one token. Issuing another, or removing the entry, ends the old one.

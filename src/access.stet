@@ -45,11 +45,12 @@ pub fn viewer(state: State, user_id: Str) -> Viewer {
 }
 
 // Everyone at an event may see its courses and results. Anything more is one of these.
-pub type Action = set_up
+pub type Action = set_up | see_records
 
 table may(role: Role, action: Action) -> Bool {
-  :organizer | :set_up => true
-  _          | _       => false
+  :organizer                           | :set_up      => true
+  :organizer or :finish_staff or :jury | :see_records => true
+  _                                    | _            => false
 }
 
 // Like `viewer`, but fails unless their role allows the action.

@@ -58,6 +58,10 @@ fn remove(caller: SignedIn<Text>, request: Request, id: Str) -> Response {
   database.write(request, caller, (state, tx) => {
     key = access.permit(state, tx.user_id, :set_up).key(id)
     _ = error.found(state.courses.get(key))
+    if state.entries.count_by(it => it.course, key) > 0 {
+      fail error.conflict("Runners are entered on this course.", code: "course_has_entries")
+    }
+
     state.courses.remove(key)
     http.empty(204)
   })

@@ -11,11 +11,13 @@ import server/saved_state
 import ./access
 import ./events
 import ./courses
+import ./entries
 import ./state { admin_role, database }
 
 fn add_routes(edit router: http.Router<Text>) {
   events.add_routes(edit router)
   courses.add_routes(edit router)
+  entries.add_routes(edit router)
   router.health("/healthz", () => true)
 }
 

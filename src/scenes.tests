@@ -45,3 +45,17 @@ pub fn course_body(name: Str, controls: List<Int>) -> Text {
 pub fn Meet.add_course(self, controls: List<Int>, name: Str = "Long") -> Text {
   @organizer.post("/courses", course_body(name, controls)).text_at("id")
 }
+
+pub fn entry_body(name: Str, course: Str, chip: Int) -> Text {
+  json.object().put("name", name).put("course", course).put("chip", chip).finish()
+}
+
+pub data Runner { id: Text, client: TestClient }
+
+pub fn Meet.enter(self, name: Str, course: Str, chip: Int) -> Runner {
+  id = @organizer.post("/entries", entry_body(name, course, chip)).text_at("id")
+  Runner {
+    id,
+    client: with_token(name, @organizer.post("/entries/{id}/token", "").text_at("token")),
+  }
+}

@@ -18,7 +18,8 @@ pub data Event { name: Name }
 pub type Role = organizer | finish_staff | jury | runner
 pub Role is json.Json
 
-// Someone who holds a token, which gives them one role at one event.
+// Someone who holds a token, which gives them one role at one event. A runner's id is their
+// entry's.
 pub data Person { event: Text, name: Name, role: Role, token_hash: Text }
 pub data PersonIndexes { token_hash: store.Index<Text>, event: store.Index<Text> }
 
@@ -32,11 +33,23 @@ pub PersonIndexes is store.Indexes<Text, Person> {
 pub type Controls = List<Control> where 1 <= it.size <= 200, "must have 1 to 200 controls"
 pub data Course { name: Name, controls: Controls }
 
+pub type Chip = Int where 1 <= it <= 4_294_967_295
+pub data Entry { name: Name, course: Text, chip: Chip }
+pub data EntryIndexes { chip: store.Index<(Text, Int)>, course: store.Index<(Text, Text)> }
+
+pub EntryIndexes is store.Indexes<(Text, Text), Entry> {
+  fn add_keys(edit self, key: (Text, Text), entry: Entry) {
+    @chip.add_unique((key.0, entry.chip))
+    @course.add((key.0, entry.course))
+  }
+}
+
 // A pair as a key is an event's id and the row's own.
 pub type State {
   pub events: store.Table<Text, Event> = store.Table(),
   pub people: store.Table<Text, Person, store.InMemory, PersonIndexes> = store.Table(),
   pub courses: store.Table<(Text, Text), Course> = store.Table(),
+  pub entries: store.Table<(Text, Text), Entry, store.InMemory, EntryIndexes> = store.Table(),
 }
 
 pub State is store.Tables
@@ -54,11 +67,18 @@ pub State is saved_state.Stored {
 
   // This runs after every change, whichever route made it. If a rule is broken, nothing is saved.
   fn rules(before: State, after: State, edit tx: Tx) {
-    State { events, people, courses } = after  // A new table won't compile until it's listed here.
+    // A new table won't compile until it's listed here.
+    State { events, people, courses, entries } = after
 
     by_admin = tx.role == admin_role
       or (events.all_changes(before.events, (_, _, _) => false)
-        and people.all_changes(before.people, (_, _, _) => false))
+        and people.all_old_rows(before.people, person => before.may_enter(tx.user_id, person))
+        and people.all_changes(before.people, (_, _, new) => if new is some(person) {
+          before.may_enter(tx.user_id, person)
+        } else {
+          true
+        }))
+
     kept_by_admin = tx.keeps_rule("only the admin sets up events and their officials", by_admin)
     proved require kept_by_admin
 
@@ -66,12 +86,31 @@ pub State is saved_state.Stored {
       before.courses,
       ((event, _), _, _) => before.has_role(tx.user_id, :organizer, event),
     )
+      and entries.all_changes(
+        before.entries,
+        ((event, _), _, _) => before.has_role(tx.user_id, :organizer, event),
+      )
     kept_by_organizer = tx.keeps_rule("only an event's organizers set it up", by_organizer)
     proved require kept_by_organizer
+
+    has_course = entries.all_changes(before.entries, ((event, _), _, new) => {
+      if new is some(entry) { courses.has((event, entry.course)) } else { true }
+    })
+      and courses.all_changes(
+        before.courses,
+        (key, _, new) => new is not none or entries.count_by(it => it.course, key) == 0,
+      )
+    kept_has_course = tx.keeps_rule("every entry has a course", has_course)
+    proved require kept_has_course
   }
 }
 
 // Whether the person with this id has the role at this event.
 fn State.has_role(self, id: Str, role: Role, event: Str) -> Bool {
   @people.get(id) is some(person) and person.role == role and person.event == event
+}
+
+// Organizers look after the tokens of their own event's runners, and no others.
+fn State.may_enter(self, id: Str, person: Person) -> Bool {
+  person.role is :runner and @has_role(id, :organizer, person.event)
 }

@@ -1,0 +1,110 @@
+// The routes for entries, and for the tokens that runners sign in with.
+import codec
+import error
+import json { Json }
+import server/auth
+import server/http { Created, Reply, Request, Response, SignedIn }
+import server/verbs { Verbs }
+import ./access
+import ./state { Chip, database, Entry, Name, Person, State }
+
+pub fn add_routes(edit router: http.Router<Text>) {
+  router.write("POST /entries", add)
+  router.read("GET /entries", list)
+  router.write("PUT /entries/:id", change)
+  router.write("DELETE /entries/:id", remove)
+  router.write("POST /entries/:id/token", issue_token)
+}
+
+const max_entries = 20_000
+
+data EntryForm is Json { name: Name, course: Text, chip: Chip }
+data EntryView is Json { id: Text, name: Text, course: Text, chip: Chip }
+data EntryList is Json { entries: List<EntryView> }
+
+fn view(id: Str, entry: Entry) -> EntryView {
+  EntryView { id, name: entry.name, course: entry.course, chip: entry.chip }
+}
+
+// Returns the entry that the form asks for, if it can be stored under this key.
+fn checked(state: State, key: (Text, Text), form: EntryForm) -> Entry {
+  _ = error.check_field(
+    "course",
+    state.courses.get((key.0, form.course)),
+    "must be the id of one of the event's courses",
+  )
+  entry = Entry { name: form.name, course: form.course, chip: form.chip }
+  if state.entries.has_conflict(key, entry) {
+    fail error.conflict("Another runner has this chip.", code: "chip_taken")
+  }
+
+  entry
+}
+
+fn add(caller: SignedIn<Text>, request: Request, form: EntryForm) -> Response {
+  database.write(request, caller, (state, tx) => {
+    organizer = access.permit(state, tx.user_id, :set_up)
+    if state.entries.count_under(organizer.event) >= max_entries {
+      fail error.conflict("An event can have {max_entries} entries.", code: "too_many_entries")
+    }
+
+    id = tx.new_id()
+    entry = checked(state, organizer.key(id), form)
+    state.entries.insert(organizer.key(id), entry)
+    Created(view(id, entry)).respond()
+  })
+}
+
+fn list(caller: SignedIn<Text>, request: Request) -> EntryList {
+  database.read(request, state => {
+    rows = state.entries.all().under(access.permit(state, caller.id, :see_records).event)
+    EntryList { entries: rows.map(row => view(row.key().1, row.value())) }
+  })
+}
+
+fn change(caller: SignedIn<Text>, request: Request, id: Str, form: EntryForm) -> Response {
+  database.write(request, caller, (state, tx) => {
+    key = access.permit(state, tx.user_id, :set_up).key(id)
+    _ = error.found(state.entries.get(key))
+    entry = checked(state, key, form)
+    state.entries.put(key, entry)
+    http.json_of(200, view(id, entry))
+  })
+}
+
+fn remove(caller: SignedIn<Text>, request: Request, id: Str) -> Response {
+  database.write(request, caller, (state, tx) => {
+    key = access.permit(state, tx.user_id, :set_up).key(id)
+    _ = error.found(state.entries.get(key))
+    state.entries.remove(key)
+    revoke_token(edit state, key)
+    http.empty(204)
+  })
+}
+
+fn issue_token(caller: SignedIn<Text>, request: Request, id: Str) -> Response {
+  token = auth.new_token()
+  database.write(request, caller, (state, tx) => {
+    key = access.permit(state, tx.user_id, :set_up).key(id)
+    entry = error.found(state.entries.get(key))
+    revoke_token(edit state, key)
+    state.people.insert(id, Person {
+      event: key.0,
+      name: entry.name,
+      role: :runner,
+      token_hash: codec.hex(token.hash),
+    })
+
+    Created(view(id, entry)).respond().with_token("token", token)
+  })
+}
+
+fn revoke_token(edit state: State, entry_key: (Text, Text)) {
+  (event, id) = entry_key
+  person = state.people.get(id) else return
+  if person.role is not :runner or person.event != event {
+    panic("only its runner has an entry's id")
+  }
+
+  state.people.remove(id)
+}

@@ -1,0 +1,64 @@
+import server/scenarios
+import ./scenes { entry_body, new_meet, with_server, with_token }
+
+with scenarios
+
+test "an entry needs one of the event's courses, and a chip of its own" {
+  with_server(() => {
+    (meet, other) = (new_meet(), new_meet("autumn"))
+    (course, elsewhere) = (meet.add_course([31]), other.add_course([31]))
+    (ann, bo) = (meet.enter("Ann", course, 1), meet.enter("Bo", course, 2))
+    expect meet.organizer.post("/entries", entry_body("Cy", elsewhere, 3)).text_at("field")
+      == "course"
+    expect meet.organizer.post("/entries", entry_body("Cy", course, 1)).text_at("error")
+      == "chip_taken"
+    expect meet.organizer.put("/entries/{bo.id}", entry_body("Bo", course, 1)).text_at("error")
+      == "chip_taken"
+    expect meet.organizer.put("/entries/{ann.id}", entry_body("Anne", course, 1)).status() == 200
+    expect other.organizer.post("/entries", entry_body("Ann", elsewhere, 1)).status() == 201
+
+    expect meet.staff.get("/entries").int_at("entries.size") == 2
+    expect meet.jury.get("/entries").contains("Anne")
+    expect meet.organizer.delete("/courses/{course}").text_at("error") == "course_has_entries"
+  })
+}
+
+test "a runner's token ends when it's replaced, or their entry is removed" {
+  with_server(() => {
+    meet = new_meet()
+    ann = meet.enter("Ann", meet.add_course([31]), 1)
+    expect ann.client.get("/me").text_at("id") == ann.id
+
+    again = with_token("ann", meet.organizer.post("/entries/{ann.id}/token", "").text_at("token"))
+    expect ann.client.get("/me").status() == 401
+    expect again.get("/me").text_at("role") == "runner"
+
+    expect meet.organizer.delete("/entries/{ann.id}").status() == 204
+    expect again.get("/me").status() == 401
+  })
+}
+
+test "an organizer can't take over a juror's token" {
+  with_server(() => {
+    meet = new_meet()
+    juror = meet.jury.get("/me").text_at("id")
+    expect meet.organizer.post("/entries/{juror}/token", "").status() == 404
+    expect meet.organizer.delete("/entries/{juror}").status() == 404
+  })
+}
+
+test "only organizers change entries, and runners can't list them" {
+  with_server(() => {
+    meet = new_meet()
+    course = meet.add_course([31])
+    (ann, body) = (meet.enter("Ann", course, 1), entry_body("Bo", course, 2))
+    for client in [meet.staff, meet.jury, ann.client] {
+      expect client.post("/entries", body).status() == 403
+      expect client.put("/entries/{ann.id}", body).status() == 403
+      expect client.delete("/entries/{ann.id}").status() == 403
+      expect client.post("/entries/{ann.id}/token", "").status() == 403
+    }
+
+    expect ann.client.get("/entries").status() == 403
+  })
+}
