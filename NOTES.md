@@ -28,3 +28,8 @@
 - The order of punches is the order in which the chip recorded them, even if their times disagree.
 - A chip belongs to one entry in an event, and a course with entries can't be removed.
 - A runner has one token. Issuing another, or removing the entry, ends the old one.
+- Two downloads are the same if their start, finish and punches are. Times are kept in UTC, to the
+  microsecond.
+- A download for a chip that nobody is entered with is refused. Correct the entry and upload again.
+- Once a runner's chip has been read, their entry and their course can't be removed, and only the
+  names of those can change.

@@ -5,7 +5,8 @@ import keys
 import server/auth
 import server/http
 import server/saved_state { Tx }
-import ./state { admin_role, database, Role, State }
+import ./runs { Run }
+import ./state { admin_role, database, Entry, Role, State }
 
 pub fn sign_in(admin_token: keys.Key, request: http.SignInRequest) -> auth.SignIn<Text> {
   admin = auth.verify_key("ADMIN_TOKEN", request.bearer(), admin_token) catch e {
@@ -45,10 +46,11 @@ pub fn viewer(state: State, user_id: Str) -> Viewer {
 }
 
 // Everyone at an event may see its courses and results. Anything more is one of these.
-pub type Action = set_up | see_records
+pub type Action = set_up | upload | see_records
 
 table may(role: Role, action: Action) -> Bool {
   :organizer                           | :set_up      => true
+  :finish_staff                        | :upload      => true
   :organizer or :finish_staff or :jury | :see_records => true
   _                                    | _            => false
 }
@@ -58,4 +60,16 @@ pub fn permit(state: State, user_id: Str, action: Action) -> Viewer {
   permitted = viewer(state, user_id)
   if not may(permitted.role, action) { fail error.forbidden(code: "not_allowed") }
   permitted
+}
+
+// Returns an entry and its run, which show why it has its status.
+pub fn record(state: State, reader: Viewer, id: Str) -> (Entry, Run?) {
+  claim if succeeds { reader.role is not :runner or reader.id == id }
+
+  if reader.id != id and not may(reader.role, :see_records) {
+    fail error.forbidden(code: "not_allowed")
+  }
+
+  entry = error.found(state.entries.get(reader.key(id)))
+  (entry, state.runs.get((reader.event, entry.course, id)))
 }

@@ -5,7 +5,7 @@ import server/http { Created, Reply, Request, Response, SignedIn }
 import server/verbs { Verbs }
 import ./access
 import ./judging { Control }
-import ./state { Controls, Course, database, Name }
+import ./state { Controls, Course, database, Name, State }
 
 pub fn add_routes(edit router: http.Router<Text>) {
   router.write("POST /courses", add)
@@ -47,7 +47,7 @@ fn list(caller: SignedIn<Text>, request: Request) -> CourseList {
 fn change(caller: SignedIn<Text>, request: Request, id: Str, form: CourseForm) -> Response {
   database.write(request, caller, (state, tx) => {
     key = access.permit(state, tx.user_id, :set_up).key(id)
-    _ = error.found(state.courses.get(key))
+    if error.found(state.courses.get(key)).controls != form.controls { check_not_run(state, key) }
     course = Course { name: form.name, controls: form.controls }
     state.courses.put(key, course)
     http.json_of(200, view(id, course))
@@ -58,6 +58,7 @@ fn remove(caller: SignedIn<Text>, request: Request, id: Str) -> Response {
   database.write(request, caller, (state, tx) => {
     key = access.permit(state, tx.user_id, :set_up).key(id)
     _ = error.found(state.courses.get(key))
+    check_not_run(state, key)
     if state.entries.count_by(it => it.course, key) > 0 {
       fail error.conflict("Runners are entered on this course.", code: "course_has_entries")
     }
@@ -65,4 +66,13 @@ fn remove(caller: SignedIn<Text>, request: Request, id: Str) -> Response {
     state.courses.remove(key)
     http.empty(204)
   })
+}
+
+fn check_not_run(state: State, key: (Text, Text)) {
+  if state.runs.count_under(key) > 0 {
+    fail error.conflict(
+      "This course has been run. Only the jury can void a control.",
+      code: "already_run",
+    )
+  }
 }

@@ -65,7 +65,11 @@ fn list(caller: SignedIn<Text>, request: Request) -> EntryList {
 fn change(caller: SignedIn<Text>, request: Request, id: Str, form: EntryForm) -> Response {
   database.write(request, caller, (state, tx) => {
     key = access.permit(state, tx.user_id, :set_up).key(id)
-    _ = error.found(state.entries.get(key))
+    stored = error.found(state.entries.get(key))
+    if form.course != stored.course or form.chip != stored.chip {
+      check_not_run(state, key, stored)
+    }
+
     entry = checked(state, key, form)
     state.entries.put(key, entry)
     http.json_of(200, view(id, entry))
@@ -75,11 +79,20 @@ fn change(caller: SignedIn<Text>, request: Request, id: Str, form: EntryForm) ->
 fn remove(caller: SignedIn<Text>, request: Request, id: Str) -> Response {
   database.write(request, caller, (state, tx) => {
     key = access.permit(state, tx.user_id, :set_up).key(id)
-    _ = error.found(state.entries.get(key))
+    check_not_run(state, key, error.found(state.entries.get(key)))
     state.entries.remove(key)
     revoke_token(edit state, key)
     http.empty(204)
   })
+}
+
+fn check_not_run(state: State, key: (Text, Text), entry: Entry) {
+  if state.runs.has((key.0, entry.course, key.1)) {
+    fail error.conflict(
+      "This runner's chip has been read. Only their name can change.",
+      code: "already_run",
+    )
+  }
 }
 
 fn issue_token(caller: SignedIn<Text>, request: Request, id: Str) -> Response {

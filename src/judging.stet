@@ -3,10 +3,15 @@ import json { Json }
 
 pub type Control = Int where 1 <= it <= 65_535
 
-pub data Punch is Json { control: Control, time: Moment }
+// A zone's offset can take a time outside the years that RFC 3339 can write in UTC.
+pub type ChipTime = Moment
+  where Moment.from_seconds(-62_167_219_200) <= it < Moment.from_seconds(253_402_300_800),
+    "must be in the years 0 to 9999"
+
+pub data Punch is Json { control: Control, time: ChipTime }
 
 // What a chip held when it was read. The punches are in the order that it recorded them.
-pub data Readout { start: Moment?, finish: Moment?, punches: List<Punch> }
+pub data Readout { start: ChipTime?, finish: ChipTime?, punches: List<Punch> }
 
 pub type Verdict =
   | valid(seconds: Int)

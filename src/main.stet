@@ -12,12 +12,14 @@ import ./access
 import ./events
 import ./courses
 import ./entries
+import ./downloads
 import ./state { admin_role, database }
 
 fn add_routes(edit router: http.Router<Text>) {
   events.add_routes(edit router)
   courses.add_routes(edit router)
   entries.add_routes(edit router)
+  downloads.add_routes(edit router)
   router.health("/healthz", () => true)
 }
 

@@ -1,5 +1,6 @@
 // Helpers for the tests that run the real server on a simulated network, disk and clock.
 import json
+import time
 import server/scenarios { Reply, TestClient, as_user }
 import ./main
 
@@ -58,4 +59,25 @@ pub fn Meet.enter(self, name: Str, course: Str, chip: Int) -> Runner {
     id,
     client: with_token(name, @organizer.post("/entries/{id}/token", "").text_at("token")),
   }
+}
+
+data SentPunch is json.Json { control: Int, time: Moment }
+
+// A download of a run that takes this many seconds, with a punch in each of its first.
+pub fn download_body(chip: Int, controls: [Int], seconds: Int) -> Text {
+  start = time.parse("2027-03-01T08:00:00Z") else panic("that's a time")
+  punches = List.filled_by(controls.size, i => {
+    SentPunch { control: controls[i], time: start + 1s * (i + 1) }
+  })
+
+  json.object()
+    .put("chip", chip)
+    .put("start", start)
+    .put("finish", start + 1s * seconds)
+    .put("punches", punches)
+    .finish()
+}
+
+pub fn Meet.upload(self, chip: Int, controls: [Int], seconds: Int) -> Reply {
+  @staff.post("/downloads", download_body(chip, controls, seconds))
 }

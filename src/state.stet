@@ -5,6 +5,7 @@ import unicode
 import server/saved_state { Tx }
 import server/store
 import ./judging { Control }
+import ./runs { Run }
 
 // The library's role for whoever holds ADMIN_TOKEN. Everyone else has 0.
 pub const admin_role = 1
@@ -50,6 +51,7 @@ pub type State {
   pub people: store.Table<Text, Person, store.InMemory, PersonIndexes> = store.Table(),
   pub courses: store.Table<(Text, Text), Course> = store.Table(),
   pub entries: store.Table<(Text, Text), Entry, store.InMemory, EntryIndexes> = store.Table(),
+  pub runs: store.Table<(Text, Text, Text), Run> = store.Table(),  // by event, course and entry
 }
 
 pub State is store.Tables
@@ -68,7 +70,7 @@ pub State is saved_state.Stored {
   // This runs after every change, whichever route made it. If a rule is broken, nothing is saved.
   fn rules(before: State, after: State, edit tx: Tx) {
     // A new table won't compile until it's listed here.
-    State { events, people, courses, entries } = after
+    State { events, people, courses, entries, runs } = after
 
     by_admin = tx.role == admin_role
       or (events.all_changes(before.events, (_, _, _) => false)
@@ -102,6 +104,52 @@ pub State is saved_state.Stored {
       )
     kept_has_course = tx.keeps_rule("every entry has a course", has_course)
     proved require kept_has_course
+
+    by_staff = runs.all_changes(before.runs, ((event, _, _), old_run, new_run) => {
+      old_run?.downloads == new_run?.downloads or before.has_role(tx.user_id, :finish_staff, event)
+    })
+
+    kept_by_staff = tx.keeps_rule("only an event's finish staff add downloads", by_staff)
+    proved require kept_by_staff
+
+    history_only_grows = runs.all_changes(before.runs, (_, old_run, new_run) => {
+      if old_run is some(earlier) {
+        new_run is some(later) and later.extends(earlier)
+      } else {
+        true
+      }
+    })
+
+    kept_history = tx.keeps_rule("a download is never altered or removed", history_only_grows)
+    proved require kept_history
+
+    // With the next rule, this leaves an entry only one key that its run can have.
+    on_entered_course = runs.all_changes(before.runs, ((event, course, id), _, _) => {
+      entries.get((event, id)) is some(entry) and entry.course == course
+    })
+
+    kept_on_entered_course = tx.keeps_rule("a run is on its entry's course", on_entered_course)
+    proved require kept_on_entered_course
+
+    entry_is_fixed = entries.all_changes(before.entries, ((event, id), old_entry, new_entry) => {
+      if old_entry is some(entry) and runs.has((event, entry.course, id)) {
+        new_entry is some(new) and new.course == entry.course and new.chip == entry.chip
+      } else {
+        true
+      }
+    })
+
+    kept_entry = tx.keeps_rule("an entry that has run keeps its course and chip", entry_is_fixed)
+    proved require kept_entry
+
+    course_is_fixed = courses.all_changes(before.courses, (key, old_course, new_course) => {
+      old_course is none
+        or runs.count_under(key) == 0
+        or old_course?.controls == new_course?.controls
+    })
+
+    kept_course = tx.keeps_rule("a course that has been run keeps its controls", course_is_fixed)
+    proved require kept_course
   }
 }
 
