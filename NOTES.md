@@ -33,3 +33,4 @@
 - A download for a chip that nobody is entered with is refused. Correct the entry and upload again.
 - Once a runner's chip has been read, their entry and their course can't be removed, and only the
   names of those can change.
+- Runners who tie, and those who aren't ranked, are listed in the order that they were entered.

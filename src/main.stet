@@ -13,6 +13,7 @@ import ./events
 import ./courses
 import ./entries
 import ./downloads
+import ./results
 import ./state { admin_role, database }
 
 fn add_routes(edit router: http.Router<Text>) {
@@ -20,6 +21,7 @@ fn add_routes(edit router: http.Router<Text>) {
   courses.add_routes(edit router)
   entries.add_routes(edit router)
   downloads.add_routes(edit router)
+  results.add_routes(edit router)
   router.health("/healthz", () => true)
 }
 

@@ -17,6 +17,9 @@ pub Run is Equal
 
 pub fn Run.new(take first: Download) -> Run { Run { downloads: [first] } }
 
+// The download that the runner is judged on.
+pub fn Run.counted(self) -> read Download { @downloads[0] }
+
 pub fn Run.find(self, readout: Readout) -> Size? {
   claim (result is none) == every download in @downloads { download.readout != readout }
   claim if result is some(at) { at < @downloads.size and @downloads[at].readout == readout }

@@ -81,3 +81,15 @@ pub fn download_body(chip: Int, controls: [Int], seconds: Int) -> Text {
 pub fn Meet.upload(self, chip: Int, controls: [Int], seconds: Int) -> Reply {
   @staff.post("/downloads", download_body(chip, controls, seconds))
 }
+
+// A course's results on one line, as in "1 Ann, 1 Bo, not_ranked Cy".
+pub fn Meet.results(self, course: Str) -> Text {
+  reply = @staff.get("/courses/{course}/results")
+  lines = List.filled_by(reply.int_at("results.size"), i => {
+    status = reply.text_at("results.{i}.status")
+    label = if status == "ranked" { reply.json_at("results.{i}.place") } else { status }
+    "{label} {reply.text_at("results.{i}.name")}"
+  })
+
+  lines.join(", ")
+}
