@@ -34,3 +34,5 @@
 - Once a runner's chip has been read, their entry and their course can't be removed, and only the
   names of those can change.
 - Runners who tie, and those who aren't ranked, are listed in the order that they were entered.
+- A control can be voided only while some course visits it. The void also covers later downloads,
+  and courses that are added later.

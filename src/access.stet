@@ -46,11 +46,12 @@ pub fn viewer(state: State, user_id: Str) -> Viewer {
 }
 
 // Everyone at an event may see its courses and results. Anything more is one of these.
-pub type Action = set_up | upload | see_records
+pub type Action = set_up | upload | rule | see_records
 
 table may(role: Role, action: Action) -> Bool {
   :organizer                           | :set_up      => true
   :finish_staff                        | :upload      => true
+  :jury                                | :rule        => true
   :organizer or :finish_staff or :jury | :see_records => true
   _                                    | _            => false
 }

@@ -14,6 +14,7 @@ import ./courses
 import ./entries
 import ./downloads
 import ./results
+import ./voids
 import ./state { admin_role, database }
 
 fn add_routes(edit router: http.Router<Text>) {
@@ -22,6 +23,7 @@ fn add_routes(edit router: http.Router<Text>) {
   entries.add_routes(edit router)
   downloads.add_routes(edit router)
   results.add_routes(edit router)
+  voids.add_routes(edit router)
   router.health("/healthz", () => true)
 }
 

@@ -7,7 +7,7 @@ import server/verbs { Verbs }
 import ./access { Viewer }
 import ./judging { Control, judge, Verdict }
 import ./ranking { Placing }
-import ./standings { standings }
+import ./standings { required_controls, standings }
 import ./state { database, State }
 
 pub fn add_routes(edit router: http.Router<Text>) {
@@ -22,7 +22,12 @@ type Status = ranked | not_ranked | no_download
 data Line { entry: Text, name: Text, status: Status, place: Int?, seconds: Int? }
 Line is Json { writes_null = true }
 
-data Results is Json { course: Text, name: Text, results: List<Line> }
+data Results is Json {
+  course: Text,
+  name: Text,
+  voided_controls: List<Control>,
+  results: List<Line>,
+}
 
 fn line(state: State, event: Str, placing: Placing) -> Line {
   id = placing.competitor.entry
@@ -48,10 +53,13 @@ fn list(caller: SignedIn<Text>, request: Request, id: Str) -> Results {
   database.read(request, state => {
     viewer = access.viewer(state, caller.id)
     course = error.found(state.courses.get(viewer.key(id)))
-    placings = standings(state, viewer.event, id, course.controls)
+    placings = standings(state, viewer.event, id)
     Results {
       course: id,
       name: course.name,
+      voided_controls: Set.of(course.controls)
+        .keys()
+        .filter(control => state.voids.has((viewer.event, control))),
       results: placings.map(placing => line(state, viewer.event, placing)),
     }
   })
@@ -81,8 +89,8 @@ fn show_own(caller: SignedIn<Text>, request: Request) -> Explained {
 fn explained(state: State, viewer: Viewer, id: Str) -> Explained {
   (entry, run) = access.record(state, viewer, id)
   course = state.courses.get(viewer.key(entry.course)) else panic("every entry has a course")
-  required = course.controls
-  placings = standings(state, viewer.event, entry.course, required)
+  required = required_controls(state, viewer.event, course.controls)
+  placings = standings(state, viewer.event, entry.course)
   placing =
     placings.first_where(each => each.competitor.entry == id) else panic("every entry is placed")
   (reason, explanation) =

@@ -5,6 +5,7 @@ import unicode
 import server/saved_state { Tx }
 import server/store
 import ./judging { Control }
+import ./rulings { Ruling }
 import ./runs { Run }
 
 // The library's role for whoever holds ADMIN_TOKEN. Everyone else has 0.
@@ -52,6 +53,7 @@ pub type State {
   pub courses: store.Table<(Text, Text), Course> = store.Table(),
   pub entries: store.Table<(Text, Text), Entry, store.InMemory, EntryIndexes> = store.Table(),
   pub runs: store.Table<(Text, Text, Text), Run> = store.Table(),  // by event, course and entry
+  pub voids: store.Table<(Text, Int), Ruling> = store.Table(),     // by event and control
 }
 
 pub State is store.Tables
@@ -70,7 +72,7 @@ pub State is saved_state.Stored {
   // This runs after every change, whichever route made it. If a rule is broken, nothing is saved.
   fn rules(before: State, after: State, edit tx: Tx) {
     // A new table won't compile until it's listed here.
-    State { events, people, courses, entries, runs } = after
+    State { events, people, courses, entries, runs, voids } = after
 
     by_admin = tx.role == admin_role
       or (events.all_changes(before.events, (_, _, _) => false)
@@ -150,6 +152,17 @@ pub State is saved_state.Stored {
 
     kept_course = tx.keeps_rule("a course that has been run keeps its controls", course_is_fixed)
     proved require kept_course
+
+    by_jury = voids.all_changes(before.voids, ((event, _), _, new) => {
+      before.has_role(tx.user_id, :jury, event) and new?.juror_id == tx.user_id
+    })
+
+    kept_by_jury =
+      tx.keeps_rule("only an event's jurors void controls, each in their own name", by_jury)
+    proved require kept_by_jury
+
+    kept_voids = tx.keeps_rule("a void is final", voids.all_old_rows(before.voids, _ => false))
+    proved require kept_voids
   }
 }
 

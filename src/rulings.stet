@@ -1,0 +1,9 @@
+// What's recorded of each decision that the jury makes.
+import unicode
+
+pub type Reason = Text
+  where it.char_count() <= 2_000 and not unicode.trim(it).is_empty(),
+    "must have 1 to 2,000 characters, and not be blank"
+
+// The juror's name is copied, since they may be dismissed later.
+pub data Ruling { reason: Reason, juror_id: Text, juror_name: Text, at: Moment }

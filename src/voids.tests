@@ -1,0 +1,83 @@
+import server/scenarios { anonymous }
+import ./scenes { admin, new_meet, with_server }
+
+with scenarios
+
+const void_32 = `{"control":32,"reason":"Its battery was flat."}`
+
+test "a void reranks every course that visits the control, in its own event alone" {
+  with_server(() => {
+    (meet, other) = (new_meet(), new_meet("autumn"))
+    (long, short) = (meet.add_course([31, 32, 33, 32]), meet.add_course([32, 34], "Short"))
+    _ = meet.add_course([31], "Easy")
+    for i, name in ["Ann", "Bo", "Cy", "Di"] { _ = meet.enter(name, long, i + 1) }
+    ed = meet.enter("Ed", short, 5)
+    _ = meet.upload(1, [31, 32, 33, 32], 700)
+    _ = meet.upload(2, [31, 33], 600)
+    _ = meet.upload(3, [31], 500)
+    _ = meet.upload(5, [34], 300)
+    elsewhere = other.add_course([32])
+    _ = other.enter("Flo", elsewhere, 1)
+    _ = other.upload(1, [], 100)
+    expect meet.results(long) == "1 Ann, not_ranked Bo, not_ranked Cy, no_download Di"
+    originals = ed.client.get("/entries/{ed.id}/downloads").body
+
+    expect meet.jury.post("/voids", void_32).json_at("courses") == json.encode([long, short])
+    _ = meet.upload(4, [31, 33], 650)
+    expect meet.results(long) == "1 Bo, 2 Di, 3 Ann, not_ranked Cy"
+    expect meet.results(short) == "1 Ed"
+    expect ed.client.get("/me/result").json_at("required_controls") == "[34]"
+    expect ed.client.get("/me/result").text_at("reason") == "valid"
+    expect ed.client.get("/courses/{short}/results").json_at("voided_controls") == "[32]"
+    expect ed.client.get("/entries/{ed.id}/downloads").body == originals
+    expect other.results(elsewhere) == "not_ranked Flo"
+    expect other.jury.get("/voids").int_at("voids.size") == 0
+  })
+}
+
+test "voiding the control between two visits to another leaves both visits required" {
+  with_server(() => {
+    meet = new_meet()
+    course = meet.add_course([31, 32, 31])
+    for i, name in ["Ann", "Bo"] { _ = meet.enter(name, course, i + 1) }
+    _ = meet.upload(1, [31], 500)
+    _ = meet.upload(2, [31, 31], 600)
+    _ = meet.jury.post("/voids", void_32)
+    expect meet.results(course) == "1 Bo, not_ranked Ann"
+  })
+}
+
+test "only the jury voids a control" {
+  with_server(() => {
+    meet = new_meet()
+    ann = meet.enter("Ann", meet.add_course([32]), 1)
+    for client in [admin(), meet.organizer, meet.staff, ann.client] {
+      expect client.post("/voids", void_32).status() == 403
+    }
+
+    expect anonymous().post("/voids", void_32).status() == 401
+    expect meet.jury.get("/voids").int_at("voids.size") == 0
+  })
+}
+
+test "a void needs a reason, which outlasts a second void and the juror's dismissal" {
+  with_server(() => {
+    meet = new_meet()
+    ann = meet.enter("Ann", meet.add_course([32]), 1)
+    for body in [`{"control":32}`, `{"control":32,"reason":" \n"}`] {
+      expect meet.jury.post("/voids", body).status() == 400
+    }
+
+    expect meet.jury.post("/voids", void_32.replace("32", "23")).text_at("error")
+      == "unknown_control"
+    expect meet.jury.post("/voids", void_32).status() == 201
+    expect meet.jury.post("/voids", void_32.replace("flat", "gone")).text_at("error")
+      == "already_void"
+    juror = meet.jury.get("/me").text_at("id")
+    expect admin().delete("/events/{meet.id}/officials/{juror}").status() == 204
+
+    voids = ann.client.get("/voids")
+    expect voids.text_at("voids.0.reason") == "Its battery was flat."
+    expect voids.text_at("voids.0.ruled_by") == "spring jury"
+  })
+}
