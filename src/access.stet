@@ -5,6 +5,7 @@ import keys
 import server/auth
 import server/http
 import server/saved_state { Tx }
+import ./rulings { Reason, Ruling }
 import ./runs { Run }
 import ./state { admin_role, database, Entry, Role, State }
 
@@ -38,6 +39,10 @@ pub check Viewer {
 }
 
 pub fn Viewer.key(self, id: Str) -> (Text, Text) { (@event, id) }
+
+pub fn Viewer.ruling(self, reason: Reason, now: Moment) -> Ruling {
+  Ruling { reason, juror_id: @id, juror_name: @name, at: now }
+}
 
 // The admin belongs to no event, and so is refused.
 pub fn viewer(state: State, user_id: Str) -> Viewer {

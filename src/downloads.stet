@@ -4,9 +4,10 @@ import json { Json }
 import server/http { Request, Response, SignedIn }
 import server/verbs { Verbs }
 import ./access
+import ./conflicts { ChoiceView }
 import ./judging { ChipTime, Punch, Readout }
 import ./runs { Download, Run }
-import ./state { Chip, database }
+import ./state { Chip, database, Entry }
 
 pub fn add_routes(edit router: http.Router<Text>) {
   router.with(http.Options { max_body: 262_144 }, group => group.write("POST /downloads", upload))
@@ -19,7 +20,11 @@ type Punches = List<Punch> where it.size <= 1_000, "must have at most 1,000 punc
 data Upload is Json { chip: Chip, start: ChipTime?, finish: ChipTime?, punches: Punches }
 
 // An entry's downloads are numbered from 1, in the order that they arrived.
-data Receipt is Json { entry: Text, name: Text, download: Int }
+data Receipt is Json { entry: Text, name: Text, download: Int, has_conflict: Bool }
+
+fn receipt(id: Str, entry: Entry, run: Run, index: Size) -> Receipt {
+  Receipt { entry: id, name: entry.name, download: index + 1, has_conflict: run.has_conflict() }
+}
 
 fn upload(caller: SignedIn<Text>, request: Request, sent: Upload) -> Response {
   readout = Readout { start: sent.start, finish: sent.finish, punches: sent.punches }
@@ -31,13 +36,12 @@ fn upload(caller: SignedIn<Text>, request: Request, sent: Upload) -> Response {
     download = Download { readout, uploaded_by: staff.name, uploaded_at: tx.now }
 
     var run = state.runs.get(key) else {
-      state.runs.insert(key, Run(download))
-      return http.json_of(201, Receipt { entry: id, name: entry.name, download: 1 })
+      first = Run(download)
+      state.runs.insert(key, first)
+      return http.json_of(201, receipt(id, entry, first, 0))
     }
 
-    if run.find(readout) is some(at) {
-      return http.json_of(200, Receipt { entry: id, name: entry.name, download: at + 1 })
-    }
+    if run.find(readout) is some(at) { return http.json_of(200, receipt(id, entry, run, at)) }
 
     if run.downloads.size >= max_downloads {
       fail error.conflict(
@@ -48,7 +52,7 @@ fn upload(caller: SignedIn<Text>, request: Request, sent: Upload) -> Response {
 
     run.add(download)
     state.runs.put(key, run)
-    http.json_of(201, Receipt { entry: id, name: entry.name, download: run.downloads.size })
+    http.json_of(201, receipt(id, entry, run, run.downloads.size - 1))
   })
 }
 
@@ -62,7 +66,15 @@ data DownloadView {
 }
 
 DownloadView is Json { writes_null = true }
-data DownloadList is Json { chip: Chip, downloads: List<DownloadView> }
+
+data DownloadList {
+  chip: Chip,
+  counted: Int? = none,
+  downloads: List<DownloadView> = [],
+  choices: List<ChoiceView> = [],
+}
+
+DownloadList is Json { writes_null = true }
 
 fn view(number: Int, download: Download) -> DownloadView {
   Download { readout: Readout { start, finish, punches }, uploaded_by, uploaded_at } = download
@@ -71,11 +83,13 @@ fn view(number: Int, download: Download) -> DownloadView {
 
 fn list(caller: SignedIn<Text>, request: Request, id: Str) -> DownloadList {
   database.read(request, state => {
-    (entry, run) = access.record(state, access.viewer(state, caller.id), id)
-    downloads = run?.downloads else []
+    (entry, found) = access.record(state, access.viewer(state, caller.id), id)
+    run = found else return DownloadList { chip: entry.chip }
     DownloadList {
       chip: entry.chip,
-      downloads: List.filled_by(downloads.size, at => view(at + 1, downloads[at])),
+      counted: run.counted_index() + 1,
+      downloads: List.filled_by(run.downloads.size, at => view(at + 1, run.downloads[at])),
+      choices: run.choices.map(conflicts.view),
     }
   })
 }

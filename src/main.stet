@@ -15,6 +15,7 @@ import ./entries
 import ./downloads
 import ./results
 import ./voids
+import ./conflicts
 import ./state { admin_role, database }
 
 fn add_routes(edit router: http.Router<Text>) {
@@ -24,6 +25,7 @@ fn add_routes(edit router: http.Router<Text>) {
   downloads.add_routes(edit router)
   results.add_routes(edit router)
   voids.add_routes(edit router)
+  conflicts.add_routes(edit router)
   router.health("/healthz", () => true)
 }
 

@@ -19,7 +19,15 @@ pub fn add_routes(edit router: http.Router<Text>) {
 type Status = ranked | not_ranked | no_download
 
 // What everyone at the event sees of a runner. It mustn't say why a run doesn't count.
-data Line { entry: Text, name: Text, status: Status, place: Int?, seconds: Int? }
+data Line {
+  entry: Text,
+  name: Text,
+  status: Status,
+  place: Int?,
+  seconds: Int?,
+  has_conflict: Bool,
+}
+
 Line is Json { writes_null = true }
 
 data Results is Json {
@@ -32,9 +40,10 @@ data Results is Json {
 fn line(state: State, event: Str, placing: Placing) -> Line {
   id = placing.competitor.entry
   entry = state.entries.get((event, id)) else panic("only entries are placed")
+  key = (event, entry.course, id)
   status: Status = if placing.place is not none {
     :ranked
-  } else if state.runs.has((event, entry.course, id)) {
+  } else if state.runs.has(key) {
     :not_ranked
   } else {
     :no_download
@@ -46,6 +55,7 @@ fn line(state: State, event: Str, placing: Placing) -> Line {
     status,
     place: placing.place,
     seconds: placing.competitor.seconds,
+    has_conflict: state.runs.read(key, run => run.has_conflict()) == true,
   }
 }
 

@@ -1,11 +1,16 @@
-// All that has been read from one runner's chip.
+// All that has been read from one runner's chip, and the jury's choices among it.
 import server/store
 import ./judging { Readout }
+import ./rulings { Ruling }
 
 pub data Download { readout: Readout, uploaded_by: Text, uploaded_at: Moment }
 
-pub type Run { pub readonly downloads: List<Download> }
+// The jury chose the download at `index`, when the chip had `out_of` of them.
+pub data Choice { index: Size, out_of: Size, ruling: Ruling }
+
+pub type Run { pub readonly downloads: List<Download>, pub readonly choices: List<Choice> = [] }
   claim @downloads.size >= 1
+  claim every choice in @choices { choice.index < choice.out_of <= @downloads.size }
   // No readout is stored twice.
   // allow(slow-guard): an upload is refused once a run has 20 downloads
   claim every j in 0..@downloads.size {
@@ -17,8 +22,13 @@ pub Run is Equal
 
 pub fn Run.new(take first: Download) -> Run { Run { downloads: [first] } }
 
-// The download that the runner is judged on.
-pub fn Run.counted(self) -> read Download { @downloads[0] }
+// The runner is judged on the jury's latest choice, or else on the first download.
+pub fn Run.counted_index(self) -> Size { @choices.last()?.index else 0 }
+
+pub fn Run.counted(self) -> read Download { @downloads[@counted_index()] }
+
+// Whether there are different downloads that the jury has yet to choose among.
+pub fn Run.has_conflict(self) -> Bool { @downloads.size > (@choices.last()?.out_of else 1) }
 
 pub fn Run.find(self, readout: Readout) -> Size? {
   claim (result is none) == every download in @downloads { download.readout != readout }
@@ -29,11 +39,22 @@ pub fn Run.find(self, readout: Readout) -> Size? {
 
 pub fn Run.add(edit self, take download: Download) {
   proved require every stored in @downloads { stored.readout != download.readout }
+  claim @counted() == (old self).counted() and @has_conflict()
 
   @downloads.push(download)
+}
+
+pub fn Run.choose(edit self, index: Size, take ruling: Ruling) -> Choice {
+  require index < @downloads.size
+  claim @counted() == (old @downloads)[index] and not @has_conflict()
+
+  choice = Choice { index, out_of: @downloads.size, ruling }
+  @choices.push(choice)
+  choice
 }
 
 // Whether this has all that `earlier` had, in the same places.
 pub fn Run.extends(self, earlier: Run) -> Bool {
   @downloads.first_items(earlier.downloads.size) == earlier.downloads
+    and @choices.first_items(earlier.choices.size) == earlier.choices
 }

@@ -122,7 +122,7 @@ pub State is saved_state.Stored {
       }
     })
 
-    kept_history = tx.keeps_rule("a download is never altered or removed", history_only_grows)
+    kept_history = tx.keeps_rule("no download or choice is altered or removed", history_only_grows)
     proved require kept_history
 
     // With the next rule, this leaves an entry only one key that its run can have.
@@ -163,6 +163,14 @@ pub State is saved_state.Stored {
 
     kept_voids = tx.keeps_rule("a void is final", voids.all_old_rows(before.voids, _ => false))
     proved require kept_voids
+
+    chosen_by_jury = runs.all_changes(before.runs, ((event, _, _), old_run, new_run) => {
+      (old_run?.choices.size else 0) == (new_run?.choices.size else 0)
+        or before.has_role(tx.user_id, :jury, event)
+    })
+
+    kept_chosen_by_jury = tx.keeps_rule("only an event's jurors choose a download", chosen_by_jury)
+    proved require kept_chosen_by_jury
   }
 }
 

@@ -44,7 +44,7 @@ fn add(caller: SignedIn<Text>, request: Request, new: NewVoid) -> Response {
       fail error.conflict("This control is already void.", code: "already_void")
     }
 
-    ruling = Ruling { reason: new.reason, juror_id: juror.id, juror_name: juror.name, at: tx.now }
+    ruling = juror.ruling(new.reason, tx.now)
     shown = view(new.control, ruling, state.courses.all().under(juror.event).to_list())
     if shown.courses.is_empty() {
       fail error.conflict("No course visits this control.", code: "unknown_control")

@@ -1,0 +1,78 @@
+// The routes by which the jury settles which of a chip's different downloads counts.
+import error
+import json { Json }
+import server/http { Created, Reply, Request, Response, SignedIn }
+import server/verbs { Verbs }
+import ./access
+import ./rulings { Reason }
+import ./runs { Choice }
+import ./state { database }
+
+pub fn add_routes(edit router: http.Router<Text>) {
+  router.read("GET /conflicts", list)
+  router.write("POST /entries/:id/choices", choose)
+}
+
+const max_choices = 100
+
+data Conflict is Json { entry: Text, name: Text, course: Text }
+data ConflictList is Json { conflicts: List<Conflict> }
+
+fn list(caller: SignedIn<Text>, request: Request) -> ConflictList {
+  database.read(request, state => {
+    official = access.permit(state, caller.id, :see_records)
+    var conflicts = List<Conflict>()
+    for row in state.runs.all().under(official.event) {
+      if not row.value().has_conflict() { continue }
+      (_, course, id) = row.key()
+      entry = state.entries.get(official.key(id)) else panic("every run has an entry")
+      conflicts.push(Conflict { entry: id, name: entry.name, course })
+    }
+
+    ConflictList { conflicts }
+  })
+}
+
+data NewChoice is Json { download: Int, reason: Reason }
+
+pub data ChoiceView is Json {
+  download: Int,
+  out_of: Int,
+  reason: Text,
+  ruled_by: Text,
+  ruled_at: Moment,
+}
+
+pub fn view(choice: Choice) -> ChoiceView {
+  Choice { index, out_of, ruling } = choice
+  ChoiceView {
+    download: index + 1,
+    out_of,
+    reason: ruling.reason,
+    ruled_by: ruling.juror_name,
+    ruled_at: ruling.at,
+  }
+}
+
+fn choose(caller: SignedIn<Text>, request: Request, id: Str, new: NewChoice) -> Response {
+  database.write(request, caller, (state, tx) => {
+    juror = access.permit(state, tx.user_id, :rule)
+    key = (juror.event, error.found(state.entries.get(juror.key(id))).course, id)
+    var run = state.runs.get(key) else fail no_such_download()
+    if not (1 <= new.download <= run.downloads.size) { fail no_such_download() }
+    if run.choices.size >= max_choices {
+      fail error.conflict(
+        "The jury can choose {max_choices} times for a runner.",
+        code: "too_many_choices",
+      )
+    }
+
+    choice = run.choose(new.download - 1, juror.ruling(new.reason, tx.now))
+    state.runs.put(key, run)
+    Created(view(choice)).respond()
+  })
+}
+
+fn no_such_download() -> error.Error {
+  error.conflict("This runner has no download with that number.", code: "unknown_download")
+}

@@ -1,0 +1,63 @@
+import server/scenarios
+import ./scenes { admin, new_meet, with_server }
+
+with scenarios
+
+fn choice(download: Int) -> Text {
+  json.object().put("download", download).put("reason", "The first read was cut short.").finish()
+}
+
+test "the first download counts until the jury chooses another" {
+  with_server(() => {
+    meet = new_meet()
+    course = meet.add_course([31, 32])
+    ann = meet.enter("Ann", course, 1)
+    _ = meet.upload(1, [31], 600)
+    expect meet.upload(1, [31], 600).json_at("has_conflict") == "false"
+    expect meet.jury.get("/conflicts").int_at("conflicts.size") == 0
+
+    expect meet.upload(1, [31, 32], 600).json_at("has_conflict") == "true"
+    expect meet.results(course) == "not_ranked Ann"
+    expect ann.client.get("/me/result").json_at("has_conflict") == "true"
+    expect meet.jury.get("/conflicts").text_at("conflicts.0.entry") == ann.id
+
+    expect meet.jury.post("/entries/{ann.id}/choices", choice(2)).status() == 201
+    expect meet.results(course) == "1 Ann"
+    record = ann.client.get("/entries/{ann.id}/downloads")
+    expect record.int_at("counted") == 2 and record.int_at("downloads.size") == 2
+    expect record.text_at("choices.0.reason") == "The first read was cut short."
+
+    // A repeat doesn't reopen the matter. A new download does, but the choice stands meanwhile.
+    _ = meet.upload(1, [31], 600)
+    expect meet.jury.get("/conflicts").int_at("conflicts.size") == 0
+    _ = meet.upload(1, [], 600)
+    expect meet.jury.get("/conflicts").int_at("conflicts.size") == 1
+    expect meet.results(course) == "1 Ann"
+
+    expect meet.jury.post("/entries/{ann.id}/choices", choice(1)).int_at("out_of") == 3
+    expect meet.results(course) == "not_ranked Ann"
+    expect ann.client.get("/entries/{ann.id}/downloads").int_at("choices.size") == 2
+  })
+}
+
+test "only the event's jury chooses, and only a download that exists" {
+  with_server(() => {
+    (meet, other) = (new_meet(), new_meet("autumn"))
+    ann = meet.enter("Ann", meet.add_course([31]), 1)
+    path = "/entries/{ann.id}/choices"
+    expect meet.jury.post(path, choice(1)).text_at("error") == "unknown_download"
+
+    for seconds in [600, 500] { _ = meet.upload(1, [31], seconds) }
+    for client in [admin(), meet.organizer, meet.staff, ann.client] {
+      expect client.post(path, choice(2)).status() == 403
+    }
+
+    expect other.jury.post(path, choice(2)).status() == 404
+    expect ann.client.get("/conflicts").status() == 403
+    for number in [Int.min_value(), 0, 3] {
+      expect meet.jury.post(path, choice(number)).text_at("error") == "unknown_download"
+    }
+
+    expect ann.client.get("/me/result").int_at("seconds") == 600
+  })
+}
