@@ -1,0 +1,104 @@
+// These tests break each rule in `State.rules` on purpose. The routes never do, so nothing else
+// would notice if a rule were weakened or removed.
+import ./judging { Readout }
+import ./runs { Download }
+
+const ann_run: (Text, Text, Text) = ("cup", "long", "ann")
+
+fn person(name: Str, role: Role, event: Str = "cup") -> Person {
+  Person { event, name, role, token_hash: name }
+}
+
+fn download(seconds: Int) -> Download {
+  readout = Readout { start: Moment.epoch(), finish: Moment.from_seconds(seconds), punches: [] }
+  Download { readout, uploaded_by: "staff", uploaded_at: Moment.epoch() }
+}
+
+fn ruling(juror_id: Str) -> Ruling {
+  Ruling { reason: "It was flat.", juror_id, juror_name: juror_id, at: Moment.epoch() }
+}
+
+// Each role's name is also the id of someone who has it. Ann has run, and Bo hasn't.
+fn event_under_way() -> State {
+  var state = State {}
+  for role in Role.all {
+    state.people.put(role.name, person(role.name, role))
+    state.people.put("other {role.name}", person("other {role.name}", role, "relay"))
+  }
+
+  for id in ["long", "short"] {
+    state.courses.put(("cup", id), Course { name: id, controls: [31, 32] })
+  }
+
+  state.entries.put(("cup", "ann"), Entry { name: "Ann", course: "long", chip: 1 })
+  state.entries.put(("cup", "bo"), Entry { name: "Bo", course: "short", chip: 2 })
+  state.runs.put(ann_run, Run(download(600)))
+  state.voids.put(("cup", 31), ruling("jury"))
+  state
+}
+
+// Returns everyone whom the rules let make this edit, which is given their id.
+fn who_may(make_edit: fn(edit State, Str)) -> List<Text> {
+  before = event_under_way()
+  (before.people.all().keys() + ["admin"]).filter(id => {
+    var after = copy before
+    var tx = saved_state.fake_tx(id, Moment.epoch(), if id == "admin" { admin_role } else { 0 })
+    make_edit(edit after, id)
+    saved_state.run_rules(before, after, edit tx)
+    tx.broken_rule is none
+  })
+}
+
+test "only the admin makes events and officials" {
+  expect who_may((state, _) => state.events.put("new", Event { name: "New" })) == ["admin"]
+  expect who_may((state, _) => state.people.put("jo", person("jo", :jury))) == ["admin"]
+  expect who_may((state, _) => state.people.put("jury", person("jo", :runner))) == ["admin"]
+  expect who_may((state, _) => state.people.put("jo", person("jo", :runner)))
+    == ["organizer", "admin"]
+}
+
+test "only organizers change courses and entries, until they've been run" {
+  shorter = Course { name: "Shorter", controls: [31] }
+  expect who_may((state, _) => state.courses.put(("cup", "short"), shorter)) == ["organizer"]
+  expect who_may((state, _) => state.courses.put(("cup", "long"), shorter)).is_empty()
+  expect who_may((state, _) => state.entries.remove(("cup", "bo"))) == ["organizer"]
+  expect who_may((state, _) => state.entries.remove(("cup", "ann"))).is_empty()
+
+  moved = each(
+    Entry { name: "Ann", course: "short", chip: 1 },
+    Entry { name: "Ann", course: "long", chip: 3 },
+  )
+  expect who_may((state, _) => state.entries.put(("cup", "ann"), moved)).is_empty()
+}
+
+test "every entry has a course" {
+  lost = Entry { name: "Cy", course: "none", chip: 3 }
+  expect who_may((state, _) => state.entries.put(("cup", "cy"), lost)).is_empty()
+  expect who_may((state, _) => state.courses.remove(("cup", "short"))).is_empty()
+}
+
+test "only finish staff add a download, and nobody alters one or starts a second run" {
+  run = Run(download(500))
+  expect who_may((state, _) => state.runs.put(("cup", "short", "bo"), run)) == ["finish_staff"]
+  expect who_may((state, _) => state.runs.put(("cup", "short", "ann"), run)).is_empty()
+  expect who_may((state, _) => state.runs.put(ann_run, run)).is_empty()
+  expect who_may((state, _) => state.runs.remove(ann_run)).is_empty()
+}
+
+test "only the jury chooses a download" {
+  choosers = who_may((state, id) => {
+    _ = state.runs.update(ann_run, run => { _ = run.choose(0, ruling(id)) })
+  })
+
+  expect choosers == ["jury"]
+}
+
+test "only the jury voids a control, and nobody rewrites a void" {
+  expect who_may((state, id) => state.voids.put(("cup", 32), ruling(id))) == ["jury"]
+  expect who_may((state, _) => state.voids.put(("cup", 32), ruling("someone else"))).is_empty()
+  expect who_may((state, _) => state.voids.remove(("cup", 31))).is_empty()
+  expect who_may((state, id) => state.voids.put(("cup", 31), Ruling {
+    ..ruling(id),
+    reason: "Oh.",
+  })).is_empty()
+}
