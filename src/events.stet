@@ -36,7 +36,12 @@ fn list_events(_: Staff<Text>, request: Request) -> EventList {
   })
 }
 
-type OfficialRole = Role where it is not :runner, "must be organizer, finish_staff or jury"
+table OfficialRole | role: Role {
+  organizer        | :organizer
+  finish_staff     | :finish_staff
+  jury             | :jury
+}
+
 data NewOfficial is Json { name: Name, role: OfficialRole }
 data OfficialView is Json { id: Text, name: Text, role: Role }
 data OfficialList is Json { officials: List<OfficialView> }
@@ -46,17 +51,15 @@ fn add_official(admin: Staff<Text>, request: Request, event: Str, new: NewOffici
   database.write(request, admin, (state, tx) => {
     access.permit_admin(tx)
     _ = error.found(state.events.get(event))
-    id = tx.new_id()
+    (id, role) = (tx.new_id(), new.role.role)
     state.people.insert(id, Person {
       event,
       name: new.name,
-      role: new.role,
+      role,
       token_hash: codec.hex(token.hash),
     })
 
-    Created(OfficialView { id, name: new.name, role: new.role })
-      .respond()
-      .with_token("token", token)
+    Created(OfficialView { id, name: new.name, role }).respond().with_token("token", token)
   })
 }
 

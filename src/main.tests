@@ -1,0 +1,122 @@
+// Tests of the whole server: races, crashes, and every route as every kind of caller.
+import json
+import tasks
+import server/access_test { Customer }
+import server/request_search
+import server/scenarios
+import server/two_worlds
+import ./scenes { admin, appoint, course_body, new_meet, with_server, with_token }
+
+with scenarios
+
+const void_32 = `{"control":32,"reason":"Its battery was flat."}`
+
+test "two desks that upload the same download at once store it once" {
+  with_server(() => {
+    meet = new_meet()
+    ann = meet.enter("Ann", meet.add_course([31]), 1)
+    statuses = simulate(only: [], () => tasks.map_index(3, _ => meet.upload(1, [31], 600).status()))
+    expect statuses.sorted() == [200, 200, 201]
+    expect ann.client.get("/entries/{ann.id}/downloads").int_at("downloads.size") == 1
+  })
+}
+
+test "a course that's edited as its first download arrives changes before it, or not at all" {
+  with_server(() => {
+    meet = new_meet()
+    course = meet.add_course([31, 32])
+    _ = meet.enter("Ann", course, 1)
+    statuses = simulate(only: [], () => tasks.map_index(2, i => {
+      if i == 0 { return meet.upload(1, [31], 600).status() }
+      meet.organizer.put("/courses/{course}", course_body("Long", [31])).status()
+    }))
+
+    outcome = (statuses[0], statuses[1], meet.results(course))
+    expect outcome == (201, 200, "1 Ann") or outcome == (201, 409, "not_ranked Ann")
+  })
+}
+
+test "whatever fails, what was acknowledged is kept, and a retry doesn't save it twice" {
+  set_time_limit(5m)
+  with_server(() => {
+    meet = new_meet()
+    course = meet.add_course([31, 32])
+    ann = meet.enter("Ann", course, 1)
+    replies = simulate(() => tasks.map_index(2, i => {
+      if i == 0 { meet.upload(1, [31], 600) } else { meet.jury.post("/voids", void_32) }
+    }))
+
+    downloads = "/entries/{ann.id}/downloads"
+    if replies[0].end is :status(201) {
+      expect ann.client.get(downloads).int_at("downloads.size") == 1
+    }
+
+    if replies[1].end is :status(201) { expect ann.client.get("/voids").int_at("voids.size") == 1 }
+
+    _ = meet.upload(1, [31], 600)
+    _ = meet.jury.post("/voids", void_32)
+    expect ann.client.get(downloads).int_at("downloads.size") == 1
+    expect ann.client.get("/voids").int_at("voids.size") == 1
+    expect meet.results(course) == "1 Ann"
+  })
+}
+
+// An event with someone in each role, and something for every route to show.
+fn set_up_event(name: Str) -> Customer {
+  meet = new_meet(name)
+  course = meet.add_course([31, 32, 33], "{name} long")
+  short = meet.add_course([31], "{name} short")
+  _ = meet.organizer.put("/courses/{short}", course_body("{name} short", [33]))
+  runner = meet.enter("{name} runner", course, 1)
+  _ = meet.enter("{name} late starter", course, 2)
+  for seconds in [600, 500] { _ = meet.upload(1, [31], seconds) }
+  _ = meet.jury.post(
+    "/entries/{runner.id}/choices",
+    json.object().put("download", 1).put("reason", "{name} choice").finish(),
+  )
+  _ = meet.upload(1, [31, 33], 400)
+  _ = meet.jury.post(
+    "/voids",
+    json.object().put("control", 32).put("reason", "{name} fault").finish(),
+  )
+
+  spare = appoint(meet.id, "{name} spare", "organizer")
+  dismissal = admin().new_request("DELETE", "/events/{meet.id}/officials/{spare.text_at("id")}", "")
+  Customer {
+    people: [meet.organizer, meet.jury, meet.staff, runner.client],
+    staff: [admin()],
+    staff_only: ["/events/*"],
+    refused: [
+      (meet.organizer, "POST /voids"),
+      (meet.staff, "POST PUT DELETE /* except /downloads"),
+      (meet.jury, "POST PUT DELETE /* except /voids /entries/:id/choices"),
+      (runner.client, "POST PUT DELETE /*"),
+    ],
+    leavers: [(with_token("{name} spare", spare.text_at("token")), dismissal)],
+  }
+}
+
+test "each route keeps events apart" {
+  set_time_limit(5m)
+  access_test.run(with_server, set_up_event)
+}
+
+test "no sequence of requests breaks a rule" (seed: request_search.Seed) {
+  set_time_limit(5m)
+  request_search.run(with_server, seed, set_up_event)
+}
+
+test "another runner can't tell which control Ann missed" {
+  set_time_limit(5m)
+  two_worlds.run(with_server, worlds => {
+    meet = new_meet()
+    course = meet.add_course([31, 32])
+    (ann, bo) = (meet.enter("Ann", course, 1), meet.enter("Bo", course, 2))
+    _ = worlds.secretly_either(
+      owner: ann.client,
+      outsiders: [bo.client],
+      () => meet.upload(1, [31], 600),
+      () => meet.upload(1, [32], 700),
+    )
+  })
+}
