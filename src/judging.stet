@@ -41,6 +41,13 @@ pub spec fn counts(required: [Control], readout: Readout) -> Bool {
     and appear_in_order(required, punched_between(readout.punches, start, finish))
 }
 
+// Whether this is the time from start to finish, less any fraction of a second.
+pub spec fn took(readout: Readout, seconds: Int) -> Bool {
+  readout.start is some(start)
+    and readout.finish is some(finish)
+    and 0 <= (finish - start).micros() - seconds * 1_000_000 < 1_000_000
+}
+
 pub fn judge(required: [Control], readout: Readout) -> Verdict {
   claim (result is :valid(_)) == counts(required, readout)
   claim (result is :no_start) == (readout.start is none)
@@ -49,12 +56,7 @@ pub fn judge(required: [Control], readout: Readout) -> Verdict {
     (result is :finish_not_after_start) == (finish <= start)
   }
 
-  // The time is from start to finish, less any fraction of a second.
-  claim if result is :valid(seconds)
-      and readout.start is some(start)
-      and readout.finish is some(finish) {
-    0 <= (finish - start).micros() - seconds * 1_000_000 < 1_000_000
-  }
+  claim if result is :valid(seconds) { took(readout, seconds) }
 
   // A mispunch names the first control that can't be accounted for.
   claim if result is :mispunch(found) {

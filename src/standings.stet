@@ -1,7 +1,7 @@
 // Works out results from the stored courses, downloads and voids. No result is saved, so none can
 // be stale.
-import ./judging { appear_in_order, Control, counts, judge }
-import ./ranking { Competitor, Placing, rank }
+import ./judging { appear_in_order, Control, counts, judge, took }
+import ./ranking { beats, Competitor, Placing, rank }
 import ./state { State }
 
 spec fn without_voids(state: State, event: Str, controls: [Control]) -> [Control] {
@@ -16,21 +16,59 @@ pub fn required_controls(state: State, event: Str, controls: [Control]) -> List<
 
 // Places everyone who is entered on the course.
 pub fn standings(state: State, event: Str, course: Str) -> List<Placing> {
-  // A runner has a place exactly when their run counts, once the voided controls are left out.
+  // Everyone who is entered on the course is listed once, and nobody else is.
+  claim every entry: Text {
+    result.any(placing => placing.competitor.entry == entry)
+      == (state.entries.row((event, entry)) is some(stored) and stored.course == course)
+  }
+
+  claim result.all_distinct(placing => placing.competitor.entry)
+
+  // A runner has a time and a place exactly when their run counts, without the voided controls.
   claim every placing in result {
-    (placing.place is not none)
-      == (state.courses.row((event, course)) is some(stored)
+    if state.courses.row((event, course)) is some(stored)
         and state.runs.row((event, course, placing.competitor.entry)) is some(run)
-        and counts(without_voids(state, event, stored.controls), run.counted().readout))
+        and counts(without_voids(state, event, stored.controls), run.counted().readout) {
+      placing.place is not none
+        and placing.competitor.seconds is some(seconds)
+        and took(run.counted().readout, seconds)
+    } else {
+      placing.place is none and placing.competitor.seconds is none
+    }
+  }
+
+  claim every placing in result {
+    if placing.place is some(place) {
+      place == 1 + result.count(other => beats(other.competitor, placing.competitor))
+    }
   }
 
   stored = state.courses.get((event, course)) else panic("callers have found the course")
   required = required_controls(state, event, stored.controls)
   keys = state.entries.all_with_key(it => it.course, (event, course)).keys()
-  rank(keys.map(((_, entry)) => {
+  competitors = keys.map(((_, entry)) => {
     verdict = state.runs.read((event, course, entry), run => judge(required, run.counted().readout))
     Competitor { entry, seconds: if verdict is some(:valid(seconds)) { seconds } else { none } }
-  }))
+  })
+
+  placings = rank(competitors)
+  spec listed = placings.map(placing => placing.competitor)
+  prove every key in keys { key.0 == event }
+  prove competitors.all_distinct(competitor => competitor.entry)
+  proof permutation_distinct(listed, competitors, competitor => competitor.entry)
+  prove every key in keys { competitors.any(competitor => competitor.entry == key.1) }
+  prove every competitor in competitors { listed.has(competitor) }
+  prove every placing in placings {
+    placings.count(other => beats(other.competitor, placing.competitor))
+      == competitors.count(other => beats(other, placing.competitor))
+  } by {
+    prove placings.count(other => beats(other.competitor, placing.competitor))
+      == listed.count(other => beats(other, placing.competitor))
+    prove listed.count(other => beats(other, placing.competitor))
+      == competitors.count(other => beats(other, placing.competitor))
+  }
+
+  placings
 }
 
 // A run that counted still counts after any number of voids.
