@@ -1,0 +1,110 @@
+// Takes the built server through the largest course that its limits allow, and then kills it.
+import exec
+import json { Json }
+import settings
+import tasks
+import web
+
+const admin_token = "the-admin-token-for-this-script"
+const runners = 20_000
+const control_count = 200
+const punch_count = 1_000
+
+data Made is Json { id: Text }
+data Issued is Json { token: Text }
+data Receipt is Json { download: Int }
+data Voided is Json { control: Int }
+data Punch is Json { control: Int, time: Moment }
+data Download is Json { chip: Int, start: Moment, finish: Moment, punches: List<Punch> }
+data Line is Json { name: Text, place: Int?, seconds: Int? }
+data Results is Json { results: List<Line> }
+
+// Starts the server, and waits until it says that it's ready.
+fn start() -> exec.Child {
+  program = settings.program("PROGRAM") else panic("PROGRAM isn't set")
+  options = exec.Start {
+    output: :pipe,
+    error: :discard,
+    settings: [exec.EnvVar { name: "ADMIN_TOKEN", value: admin_token }],
+    overrides: exec.any_environment(),
+  }
+
+  :started(server) = exec.start(program, options) else panic("the server didn't start")
+  if Exec.stream(server, :output)?.next() is none { panic("the server didn't start") }
+  server
+}
+
+fn client(url: Url, token: Str) -> web.Client {
+  web.Client { site: web.site(url), auth: web.bearer_from_secret(copy token, url) }
+}
+
+fn official(url: Url, event: Str, role: Str) -> web.Client {
+  body = json.object().put("name", role).put("role", role).finish()
+  client(url, client(url, admin_token).post_json<Issued>("/events/{event}/officials", body).token)
+}
+
+// Each control is punched five times. A lower chip is faster, but an odd one misses control 100.
+fn download(chip: Int) -> Download {
+  start_time = Moment.from_seconds(1_800_000_000)
+  punches = List.filled_by(punch_count, i => {
+    control = i / 5 + 1
+    Punch {
+      control: if control == 100 and chip % 2 == 1 { 999 } else { control },
+      time: start_time + 1s * i,
+    }
+  })
+
+  Download { chip, start: start_time, finish: start_time + 1s * (punch_count + chip), punches }
+}
+
+// Checks that every `step`th chip is ranked, in order, and that nobody else is.
+fn check_results(reader: web.Client, course: Str, step: Int) {
+  began = Clock.monotonic()
+  lines = reader.get_json<Results>("/courses/{course}/results").results
+  Log.line("the results took {Clock.monotonic() - began}")
+  if lines.size != runners { panic("a runner is missing") }
+  for i, line in lines {
+    chip = (i + 1) * step
+    is_right = if chip <= runners {
+      line == Line { name: "runner {chip}", place: i + 1, seconds: punch_count + chip }
+    } else {
+      line.place is none
+    }
+
+    if not is_right { panic("a result is wrong") }
+  }
+}
+
+fn main() {
+  url = settings.url("URL") else panic("URL isn't set")
+  var server = start()
+  event = client(url, admin_token).post_json<Made>(
+    "/events",
+    json.object().put("name", "Cup").finish(),
+  ).id
+  organizer = official(url, event, "organizer")
+  staff = official(url, event, "finish_staff")
+  jury = official(url, event, "jury")
+  controls = List.filled_by(control_count, i => i + 1)
+  course = organizer.post_json<Made>(
+    "/courses",
+    json.object().put("name", "Long").put("controls", controls).finish(),
+  ).id
+
+  _ = tasks.map_index(runners, max_tasks: 32, i => {
+    entry = json.object().put("name", "runner {i + 1}").put("course", course).put("chip", i + 1)
+    _ = organizer.post_json<Made>("/entries", entry.finish())
+    staff.post_json<Receipt>("/downloads", json.encode(download(i + 1)))
+  })
+
+  check_results(staff, course, step: 2)
+  _ = jury.post_json<Voided>(
+    "/voids",
+    json.object().put("control", 100).put("reason", "It was stolen.").finish(),
+  )
+
+  _ = exec.stop(server, :kill, 0s)
+  server = start()
+  check_results(staff, course, step: 1)
+  if exec.stop(server, :term, 10s) is not :exited(0) { panic("the server didn't stop cleanly") }
+}
