@@ -6,7 +6,7 @@ import server/verbs { Verbs }
 import ./access
 import ./judging { Control }
 import ./rulings { Reason, Ruling }
-import ./state { Course, database }
+import ./state { database, State }
 
 pub fn add_routes(edit router: http.Router<Text>) {
   router.write("POST /voids", add)
@@ -25,15 +25,26 @@ data VoidView is Json {
 
 data VoidList is Json { voids: List<VoidView> }
 
-fn view(control: Int, ruling: Ruling, courses: [((Text, Text), Course)]) -> VoidView {
-  affected = courses.filter(((_, course)) => course.controls.any(each => each == control))
+fn view(control: Int, ruling: Ruling, courses: List<Text>) -> VoidView {
   VoidView {
     control,
-    courses: affected.map((((_, id), _)) => id),
+    courses,
     reason: ruling.reason,
     ruled_by: ruling.juror_name,
     ruled_at: ruling.at,
   }
+}
+
+// The ids of the event's courses that visit each control.
+fn courses_by_control(state: State, event: Str) -> Map<Int, List<Text>> {
+  var visitors = Map<Int, List<Text>>()
+  for row in state.courses.all().under(event) {
+    for control in Set.of(row.value().controls) {
+      visitors.get_or_insert(control, []).push(row.key().1)
+    }
+  }
+
+  visitors
 }
 
 fn add(caller: SignedIn<Text>, request: Request, new: NewVoid) -> Response {
@@ -44,25 +55,24 @@ fn add(caller: SignedIn<Text>, request: Request, new: NewVoid) -> Response {
       fail error.conflict("This control is already void.", code: "already_void")
     }
 
+    visitors = courses_by_control(state, juror.event)
+    affected = visitors.get(new.control)
+      else fail error.conflict("No course visits this control.", code: "unknown_control")
     ruling = juror.ruling(new.reason, tx.now)
-    shown = view(new.control, ruling, state.courses.all().under(juror.event).to_list())
-    if shown.courses.is_empty() {
-      fail error.conflict("No course visits this control.", code: "unknown_control")
-    }
-
     state.voids.insert(key, ruling)
-    Created(shown).respond()
+    Created(view(new.control, ruling, affected)).respond()
   })
 }
 
 fn list(caller: SignedIn<Text>, request: Request) -> VoidList {
   database.read(request, state => {
     viewer = access.viewer(state, caller.id)
-    courses = state.courses.all().under(viewer.event).to_list()
-    VoidList {
-      voids: state.voids.all()
-        .under(viewer.event)
-        .map(row => view(row.key().1, row.value(), courses)),
-    }
+    visitors = courses_by_control(state, viewer.event)
+    voids = state.voids.all().under(viewer.event).map(row => {
+      (_, control) = row.key()
+      view(control, row.value(), visitors.get(control) else [])
+    })
+
+    VoidList { voids }
   })
 }

@@ -30,6 +30,7 @@ test "a void reranks every course that visits the control, in its own event alon
     expect ed.client.get("/me/result").text_at("reason") == "valid"
     expect ed.client.get("/courses/{short}/results").json_at("voided_controls") == "[32]"
     expect ed.client.get("/entries/{ed.id}/downloads").body == originals
+    expect ed.client.get("/voids").json_at("voids.0.courses") == json.encode([long, short])
     expect other.results(elsewhere) == "not_ranked Flo"
     expect other.jury.get("/voids").int_at("voids.size") == 0
   })
