@@ -26,7 +26,7 @@ pub fn sign_in(admin_token: keys.Key, request: http.SignInRequest) -> auth.SignI
 // The admin's routes already refuse everyone else. Asking again inside the change is what lets the
 // rules be proved.
 pub fn permit_admin(tx: Tx) {
-  if tx.role != admin_role { fail error.forbidden(code: "not_allowed") }
+  if tx.role != admin_role { fail not_allowed() }
 }
 
 // Someone at an event. A token belongs to one event, so paths don't name it, and handlers reach
@@ -46,7 +46,7 @@ pub fn Viewer.ruling(self, reason: Reason, now: Moment) -> Ruling {
 
 // The admin belongs to no event, and so is refused.
 pub fn viewer(state: State, user_id: Str) -> Viewer {
-  person = state.people.get(user_id) else fail error.forbidden(code: "not_allowed")
+  person = state.people.get(user_id) else fail not_allowed()
   Viewer { id: user_id, event: person.event, name: person.name, role: person.role }
 }
 
@@ -64,7 +64,7 @@ table may(role: Role, action: Action) -> Bool {
 // Like `viewer`, but fails unless their role allows the action.
 pub fn permit(state: State, user_id: Str, action: Action) -> Viewer {
   permitted = viewer(state, user_id)
-  if not may(permitted.role, action) { fail error.forbidden(code: "not_allowed") }
+  if not may(permitted.role, action) { fail not_allowed() }
   permitted
 }
 
@@ -72,10 +72,12 @@ pub fn permit(state: State, user_id: Str, action: Action) -> Viewer {
 pub fn record(state: State, reader: Viewer, id: Str) -> (Entry, Run?) {
   claim if succeeds { reader.role is not :runner or reader.id == id }
 
-  if reader.id != id and not may(reader.role, :see_records) {
-    fail error.forbidden(code: "not_allowed")
-  }
+  if reader.id != id and not may(reader.role, :see_records) { fail not_allowed() }
 
   entry = error.found(state.entries.get(reader.key(id)))
   (entry, state.runs.get((reader.event, entry.course, id)))
+}
+
+fn not_allowed() -> error.Error {
+  error.forbidden("Your role doesn't allow this.", code: "not_allowed")
 }
