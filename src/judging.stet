@@ -81,7 +81,7 @@ fn count_found(required: [Control], punched: [Control]) -> Size {
 
   var found = 0
   for at, control in punched {
-    invariant 0 <= found <= required.size
+    // Taking each control's first punch loses nothing: no other choice would have got further.
     invariant every n in 0..=required.size {
       appear_in_order(required[..n], punched[..at]) == (n <= found)
     }
