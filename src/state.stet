@@ -154,7 +154,7 @@ pub State is saved_state.Stored {
     proved require kept_course
 
     by_jury = voids.all_changes(before.voids, ((event, _), _, new) => {
-      before.has_role(tx.user_id, :jury, event) and new?.juror_id == tx.user_id
+      new is some(ruling) and before.may_record(tx, event, ruling)
     })
 
     kept_by_jury =
@@ -164,12 +164,18 @@ pub State is saved_state.Stored {
     kept_voids = tx.keeps_rule("a void is final", voids.all_old_rows(before.voids, _ => false))
     proved require kept_voids
 
+    // The choices that a run already had are left to the rule that none is altered or removed.
     chosen_by_jury = runs.all_changes(before.runs, ((event, _, _), old_run, new_run) => {
-      (old_run?.choices.size else 0) == (new_run?.choices.size else 0)
-        or before.has_role(tx.user_id, :jury, event)
+      run = new_run else return true
+      every i in (old_run?.choices.size else 0)..run.choices.size {
+        before.may_record(tx, event, run.choices[i].ruling)
+      }
     })
 
-    kept_chosen_by_jury = tx.keeps_rule("only an event's jurors choose a download", chosen_by_jury)
+    kept_chosen_by_jury = tx.keeps_rule(
+      "only an event's jurors choose a download, each in their own name",
+      chosen_by_jury,
+    )
     proved require kept_chosen_by_jury
   }
 }
@@ -177,6 +183,14 @@ pub State is saved_state.Stored {
 // Whether the person with this id has the role at this event.
 fn State.has_role(self, id: Str, role: Role, event: Str) -> Bool {
   @people.get(id) is some(person) and person.role == role and person.event == event
+}
+
+// Whether the change is made by one of the event's jurors, and the ruling says truly who and when.
+fn State.may_record(self, tx: Tx, event: Str, ruling: Ruling) -> Bool {
+  @has_role(tx.user_id, :jury, event)
+    and ruling.juror_id == tx.user_id
+    and @people.get(tx.user_id)?.name == ruling.juror_name
+    and ruling.at == tx.now
 }
 
 // Organizers look after the tokens of their own event's runners, and no others.

@@ -18,6 +18,13 @@ fn ruling(juror_id: Str) -> Ruling {
   Ruling { reason: "It was flat.", juror_id, juror_name: juror_id, at: Moment.epoch() }
 }
 
+// Chooses Ann's first download once for each ruling.
+fn choose_for_ann(edit state: State, rulings: [Ruling]) {
+  _ = state.runs.update(ann_run, run => {
+    for made in rulings { _ = run.choose(0, made) }
+  })
+}
+
 // Each role's name is also the id of someone who has it. Ann has run, and Bo hasn't.
 fn event_under_way() -> State {
   var state = State {}
@@ -39,7 +46,10 @@ fn event_under_way() -> State {
 
 // Returns everyone whom the rules let make this edit, which is given their id.
 fn who_may(make_edit: fn(edit State, Str)) -> List<Text> {
-  before = event_under_way()
+  who_may_from(event_under_way(), make_edit)
+}
+
+fn who_may_from(before: State, make_edit: fn(edit State, Str)) -> List<Text> {
   (before.people.all().keys() + ["admin"]).filter(id => {
     var after = copy before
     var tx = saved_state.fake_tx(id, Moment.epoch(), if id == "admin" { admin_role } else { 0 })
@@ -86,11 +96,40 @@ test "only finish staff add a download, and nobody alters one or starts a second
 }
 
 test "only the jury chooses a download" {
-  choosers = who_may((state, id) => {
-    _ = state.runs.update(ann_run, run => { _ = run.choose(0, ruling(id)) })
+  expect who_may((state, id) => choose_for_ann(edit state, [ruling(id)])) == ["jury"]
+}
+
+test "nobody makes a void or a choice under another's id or name, or backdates it" {
+  honest = ruling("jury")
+  forged = each(
+    Ruling { ..honest, juror_id: "someone else" },
+    Ruling { ..honest, juror_name: "someone else" },
+    Ruling { ..honest, at: Moment.epoch() - 1s },
+  )
+
+  expect who_may((state, _) => state.voids.put(("cup", 32), forged)).is_empty()
+  expect who_may((state, _) => choose_for_ann(edit state, [forged])).is_empty()
+  expect who_may((state, _) => choose_for_ann(edit state, [forged, honest])).is_empty()
+}
+
+test "a first download can't bring a choice with it" {
+  var run = Run(download(500))
+  _ = run.choose(0, ruling("jury"))
+  expect who_may((state, _) => state.runs.put(("cup", "short", "bo"), run)).is_empty()
+}
+
+test "a juror may choose again after a colleague, but nobody rewrites or removes a choice" {
+  var before = event_under_way()
+  choose_for_ann(edit before, [ruling("a colleague")])
+  expect who_may_from(before, (state, id) => choose_for_ann(edit state, [ruling(id)])) == ["jury"]
+  expect who_may_from(before, (state, _) => state.runs.put(ann_run, Run(download(600)))).is_empty()
+
+  rewriters = who_may_from(before, (state, id) => {
+    state.runs.put(ann_run, Run(download(600)))
+    choose_for_ann(edit state, [ruling(id)])
   })
 
-  expect choosers == ["jury"]
+  expect rewriters.is_empty()
 }
 
 test "only the jury voids a control, and nobody rewrites a void" {
