@@ -1,91 +1,198 @@
-// Compares the server's results with a plain model of the spec, which calls none of its code.
-import json
-import server/scenarios { kill, start }
-import ./scenes { new_meet, with_server }
+// Takes the server and the model in src/model.tests through the same steps, and compares all that
+// they say of the results after each one.
+import json { Json }
+import random
+import server/scenarios { kill, start, TestClient }
+import ./model { PunchTime, Reading, Route, Small, Timing }
+import ./scenes { course_body, entry_body, Meet, new_meet, with_server }
 
-// There are few of each, so that repeats, ties and valid runs are common.
-type Small = Int where 1 <= it <= 3
-type Codes = List<Small> where it.size <= 5
-data Reading { punched: Codes, minutes: Small }
-type Step = upload(Small, Reading) | void(Small) | choose(Small, Small) | restart
-type Steps = List<Step> where it.size <= 20
+with scenarios
 
-data ModelRunner { readings: List<Reading> = [], chosen: Int = 0 }
+type EventIndex = Int where 0 <= it < 2
+type CourseIndex = Int where 0 <= it < 2
+type RunnerIndex = Int where 0 <= it < 4
 
-// Tries every subset of the punches.
-fn has_in_order(punched: [Small], required: [Small]) -> Bool {
-  for subset in 0..(1 << punched.size) {
-    var kept = List<Small>()
-    for i, control in punched {
-      if ((subset >> i) & 1) == 1 { kept.push(control) }
-    }
+type Step =
+  | upload(RunnerIndex, Reading)
+  | choose(RunnerIndex, Small)
+  | void(Small)
+  | reroute(CourseIndex, Route)
+  | move(RunnerIndex, CourseIndex)
+  | restart
 
-    if kept == required { return true }
+type Steps = List<(EventIndex, Step)> where it.size <= 30
+
+// An event on the server, beside its model.
+data Pair { meet: Meet, runners: List<TestClient>, model: model.Event }
+
+// Every event has the same chips and controls, so that a mix-up between two would show.
+fn set_up(name: Str, routes: [Route; 2]) -> Pair {
+  meet = new_meet(name)
+  courses = List.filled_by(2, i => {
+    id = meet.add_course(codes(routes[i]), "c{i}")
+    model.Course { id, name: "c{i}", route: routes[i] }
+  })
+
+  var pair = Pair { meet, runners: [], model: model.Event { courses, runners: [] } }
+  for i, course in [0, 0, 0, 1] {
+    runner = meet.enter("{name} r{i}", courses[course].id, i + 1)
+    pair.runners.push(runner.client)
+    pair.model.runners.push(model.Runner { id: runner.id, name: "{name} r{i}", course })
   }
 
-  false
+  pair
 }
 
-fn model_results(runners: [ModelRunner], required: [Small]) -> Text {
-  var ranked = List<Text>(), others = List<Text>()
-  for minutes in 1..=3 {
-    place = ranked.size + 1
-    for i, runner in runners {
-      reading = runner.readings.get(runner.chosen) else continue
-      if reading.minutes == minutes and has_in_order(reading.punched, required) {
-        ranked.push("{place} r{i}")
-      }
-    }
-  }
+fn codes(route: [Small]) -> List<Int> { route.map(control => Int(control)) }
 
-  for i, runner in runners {
-    if ranked.any(line => line.ends_with("r{i}")) { continue }
-    others.push(if runner.readings.is_empty() { "no_download r{i}" } else { "not_ranked r{i}" })
-  }
+data SentPunch is Json { control: Int, time: Moment }
+data Sent is Json { chip: Int, start: Moment?, finish: Moment?, punches: List<SentPunch> }
 
-  (ranked + others).join(", ")
+fn at(ms: Int) -> Moment { Moment.from_seconds(1_800_000_000) + 1ms * ms }
+
+fn sent(runner: RunnerIndex, reading: Reading) -> Text {
+  json.encode(Sent {
+    chip: runner + 1,
+    start: reading.timing.start.map(at),
+    finish: reading.timing.finish.map(at),
+    punches: reading.punches.map(((control, time)) => SentPunch { control, time: at(time.ms) }),
+  })
 }
 
-test "results agree with a plain model after every step" (first: Small, rest: Codes, steps: Steps)
-    with scenarios {
-  set_time_limit(2m)
+fn Pair.take_step(edit self, step: Step) {
+  match step {
+    :upload(runner, reading) => {
+      reply = @meet.staff.post("/downloads", sent(runner, reading))
+      expect reply.status() == @model.upload(runner, reading)
+    }
+    :choose(runner, number) => {
+      body = json.object().put("download", number).put("reason", "Better").finish()
+      reply = @meet.jury.post("/entries/{@model.runners[runner].id}/choices", body)
+      expect reply.status() == @model.choose(runner, number)
+    }
+    :void(control) => {
+      body = json.object().put("control", control).put("reason", "Flat").finish()
+      expect @meet.jury.post("/voids", body).status() == @model.void(control)
+    }
+    :reroute(course, route) => {
+      body = course_body(@model.courses[course].name, codes(route))
+      reply = @meet.organizer.put("/courses/{@model.courses[course].id}", body)
+      expect reply.status() == @model.reroute(course, route)
+    }
+    :move(runner, course) => {
+      body = entry_body(@model.runners[runner].name, @model.courses[course].id, runner + 1)
+      reply = @meet.organizer.put("/entries/{@model.runners[runner].id}", body)
+      expect reply.status() == @model.move(runner, course)
+    }
+    :restart => {
+      kill()
+      start([])
+    }
+  }
+}
+
+fn Pair.compare(self) {
+  for i, course in @model.courses {
+    reply = @runners[0].get("/courses/{course.id}/results")
+    expect reply.json_at("results") == json.encode(@model.lines(i))
+
+    var voided = List<Small>()
+    for control in course.route {
+      if @model.voided.has(control) { voided.push_unique(control) }
+    }
+
+    expect reply.json_at("voided_controls") == json.encode(voided)
+  }
+
+  for i in 0..@runners.size { @compare_runner(i) }
+
+  conflicts = @meet.jury.get("/conflicts")
+  expect conflicts.int_at("conflicts.size") == @model.runners.count(runner => runner.has_conflict)
+  expect @model.runners.all(runner => conflicts.contains(runner.id) == runner.has_conflict)
+}
+
+fn Pair.compare_runner(self, index: Size) {
+  runner = @model.runners[index]
+  (outcome, required) = (@model.outcome(runner), @model.required(runner.course))
+  own = @runners[index].get("/me/result")
+  expect @model.lines(runner.course).has(json.decode<model.Line>(own.body))
+  expect own.text_at("entry") == runner.id
+  expect own.text_at("course") == @model.courses[runner.course].id
+  expect own.json_at("required_controls") == json.encode(required)
+  expect own.text_at("reason") == outcome.reason
+  if outcome.missed is some(missed) {
+    expect own.text_at("explanation")
+      .starts_with("Control {required[missed]} (number {missed + 1} of {required.size} required)")
+  }
+
+  expect @meet.jury.get("/entries/{runner.id}/result").body == own.body
+
+  record = @runners[index].get("/entries/{runner.id}/downloads")
+  expect record.int_at("downloads.size") == runner.readings.size
+  if not runner.readings.is_empty() { expect record.int_at("counted") == runner.chosen + 1 }
+}
+
+// Calls `notice` with the model of each event after each step.
+fn play(routes: [Route; 2], steps: [(EventIndex, Step)], notice: fn(model.Event)) {
   with_server(() => {
-    var required: List<Small> = [first], runners = List.filled(3, ModelRunner {})
-    required.extend(rest.first_items(2))
-    meet = new_meet()
-    course = meet.add_course(required.map(control => Int(control)))
-    entries = List.filled_by(3, i => meet.enter("r{i}", course, i + 1).id)
-    for step in steps {
-      match step {
-        :upload(chip, reading) => {
-          is_new = not runners[chip - 1].readings.has(reading)
-          reply =
-            meet.upload(chip, reading.punched.map(control => Int(control)), reading.minutes * 60)
-          expect reply.status() == if is_new { 201 } else { 200 }
-          if is_new { runners[chip - 1].readings.push(reading) }
-        }
-        :void(control) => {
-          reply = meet.jury.post(
-            "/voids",
-            json.object().put("control", control).put("reason", "Flat").finish(),
-          )
-          expect reply.status() == if required.has(control) { 201 } else { 409 }
-          required.retain(other => other != control)
-        }
-        :choose(chip, number) => {
-          exists = number <= runners[chip - 1].readings.size
-          body = json.object().put("download", number).put("reason", "Better").finish()
-          reply = meet.jury.post("/entries/{entries[chip - 1]}/choices", body)
-          expect reply.status() == if exists { 201 } else { 409 }
-          if exists { runners[chip - 1].chosen = number - 1 }
-        }
-        :restart => {
-          kill()
-          start([])
-        }
+    var pairs = [set_up("spring", routes), set_up("autumn", routes)]
+    for (event, step) in steps {
+      pairs[event].take_step(step)
+      for pair in pairs {
+        pair.compare()
+        notice(pair.model)
       }
-
-      expect meet.results(course) == model_results(runners, required)
     }
   })
+}
+
+test "results agree with a plain model after every step" (routes: [Route; 2], steps: Steps) {
+  set_time_limit(2m)
+  play(routes, steps, _ => {})
+}
+
+test "they agree on a punch at each edge of each kind of run" {
+  reading = Reading { timing: each(Timing.all), punches: [(1, each(PunchTime.all))] }
+  play([[1], [1]], [(0, :upload(0, reading))], _ => {})
+}
+
+// Generated steps are few, and seldom fill a course. These are mostly uploads and choices.
+fn busy_step(edit rng: random.Rng) -> Step {
+  runner = rng.below(4)
+  if rng.below(20) == 0 { return :void(rng.below(3) + 1) }
+  if rng.below(3) == 0 { return :choose(runner, rng.below(3) + 1) }
+
+  // Random punches seldom make a valid run, so half of the chips show a clean one, apart from the
+  // time of one punch.
+  if rng.below(2) == 0 {
+    time = PunchTime.all[rng.below(PunchTime.all.size)]
+    clean: List<(Small, PunchTime)> = [(1, :late), (2, time), (1, :early), (3, :middle)]
+    return :upload(runner, Reading { timing: Timing.all[rng.below(5)], punches: clean })
+  }
+
+  var punches = List<(Small, PunchTime)>()
+  for _ in 0..5 {
+    punches.push((rng.below(3) + 1, PunchTime.all[rng.below(PunchTime.all.size)]))
+  }
+
+  :upload(runner, Reading { timing: Timing.all[rng.below(Timing.all.size)], punches })
+}
+
+test "they also agree on busy days, which have every reason, a tie and a conflict" {
+  set_time_limit(2m)
+  var rng = random.new(1), seen = Set<Text>()
+  for _ in 0..8 {
+    var steps = List<(EventIndex, Step)>()
+    for _ in 0..30 { steps.push((rng.below(2), busy_step(edit rng))) }
+    play([[1, 2, 1], [2, 3]], steps, event => {
+      for runner in event.runners { seen.add(event.outcome(runner).reason) }
+      lines = event.lines(0)
+      if lines.count(line => line.place == 1) > 1 { seen.add("tie") }
+      if lines.any(line => line.place == 3) { seen.add("third place") }
+      if lines.any(line => line.has_conflict) { seen.add("conflict") }
+    })
+  }
+
+  expect seen.keys().sorted().join(" ")
+    == "conflict finish_not_after_start mispunch no_download no_finish no_start third place tie valid"
 }

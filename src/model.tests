@@ -1,0 +1,168 @@
+// A plain model of one event, written from SPEC.md and NOTES.md. It calls none of the server's
+// code. src/standings.tests compares the two.
+import json { Json }
+
+// There are few of each thing, so that repeats, ties and valid runs are common.
+pub type Small = Int where 1 <= it <= 3
+pub type Route = List<Small> where 1 <= it.size <= 3
+
+// In milliseconds. The first three all take 60 whole seconds.
+pub table Timing       | start: Int? | finish: Int? {
+  minute               | 0           | 60_000
+  nearly_a_second_more | 0           | 60_999
+  late_start           | 500         | 61_400
+  a_second_more        | 0           | 61_000
+  two_minutes          | 0           | 120_000
+  three_minutes        | 0           | 180_000
+  no_start             | none        | 60_000
+  no_finish            | 0           | none
+  no_times             | none        | none
+  instant              | 0           | 0
+  backwards            | 60_000      | 0
+}
+
+pub table PunchTime | ms: Int {
+  early             | 10_000
+  middle            | 20_000
+  late              | 30_000
+  at_zero           | 0
+  at_a_minute       | 60_000
+  before_zero       | -1
+  after_a_minute    | 60_001
+}
+
+pub type Punches = List<(Small, PunchTime)> where it.size <= 5
+pub data Reading { timing: Timing, punches: Punches }
+
+pub data Course { id: Text, name: Text, route: Route }
+
+pub data Runner {
+  id: Text,
+  name: Text,
+  course: Size,
+  readings: List<Reading> = [],
+  chosen: Size = 0,
+  has_conflict: Bool = false,
+}
+
+pub data Event { courses: List<Course>, runners: List<Runner>, voided: List<Small> = [] }
+
+// Each of these changes returns the status that the server should reply with.
+pub fn Event.upload(edit self, runner: Size, reading: Reading) -> Int {
+  edit uploaded = @runners[runner]
+  if uploaded.readings.has(reading) { return 200 }
+  uploaded.has_conflict = not uploaded.readings.is_empty()
+  uploaded.readings.push(reading)
+  201
+}
+
+pub fn Event.choose(edit self, runner: Size, number: Small) -> Int {
+  if number > @runners[runner].readings.size { return 409 }
+  @runners[runner].chosen = number - 1
+  @runners[runner].has_conflict = false
+  201
+}
+
+pub fn Event.void(edit self, control: Small) -> Int {
+  if @voided.has(control) or not @courses.any(course => course.route.has(control)) { return 409 }
+  @voided.push(control)
+  201
+}
+
+pub fn Event.reroute(edit self, course: Size, route: Route) -> Int {
+  has_been_run = @runners.any(runner => runner.course == course and not runner.readings.is_empty())
+  if has_been_run and route != @courses[course].route { return 409 }
+  @courses[course].route = route
+  200
+}
+
+pub fn Event.move(edit self, runner: Size, course: Size) -> Int {
+  if course != @runners[runner].course and not @runners[runner].readings.is_empty() { return 409 }
+  @runners[runner].course = course
+  200
+}
+
+// Tries every subset of the punches.
+fn has_in_order(punched: [Small], required: [Small]) -> Bool {
+  for subset in 0..(1 << punched.size) {
+    var kept = List<Small>()
+    for i, control in punched {
+      if ((subset >> i) & 1) == 1 { kept.push(control) }
+    }
+
+    if kept == required { return true }
+  }
+
+  false
+}
+
+pub fn Event.required(self, course: Size) -> List<Small> {
+  @courses[course].route.filter(control => not @voided.has(control))
+}
+
+// `missed` is the position of the first required control that wasn't punched.
+pub data Outcome { reason: Text, seconds: Int? = none, missed: Size? = none }
+
+pub fn Event.outcome(self, runner: Runner) -> Outcome {
+  reading = runner.readings.get(runner.chosen) else return Outcome { reason: "no_download" }
+  start = reading.timing.start else return Outcome { reason: "no_start" }
+  finish = reading.timing.finish else return Outcome { reason: "no_finish" }
+  if start >= finish { return Outcome { reason: "finish_not_after_start" } }
+
+  var punched = List<Small>()
+  for (control, time) in reading.punches {
+    if time.ms >= start and time.ms <= finish { punched.push(control) }
+  }
+
+  required = @required(runner.course)
+  for missed in 0..required.size {
+    if not has_in_order(punched, required[..missed + 1]) {
+      return Outcome { reason: "mispunch", missed }
+    }
+  }
+
+  Outcome { reason: "valid", seconds: (finish - start) / 1_000 }
+}
+
+pub data Line {
+  entry: Text,
+  name: Text,
+  status: Text,
+  place: Int?,
+  seconds: Int?,
+  has_conflict: Bool,
+}
+
+pub Line is Json { writes_null = true }
+
+fn line(runner: Runner, status: Str, place: Int?, seconds: Int?) -> Line {
+  Line {
+    entry: runner.id,
+    name: runner.name,
+    status,
+    place,
+    seconds,
+    has_conflict: runner.has_conflict,
+  }
+}
+
+// Lets each second go by, and places whoever finishes in it.
+pub fn Event.lines(self, course: Size) -> List<Line> {
+  entered = @runners.filter(runner => runner.course == course)
+  outcomes = entered.map(runner => @outcome(runner))
+  var lines = List<Line>()
+  for seconds in 0..=180 {
+    place = lines.size + 1
+    for i, runner in entered {
+      if outcomes[i].seconds == seconds { lines.push(line(runner, "ranked", place, seconds)) }
+    }
+  }
+
+  for i, runner in entered {
+    if outcomes[i].seconds is not none { continue }
+    status = if runner.readings.is_empty() { "no_download" } else { "not_ranked" }
+    lines.push(line(runner, status, none, none))
+  }
+
+  lines
+}
