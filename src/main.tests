@@ -4,7 +4,6 @@ import tasks
 import server/access_test { Customer }
 import server/request_search
 import server/scenarios
-import server/two_worlds
 import ./scenes { admin, appoint, course_body, new_meet, with_server, with_token }
 
 with scenarios
@@ -104,19 +103,4 @@ test "each route keeps events apart" {
 test "no sequence of requests breaks a rule" (seed: request_search.Seed) {
   set_time_limit(5m)
   request_search.run(with_server, seed, set_up_event)
-}
-
-test "another runner can't tell which control Ann missed" {
-  set_time_limit(5m)
-  two_worlds.run(with_server, worlds => {
-    meet = new_meet()
-    course = meet.add_course([31, 32])
-    (ann, bo) = (meet.enter("Ann", course, 1), meet.enter("Bo", course, 2))
-    _ = worlds.secretly_either(
-      owner: ann.client,
-      outsiders: [bo.client],
-      () => meet.upload(1, [31], 600),
-      () => meet.upload(1, [32], 700),
-    )
-  })
 }

@@ -1,0 +1,89 @@
+// Plays each scene in two worlds that differ only in Ann's secret. Outsiders then call every route,
+// including any that's added later, and have to be sent the same bytes in both.
+import json
+import server/scenarios { anonymous, Reply, TestClient }
+import server/two_worlds
+import ./scenes { download_body, Meet, new_meet, Runner, with_server }
+
+with scenarios
+
+data Scene { meet: Meet, ann: Runner, outsiders: List<TestClient> }
+
+// Bo has finished the course that Ann is on.
+fn set_up() -> Scene {
+  meet = new_meet()
+  course = meet.add_course([31, 32])
+  (ann, bo) = (meet.enter("Ann", course, 1), meet.enter("Bo", course, 2))
+  _ = meet.upload(2, [31, 32], 650)
+  Scene { meet, ann, outsiders: [bo.client] }
+}
+
+fn Scene.upload(self, body: Str) -> Reply { @meet.staff.post("/downloads", body) }
+
+fn Scene.choose(self, download: Int, reason: Str) -> Reply {
+  body = json.object().put("download", download).put("reason", reason).finish()
+  @meet.jury.post("/entries/{@ann.id}/choices", body)
+}
+
+const no_start = `{"chip":1,"finish":"2027-03-01T08:10:00Z","punches":[]}`
+const no_finish = `{"chip":1,"start":"2027-03-01T08:00:00Z","punches":[]}`
+
+test "another runner can't tell why Ann's run didn't count" {
+  set_time_limit(5m)
+  other_fault: Text =
+    each(download_body(1, [32], 700), no_start, no_finish, download_body(1, [31, 32], -5))
+  two_worlds.run(with_server, worlds => {
+    scene = set_up()
+    _ = worlds.secretly_either(
+      owner: scene.ann.client,
+      outsiders: scene.outsiders,
+      () => scene.upload(download_body(1, [31], 600)),
+      () => scene.upload(other_fault),
+    )
+  })
+}
+
+test "another runner can't tell which download the jury chose for Ann, or why" {
+  set_time_limit(5m)
+  two_worlds.run(with_server, worlds => {
+    scene = set_up()
+    _ = scene.upload(download_body(1, [31], 600))
+    _ = scene.upload(no_finish)
+    _ = worlds.secretly_either(
+      owner: scene.ann.client,
+      outsiders: scene.outsiders,
+      () => scene.choose(1, "The second read was cut short."),
+      () => scene.choose(2, "She retired, and the first is someone else's."),
+    )
+  })
+}
+
+test "another runner can't tell whether Ann's run counts only because of a void" {
+  set_time_limit(5m)
+  two_worlds.run(with_server, worlds => {
+    scene = set_up()
+    _ = scene.meet.jury.post("/voids", `{"control":32,"reason":"Its battery was flat."}`)
+    _ = worlds.secretly_either(
+      owner: scene.ann.client,
+      outsiders: scene.outsiders,
+      () => scene.upload(download_body(1, [31], 600)),
+      () => scene.upload(download_body(1, [31, 99, 32], 600)),
+    )
+  })
+}
+
+test "another event's people can't tell that Ann has run, or has a conflict" {
+  set_time_limit(5m)
+  two_worlds.run(with_server, worlds => {
+    (scene, other) = (set_up(), new_meet("autumn"))
+    cy = other.enter("Cy", other.add_course([31, 32]), 1)
+    _ = worlds.secretly(
+      owner: scene.ann.client,
+      outsiders: [other.organizer, other.staff, other.jury, cy.client, anonymous()],
+      () => {
+        _ = scene.upload(no_start)
+        scene.upload(download_body(1, [31, 32], 600))
+      },
+    )
+  })
+}
