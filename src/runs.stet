@@ -22,13 +22,25 @@ pub Run is Equal
 
 pub fn Run.new(take first: Download) -> Run { Run { downloads: [first] } }
 
-// The runner is judged on the jury's latest choice, or else on the first download.
 pub fn Run.counted_index(self) -> Size { @choices.last()?.index else 0 }
 
-pub fn Run.counted(self) -> read Download { @downloads[@counted_index()] }
+// The runner is judged on the jury's latest choice, or else on the first download.
+pub fn Run.counted(self) -> read Download {
+  claim if @choices.is_empty() { result == @downloads[0] }
+  claim if not @choices.is_empty() { result == @downloads[@choices[@choices.size - 1].index] }
+
+  @downloads[@counted_index()]
+}
 
 // Whether there are different downloads that the jury has yet to choose among.
-pub fn Run.has_conflict(self) -> Bool { @downloads.size > (@choices.last()?.out_of else 1) }
+pub fn Run.has_conflict(self) -> Bool {
+  claim if @choices.is_empty() { result == (@downloads.size >= 2) }
+  claim if not @choices.is_empty() {
+    result == (@choices[@choices.size - 1].out_of != @downloads.size)
+  }
+
+  @downloads.size > (@choices.last()?.out_of else 1)
+}
 
 pub fn Run.find(self, readout: Readout) -> Size? {
   claim (result is none) == every download in @downloads { download.readout != readout }
@@ -55,6 +67,14 @@ pub fn Run.choose(edit self, index: Size, take ruling: Ruling) -> Choice {
 
 // Whether this has all that `earlier` had, in the same places.
 pub fn Run.extends(self, earlier: Run) -> Bool {
+  claim if result {
+    every i, download in earlier.downloads { @downloads.get(i) == download }
+      and every i, choice in earlier.choices { @choices.get(i) == choice }
+  }
+
+  // So only a new choice, which is the jury's alone, can change which download counts.
+  claim if result and @choices.size == earlier.choices.size { @counted() == earlier.counted() }
+
   @downloads.first_items(earlier.downloads.size) == earlier.downloads
     and @choices.first_items(earlier.choices.size) == earlier.choices
 }
