@@ -1,7 +1,7 @@
 // Works out results from the stored courses, downloads and voids. No result is saved, so none can
 // be stale.
 import ./judging { appear_in_order, Control, counts, judge, took }
-import ./ranking { beats, Competitor, Placing, rank }
+import ./ranking { beats, Competitor, in_entry_order, is_listed_above, Placing, rank }
 import ./state { State }
 
 spec fn without_voids(state: State, event: Str, controls: [Control]) -> [Control] {
@@ -43,6 +43,11 @@ pub fn standings(state: State, event: Str, course: Str) -> List<Placing> {
     }
   }
 
+  // The fastest come first and the unranked last, and otherwise they're in order of entry.
+  claim every j in 0..result.size {
+    every i in 0..j { is_listed_above(result[i].competitor, result[j].competitor) }
+  }
+
   stored = state.courses.get((event, course)) else panic("callers have found the course")
   required = required_controls(state, event, stored.controls)
   keys = state.entries.all_with_key(it => it.course, (event, course)).keys()
@@ -54,6 +59,11 @@ pub fn standings(state: State, event: Str, course: Str) -> List<Placing> {
   placings = rank(competitors)
   spec listed = placings.map(placing => placing.competitor)
   prove every key in keys { key.0 == event }
+  prove every j in 0..keys.size {
+    every i in 0..j { keys[i] < keys[j] }
+  }
+
+  prove in_entry_order(competitors)
   prove competitors.all_distinct(competitor => competitor.entry)
   proof permutation_distinct(listed, competitors, competitor => competitor.entry)
   prove every key in keys { competitors.any(competitor => competitor.entry == key.1) }
