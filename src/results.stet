@@ -5,9 +5,9 @@ import json { Json }
 import server/http { Request, SignedIn }
 import server/verbs { Verbs }
 import ./access { Viewer }
-import ./judging { Control, judge, Verdict }
+import ./judging { Control, counts, judge, took, Verdict }
 import ./ranking { Placing }
-import ./standings { required_controls, standings }
+import ./standings { is_entered, required_controls, standings, without_voids }
 import ./state { database, State }
 
 pub fn add_routes(edit router: http.Router<Text>) {
@@ -16,10 +16,10 @@ pub fn add_routes(edit router: http.Router<Text>) {
   router.read("GET /me/result", show_own)
 }
 
-type Status = ranked | not_ranked | no_download
+pub type Status = ranked | not_ranked | no_download
 
 // What everyone at the event sees of a runner. It mustn't say why a run doesn't count.
-data Line {
+pub data Line {
   entry: Text,
   name: Text,
   status: Status,
@@ -30,11 +30,34 @@ data Line {
 
 Line is Json { writes_null = true }
 
-data Results is Json {
+pub data Results is Json {
   course: Text,
   name: Text,
   voided_controls: List<Control>,
   results: List<Line>,
+}
+
+// Whether all but the place is what the stored rows say of this runner.
+spec fn is_true_line(state: State, event: Str, course: Str, line: Line) -> Bool {
+  entry = state.entries.row((event, line.entry)) else return false
+  stored = state.courses.row((event, course)) else return false
+  if entry.course != course or line.name != entry.name { return false }
+
+  run = state.runs.row((event, course, line.entry))
+    else return line.status is :no_download and line.seconds is none and not line.has_conflict
+  line.has_conflict == run.has_conflict()
+    and if counts(without_voids(state, event, stored.controls), run.counted().readout) {
+      line.status is :ranked
+        and line.seconds is some(seconds)
+        and took(run.counted().readout, seconds)
+    } else {
+      line.status is :not_ranked and line.seconds is none
+    }
+}
+
+spec fn is_faster(one: Line, other: Line) -> Bool {
+  one.seconds is some(time)
+    and if other.seconds is some(other_time) { time < other_time } else { true }
 }
 
 fn line(state: State, event: Str, placing: Placing) -> Line {
@@ -60,19 +83,71 @@ fn line(state: State, event: Str, placing: Placing) -> Line {
 }
 
 fn list(caller: SignedIn<Text>, request: Request, id: Str) -> Results {
-  database.read(request, state => {
-    viewer = access.viewer(state, caller.id)
-    course = error.found(state.courses.get(viewer.key(id)))
-    placings = standings(state, viewer.event, id)
-    Results {
-      course: id,
-      name: course.name,
-      voided_controls: Set.of(course.controls)
-        .keys()
-        .filter(control => state.voids.has((viewer.event, control))),
-      results: placings.map(placing => line(state, viewer.event, placing)),
+  database.read(request, state => course_results(state, caller.id, id))
+}
+
+pub fn course_results(state: State, user_id: Str, course: Str) -> Results {
+  // Everyone at the course's event gets its results, and nobody else does.
+  claim succeeds
+    == (state.people.row(user_id) is some(user)
+      and state.courses.row((user.event, course)) is not none)
+
+  // Everyone who is entered on the course is listed once, and nobody else is.
+  claim if succeeds and state.people.row(user_id) is some(user) {
+    every entry: Text {
+      result.results.any(line => line.entry == entry)
+        == is_entered(state, user.event, course, entry)
     }
-  })
+  }
+
+  claim if succeeds { result.results.all_distinct(line => line.entry) }
+
+  claim if succeeds and state.people.row(user_id) is some(user) {
+    every line in result.results { is_true_line(state, user.event, course, line) }
+  }
+
+  claim if succeeds {
+    every line in result.results {
+      if line.status is :ranked {
+        line.place is some(place)
+          and place == 1 + result.results.count(other => is_faster(other, line))
+      } else {
+        line.place is none
+      }
+    }
+  }
+
+  // The fastest come first and the unranked last, and otherwise they're in order of entry.
+  claim if succeeds {
+    every j in 0..result.results.size {
+      every i in 0..j {
+        is_faster(result.results[i], result.results[j])
+          or (result.results[i].seconds == result.results[j].seconds
+            and result.results[i].entry < result.results[j].entry)
+      }
+    }
+  }
+
+  claim if succeeds
+      and state.people.row(user_id) is some(user)
+      and state.courses.row((user.event, course)) is some(stored) {
+    every control: Control {
+      result.voided_controls.has(control)
+        == (stored.controls.has(control) and state.voids.row((user.event, control)) is not none)
+    }
+  }
+
+  event = access.viewer(state, user_id).event
+  stored = error.found(state.courses.get((event, course)))
+  placings = standings(state, event, course)
+  Results {
+    course,
+    name: stored.name,
+    voided_controls: Set.of(stored.controls)
+      .keys()
+      .filter(control => state.voids.has((event, control))),
+    results: placings.map(placing => line(state, event, placing)),
+  }
 }
 
 type Reason = valid | no_download | no_start | no_finish | finish_not_after_start | mispunch

@@ -4,8 +4,12 @@ import ./judging { appear_in_order, Control, counts, judge, took }
 import ./ranking { beats, Competitor, in_entry_order, is_listed_above, Placing, rank }
 import ./state { State }
 
-spec fn without_voids(state: State, event: Str, controls: [Control]) -> [Control] {
+pub spec fn without_voids(state: State, event: Str, controls: [Control]) -> [Control] {
   controls.filter(control => state.voids.row((event, control)) is none)
+}
+
+pub spec fn is_entered(state: State, event: Str, course: Str, entry: Str) -> Bool {
+  state.entries.row((event, entry)) is some(stored) and stored.course == course
 }
 
 pub fn required_controls(state: State, event: Str, controls: [Control]) -> List<Control> {
@@ -19,7 +23,7 @@ pub fn standings(state: State, event: Str, course: Str) -> List<Placing> {
   // Everyone who is entered on the course is listed once, and nobody else is.
   claim every entry: Text {
     result.any(placing => placing.competitor.entry == entry)
-      == (state.entries.row((event, entry)) is some(stored) and stored.course == course)
+      == is_entered(state, event, course, entry)
   }
 
   claim result.all_distinct(placing => placing.competitor.entry)
@@ -68,6 +72,10 @@ pub fn standings(state: State, event: Str, course: Str) -> List<Placing> {
   proof permutation_distinct(listed, competitors, competitor => competitor.entry)
   prove every key in keys { competitors.any(competitor => competitor.entry == key.1) }
   prove every competitor in competitors { listed.has(competitor) }
+
+  // Without these two steps, the first claim needs a long search.
+  prove every competitor in competitors { is_entered(state, event, course, competitor.entry) }
+  prove every placing in placings { competitors.has(placing.competitor) }
   prove every placing in placings {
     placings.count(other => beats(other.competitor, placing.competitor))
       == competitors.count(other => beats(other, placing.competitor))
