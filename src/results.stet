@@ -4,8 +4,8 @@ import format
 import json { Json }
 import server/http { Request, SignedIn }
 import server/verbs { Verbs }
-import ./access { Viewer }
-import ./judging { Control, counts, judge, took, Verdict }
+import ./access
+import ./judging { Control, counts, judge, Readout, took, Verdict }
 import ./ranking { Placing }
 import ./standings { is_entered, required_controls, standings, without_voids }
 import ./state { database, State }
@@ -150,10 +150,10 @@ pub fn course_results(state: State, user_id: Str, course: Str) -> Results {
   }
 }
 
-type Reason = valid | no_download | no_start | no_finish | finish_not_after_start | mispunch
+pub type Reason = valid | no_download | no_start | no_finish | finish_not_after_start | mispunch
 
 // What the runner and the officials see.
-data Explained {
+pub data Explained {
   result: format.Flat<Line>,
   course: Text,
   required_controls: List<Control>,
@@ -164,14 +164,53 @@ data Explained {
 Explained is Json { writes_null = true }
 
 fn show(caller: SignedIn<Text>, request: Request, id: Str) -> Explained {
-  database.read(request, state => explained(state, access.viewer(state, caller.id), id))
+  database.read(request, state => explained(state, caller.id, id))
 }
 
 fn show_own(caller: SignedIn<Text>, request: Request) -> Explained {
   show(caller, request, caller.id)
 }
 
-fn explained(state: State, viewer: Viewer, id: Str) -> Explained {
+// Whether this is the first thing that's wrong with the readout, or nothing is and it's `valid`.
+spec fn is_true_reason(reason: Reason, required: [Control], readout: Readout) -> Bool {
+  start = readout.start else return reason is :no_start
+  finish = readout.finish else return reason is :no_finish
+  if finish <= start { return reason is :finish_not_after_start }
+  if counts(required, readout) { reason is :valid } else { reason is :mispunch }
+}
+
+// The run is judged again here, so that what the course's results are made from never holds a
+// reason. The claims say that the two agree.
+pub fn explained(state: State, user_id: Str, id: Str) -> Explained {
+  // The runner and their event's officials get it, and nobody else does.
+  claim succeeds
+    == (state.people.row(user_id) is some(user)
+      and (user_id == id or user.role is not :runner)
+      and state.entries.row((user.event, id)) is not none)
+
+  // It has the very line that the course's results have for this runner.
+  claim if succeeds { result.result.value.entry == id }
+  claim if succeeds and course_results(state, user_id, result.course) returns listed {
+    listed.results.has(result.result.value)
+  }
+
+  claim if succeeds {
+    (result.reason is :valid) == (result.result.value.status is :ranked)
+      and (result.reason is :no_download) == (result.result.value.status is :no_download)
+  }
+
+  claim if succeeds and state.people.row(user_id) is some(user) {
+    state.courses.row((user.event, result.course)) is some(course)
+      and result.required_controls == without_voids(state, user.event, course.controls)
+  }
+
+  claim if succeeds
+      and state.people.row(user_id) is some(user)
+      and state.runs.row((user.event, result.course, id)) is some(run) {
+    is_true_reason(result.reason, result.required_controls, run.counted().readout)
+  }
+
+  viewer = access.viewer(state, user_id)
   (entry, run) = access.record(state, viewer, id)
   course = state.courses.get(viewer.key(entry.course)) else panic("every entry has a course")
   required = required_controls(state, viewer.event, course.controls)
