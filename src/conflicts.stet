@@ -6,7 +6,7 @@ import server/verbs { Verbs }
 import ./access
 import ./rulings { Reason }
 import ./runs { Choice }
-import ./state { database }
+import ./state { database, State }
 
 pub fn add_routes(edit router: http.Router<Text>) {
   router.read("GET /conflicts", list)
@@ -15,22 +15,24 @@ pub fn add_routes(edit router: http.Router<Text>) {
 
 const max_choices = 100
 
-data Conflict is Json { entry: Text, name: Text, course: Text }
-data ConflictList is Json { conflicts: List<Conflict> }
+pub data Conflict is Json { entry: Text, name: Text, course: Text }
+pub data ConflictList is Json { conflicts: List<Conflict> }
 
 fn list(caller: SignedIn<Text>, request: Request) -> ConflictList {
-  database.read(request, state => {
-    official = access.permit(state, caller.id, :see_records)
-    var conflicts = List<Conflict>()
-    for row in state.runs.all().under(official.event) {
-      if not row.value().has_conflict() { continue }
-      (_, course, id) = row.key()
-      entry = state.entries.get(official.key(id)) else panic("every run has an entry")
-      conflicts.push(Conflict { entry: id, name: entry.name, course })
-    }
+  database.read(request, state => conflict_list(state, caller.id))
+}
 
-    ConflictList { conflicts }
-  })
+pub fn conflict_list(state: State, user_id: Str) -> ConflictList {
+  official = access.permit(state, user_id, :see_records)
+  var conflicts = List<Conflict>()
+  for row in state.runs.all().under(official.event) {
+    if not row.value().has_conflict() { continue }
+    (_, course, id) = row.key()
+    entry = state.entries.get(official.key(id)) else panic("every run has an entry")
+    conflicts.push(Conflict { entry: id, name: entry.name, course })
+  }
+
+  ConflictList { conflicts }
 }
 
 data NewChoice is Json { download: Int, reason: Reason }

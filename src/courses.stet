@@ -17,8 +17,8 @@ pub fn add_routes(edit router: http.Router<Text>) {
 const max_courses = 500
 
 data CourseForm is Json { name: Name, controls: Controls }
-data CourseView is Json { id: Text, name: Text, controls: List<Control> }
-data CourseList is Json { courses: List<CourseView> }
+pub data CourseView is Json { id: Text, name: Text, controls: List<Control> }
+pub data CourseList is Json { courses: List<CourseView> }
 
 fn view(id: Str, course: Course) -> CourseView {
   CourseView { id, name: course.name, controls: course.controls }
@@ -38,10 +38,12 @@ fn add(caller: SignedIn<Text>, request: Request, form: CourseForm) -> Response {
 }
 
 fn list(caller: SignedIn<Text>, request: Request) -> CourseList {
-  database.read(request, state => {
-    rows = state.courses.all().under(access.viewer(state, caller.id).event)
-    CourseList { courses: rows.map(row => view(row.key().1, row.value())) }
-  })
+  database.read(request, state => course_list(state, caller.id))
+}
+
+pub fn course_list(state: State, user_id: Str) -> CourseList {
+  rows = state.courses.all().under(access.viewer(state, user_id).event)
+  CourseList { courses: rows.map(row => view(row.key().1, row.value())) }
 }
 
 fn change(caller: SignedIn<Text>, request: Request, id: Str, form: CourseForm) -> Response {

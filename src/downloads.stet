@@ -7,7 +7,7 @@ import ./access
 import ./conflicts { ChoiceView }
 import ./judging { ChipTime, Punch, Readout }
 import ./runs { Download, Run }
-import ./state { Chip, database, Entry }
+import ./state { Chip, database, Entry, State }
 
 pub fn add_routes(edit router: http.Router<Text>) {
   router.with(http.Options { max_body: 262_144 }, group => group.write("POST /downloads", upload))
@@ -56,7 +56,7 @@ fn upload(caller: SignedIn<Text>, request: Request, sent: Upload) -> Response {
   })
 }
 
-data DownloadView {
+pub data DownloadView {
   download: Int,
   start: Moment?,
   finish: Moment?,
@@ -67,7 +67,7 @@ data DownloadView {
 
 DownloadView is Json { writes_null = true }
 
-data DownloadList {
+pub data DownloadList {
   chip: Chip,
   counted: Int? = none,
   downloads: List<DownloadView> = [],
@@ -82,14 +82,16 @@ fn view(number: Int, download: Download) -> DownloadView {
 }
 
 fn list(caller: SignedIn<Text>, request: Request, id: Str) -> DownloadList {
-  database.read(request, state => {
-    (entry, found) = access.record(state, access.viewer(state, caller.id), id)
-    run = found else return DownloadList { chip: entry.chip }
-    DownloadList {
-      chip: entry.chip,
-      counted: run.counted_index() + 1,
-      downloads: List.filled_by(run.downloads.size, at => view(at + 1, run.downloads[at])),
-      choices: run.choices.map(conflicts.view),
-    }
-  })
+  database.read(request, state => download_list(state, caller.id, id))
+}
+
+pub fn download_list(state: State, user_id: Str, id: Str) -> DownloadList {
+  (entry, found) = access.record(state, access.viewer(state, user_id), id)
+  run = found else return DownloadList { chip: entry.chip }
+  DownloadList {
+    chip: entry.chip,
+    counted: run.counted_index() + 1,
+    downloads: List.filled_by(run.downloads.size, at => view(at + 1, run.downloads[at])),
+    choices: run.choices.map(conflicts.view),
+  }
 }

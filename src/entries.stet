@@ -19,8 +19,8 @@ pub fn add_routes(edit router: http.Router<Text>) {
 const max_entries = 20_000
 
 data EntryForm is Json { name: Name, course: Text, chip: Chip }
-data EntryView is Json { id: Text, name: Text, course: Text, chip: Chip }
-data EntryList is Json { entries: List<EntryView> }
+pub data EntryView is Json { id: Text, name: Text, course: Text, chip: Chip }
+pub data EntryList is Json { entries: List<EntryView> }
 
 fn view(id: Str, entry: Entry) -> EntryView {
   EntryView { id, name: entry.name, course: entry.course, chip: entry.chip }
@@ -56,10 +56,12 @@ fn add(caller: SignedIn<Text>, request: Request, form: EntryForm) -> Response {
 }
 
 fn list(caller: SignedIn<Text>, request: Request) -> EntryList {
-  database.read(request, state => {
-    rows = state.entries.all().under(access.permit(state, caller.id, :see_records).event)
-    EntryList { entries: rows.map(row => view(row.key().1, row.value())) }
-  })
+  database.read(request, state => entry_list(state, caller.id))
+}
+
+pub fn entry_list(state: State, user_id: Str) -> EntryList {
+  rows = state.entries.all().under(access.permit(state, user_id, :see_records).event)
+  EntryList { entries: rows.map(row => view(row.key().1, row.value())) }
 }
 
 fn change(caller: SignedIn<Text>, request: Request, id: Str, form: EntryForm) -> Response {

@@ -6,7 +6,7 @@ import server/auth
 import server/http { Created, Reply, Request, Response, SignedIn, Staff }
 import server/verbs { Verbs }
 import ./access
-import ./state { database, Event, Name, Person, Role }
+import ./state { database, Event, Name, Person, Role, State }
 
 pub fn add_routes(edit router: http.Router<Text>) {
   router.write("POST /events", add_event)
@@ -18,7 +18,7 @@ pub fn add_routes(edit router: http.Router<Text>) {
 }
 
 data NewEvent is Json { name: Name }
-data EventView is Json { id: Text, name: Text }
+pub data EventView is Json { id: Text, name: Text }
 data EventList is Json { events: List<EventView> }
 
 fn add_event(admin: Staff<Text>, request: Request, new: NewEvent) -> Response {
@@ -88,12 +88,14 @@ fn dismiss(admin: Staff<Text>, request: Request, event: Str, id: Str) -> Respons
   })
 }
 
-data Me is Json { id: Text, role: Role, event: EventView }
+pub data Me is Json { id: Text, role: Role, event: EventView }
 
 fn show_me(caller: SignedIn<Text>, request: Request) -> Me {
-  database.read(request, state => {
-    viewer = access.viewer(state, caller.id)
-    event = state.events.get(viewer.event) else panic("events are never removed")
-    Me { id: viewer.id, role: viewer.role, event: EventView { id: viewer.event, name: event.name } }
-  })
+  database.read(request, state => me(state, caller.id))
+}
+
+pub fn me(state: State, user_id: Str) -> Me {
+  viewer = access.viewer(state, user_id)
+  event = state.events.get(viewer.event) else panic("events are never removed")
+  Me { id: viewer.id, role: viewer.role, event: EventView { id: viewer.event, name: event.name } }
 }

@@ -15,7 +15,7 @@ pub fn add_routes(edit router: http.Router<Text>) {
 
 data NewVoid is Json { control: Control, reason: Reason }
 
-data VoidView is Json {
+pub data VoidView is Json {
   control: Int,
   courses: List<Text>,
   reason: Text,
@@ -23,7 +23,7 @@ data VoidView is Json {
   ruled_at: Moment,
 }
 
-data VoidList is Json { voids: List<VoidView> }
+pub data VoidList is Json { voids: List<VoidView> }
 
 fn view(control: Int, ruling: Ruling, courses: List<Text>) -> VoidView {
   VoidView {
@@ -65,14 +65,16 @@ fn add(caller: SignedIn<Text>, request: Request, new: NewVoid) -> Response {
 }
 
 fn list(caller: SignedIn<Text>, request: Request) -> VoidList {
-  database.read(request, state => {
-    viewer = access.viewer(state, caller.id)
-    visitors = courses_by_control(state, viewer.event)
-    voids = state.voids.all().under(viewer.event).map(row => {
-      (_, control) = row.key()
-      view(control, row.value(), visitors.get(control) else [])
-    })
+  database.read(request, state => void_list(state, caller.id))
+}
 
-    VoidList { voids }
+pub fn void_list(state: State, user_id: Str) -> VoidList {
+  viewer = access.viewer(state, user_id)
+  visitors = courses_by_control(state, viewer.event)
+  voids = state.voids.all().under(viewer.event).map(row => {
+    (_, control) = row.key()
+    view(control, row.value(), visitors.get(control) else [])
   })
+
+  VoidList { voids }
 }
