@@ -24,15 +24,26 @@ fn list(caller: SignedIn<Text>, request: Request) -> ConflictList {
 
 pub fn conflict_list(state: State, user_id: Str) -> ConflictList {
   official = access.permit(state, user_id, :see_records)
-  var conflicts = List<Conflict>()
-  for row in state.runs.all().under(official.event) {
-    if not row.value().has_conflict() { continue }
-    (_, course, id) = row.key()
-    entry = state.entries.get(official.key(id)) else panic("every run has an entry")
-    conflicts.push(Conflict { entry: id, name: entry.name, course })
+  found = run_keys(state, official.event).map(key => conflict_at(state, key))
+  ConflictList { conflicts: found.filter_map(conflict => conflict) }
+}
+
+// src/privacy.stet needs these claims, to know that another event's runs can't change the list.
+pub fn run_keys(state: State, event: Str) -> List<(Text, Text, Text)> {
+  claim every key: (Text, Text, Text) {
+    result.has(key) == (key.0 == event and state.runs.row(key) is not none)
   }
 
-  ConflictList { conflicts }
+  claim result.strictly_sorted((key, later) => key < later)
+
+  state.runs.all().under(event).keys()
+}
+
+fn conflict_at(state: State, key: (Text, Text, Text)) -> Conflict? {
+  if state.runs.read(key, run => run.has_conflict()) != true { return none }
+  (event, course, id) = key
+  entry = state.entries.get((event, id)) else panic("every run has an entry")
+  Conflict { entry: id, name: entry.name, course }
 }
 
 data NewChoice is Json { download: Int, reason: Reason }

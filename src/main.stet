@@ -16,6 +16,7 @@ import ./downloads
 import ./results
 import ./voids
 import ./conflicts
+import ./privacy
 import ./state { admin_role, database }
 
 fn add_routes(edit router: http.Router<Text>) {

@@ -18,6 +18,41 @@ pub fn required_controls(state: State, event: Str, controls: [Control]) -> List<
   controls.filter(control => not state.voids.has((event, control)))
 }
 
+// All that the ranking learns of a run is its time, if it counts.
+fn timed(state: State, event: Str, course: Str, required: [Control], entry: Str) -> Competitor {
+  claim result.entry == entry
+  claim if state.runs.row((event, course, entry)) is some(run)
+      and counts(required, run.counted().readout) {
+    result.seconds is some(seconds) and took(run.counted().readout, seconds)
+  } else {
+    result.seconds is none
+  }
+
+  verdict = state.runs.read((event, course, entry), run => judge(required, run.counted().readout))
+  Competitor { entry, seconds: if verdict is some(:valid(seconds)) { seconds } else { none } }
+}
+
+fn competitors_on(state: State, event: Str, course: Str) -> List<Competitor> {
+  claim every entry: Text {
+    result.any(each => each.entry == entry) == is_entered(state, event, course, entry)
+  }
+
+  claim in_entry_order(result)
+  claim result.all_distinct(each => each.entry)
+
+  stored = state.courses.get((event, course)) else panic("callers have found the course")
+  required = required_controls(state, event, stored.controls)
+  keys = state.entries.all_with_key(it => it.course, (event, course)).keys()
+  competitors = keys.map(((_, entry)) => timed(state, event, course, required, entry))
+  prove every key in keys { key.0 == event }
+  prove every j in 0..keys.size {
+    every i in 0..j { keys[i] < keys[j] }
+  }
+
+  prove every key in keys { competitors.any(each => each.entry == key.1) }
+  competitors
+}
+
 // Places everyone who is entered on the course.
 pub fn standings(state: State, event: Str, course: Str) -> List<Placing> {
   // Everyone who is entered on the course is listed once, and nobody else is.
@@ -52,25 +87,11 @@ pub fn standings(state: State, event: Str, course: Str) -> List<Placing> {
     every i in 0..j { is_listed_above(result[i].competitor, result[j].competitor) }
   }
 
-  stored = state.courses.get((event, course)) else panic("callers have found the course")
-  required = required_controls(state, event, stored.controls)
-  keys = state.entries.all_with_key(it => it.course, (event, course)).keys()
-  competitors = keys.map(((_, entry)) => {
-    verdict = state.runs.read((event, course, entry), run => judge(required, run.counted().readout))
-    Competitor { entry, seconds: if verdict is some(:valid(seconds)) { seconds } else { none } }
-  })
-
+  competitors = competitors_on(state, event, course)
   placings = rank(competitors)
   spec listed = placings.map(placing => placing.competitor)
-  prove every key in keys { key.0 == event }
-  prove every j in 0..keys.size {
-    every i in 0..j { keys[i] < keys[j] }
-  }
 
-  prove in_entry_order(competitors)
-  prove competitors.all_distinct(competitor => competitor.entry)
   proof permutation_distinct(listed, competitors, competitor => competitor.entry)
-  prove every key in keys { competitors.any(competitor => competitor.entry == key.1) }
   prove every competitor in competitors { listed.has(competitor) }
 
   // Without these two steps, the first claim needs a long search.

@@ -1,0 +1,188 @@
+// Proves that no reply gives away what its reader may not know of a runner. Nothing calls this
+// code. There's a proof for each GET that reads the stored data for someone at an event, so add one
+// for each new route. src/secrets.tests tries the same on the whole server, and finds routes by
+// itself.
+import error
+import ./conflicts { run_keys }
+import ./courses
+import ./downloads
+import ./entries
+import ./events
+import ./judging { counts, took }
+import ./results
+import ./runs { Run }
+import ./standings { standings, without_voids }
+import ./state { State }
+import ./voids
+
+// The results show whether a run counts, its whole seconds if it does, and whether it awaits a
+// choice. Two runs that agree on those may differ in everything else.
+spec fn have_same_result(state: State, event: Str, course: Str, one: Run?, other: Run?) -> Bool {
+  run = one else return other is none
+  other_run = other else return false
+  stored = state.courses.row((event, course)) else return true
+  required = without_voids(state, event, stored.controls)
+  (readout, other_readout) = (run.counted().readout, other_run.counted().readout)
+  run.has_conflict() == other_run.has_conflict()
+    and counts(required, readout) == counts(required, other_readout)
+    and if counts(required, readout) {
+      any seconds: Int { took(readout, seconds) and took(other_readout, seconds) }
+    } else {
+      true
+    }
+}
+
+// Whether two states differ only in what this user may not know. This doesn't ask src/access.stet,
+// or a mistake there would change the rule along with the code.
+spec fn differ_only_in_secrets(one: State, other: State, user_id: Str) -> Bool {
+  if not identical(other, State { ..one, runs: other.runs }) { return false }
+  user = one.people.row(user_id) else return true
+  every course: Text, entry: Text {
+    if user.role is :runner and entry != user_id {
+      have_same_result(
+        one,
+        user.event,
+        course,
+        one.runs.row((user.event, course, entry)),
+        other.runs.row((user.event, course, entry)),
+      )
+    } else {
+      identical(
+        one.runs.row((user.event, course, entry)),
+        other.runs.row((user.event, course, entry)),
+      )
+    }
+  }
+}
+
+type Outcome<T> = replied(T) | refused(error.Error)
+
+fn outcome<T>(reply: fn() -> T fails error.Error) -> Outcome<T> {
+  :replied(reply() catch refusal { return :refused(refusal) })
+}
+
+// A refusal can give a secret away too, so those are compared as well.
+inline fn keeps_secrets<T>(
+  one: State,
+  other: State,
+  user_id: Str,
+  reply: fn(State) -> T fails error.Error,
+) -> ProofOnly<Bool> {
+  (first, second) = (outcome(() => reply(one)), outcome(() => reply(other)))
+  proof_only(not differ_only_in_secrets(one, other, user_id) or identical(first, second))
+}
+
+pub fn course_results_keeps_secrets(
+  one: State,
+  other: State,
+  user_id: Str,
+  course: Str,
+) -> ProofOnly<Bool> fails nothing {
+  claim result
+
+  proof secrets_change_no_standings(one, other, user_id)
+  keeps_secrets(one, other, user_id, state => results.course_results(state, user_id, course))
+}
+
+pub fn explained_keeps_secrets(
+  one: State,
+  other: State,
+  user_id: Str,
+  entry: Str,
+) -> ProofOnly<Bool> fails nothing {
+  claim result
+
+  proof secrets_change_no_standings(one, other, user_id)
+  keeps_secrets(one, other, user_id, state => results.explained(state, user_id, entry))
+}
+
+pub fn download_list_keeps_secrets(
+  one: State,
+  other: State,
+  user_id: Str,
+  entry: Str,
+) -> ProofOnly<Bool> fails nothing {
+  claim result
+
+  keeps_secrets(one, other, user_id, state => downloads.download_list(state, user_id, entry))
+}
+
+pub fn conflict_list_keeps_secrets(one: State, other: State, user_id: Str) -> ProofOnly<Bool>
+    fails nothing {
+  claim result
+
+  proof secrets_change_no_run_keys(one, other, user_id)
+  keeps_secrets(one, other, user_id, state => conflicts.conflict_list(state, user_id))
+}
+
+pub fn entry_list_keeps_secrets(one: State, other: State, user_id: Str) -> ProofOnly<Bool>
+    fails nothing {
+  claim result
+
+  keeps_secrets(one, other, user_id, state => entries.entry_list(state, user_id))
+}
+
+pub fn course_list_keeps_secrets(one: State, other: State, user_id: Str) -> ProofOnly<Bool>
+    fails nothing {
+  claim result
+
+  keeps_secrets(one, other, user_id, state => courses.course_list(state, user_id))
+}
+
+pub fn void_list_keeps_secrets(one: State, other: State, user_id: Str) -> ProofOnly<Bool>
+    fails nothing {
+  claim result
+
+  keeps_secrets(one, other, user_id, state => voids.void_list(state, user_id))
+}
+
+pub fn me_keeps_secrets(one: State, other: State, user_id: Str) -> ProofOnly<Bool> fails nothing {
+  claim result
+
+  keeps_secrets(one, other, user_id, state => events.me(state, user_id))
+}
+
+spec fn same_standings(one: State, other: State, event: Str, course: Str) -> Bool {
+  if standings(one, event, course) returns placings
+      and standings(other, event, course) returns other_placings {
+    identical(placings, other_placings)
+  }
+}
+
+proof fn secrets_change_no_standings(one: State, other: State, user_id: Str) {
+  claim if differ_only_in_secrets(one, other, user_id) and one.people.row(user_id) is some(user) {
+    every course: Text { same_standings(one, other, user.event, course) }
+  }
+
+  user = one.people.row(user_id) else return
+  if not differ_only_in_secrets(one, other, user_id) { return }
+  prove every course: Text { same_standings(one, other, user.event, course) } by {
+    same_results_rank_alike(one, other, user.event, course)
+  }
+}
+
+proof fn same_results_rank_alike(one: State, other: State, event: Str, course: Str) {
+  require identical(other, State { ..one, runs: other.runs })
+  require every entry: Text {
+    identical(one.runs.row((event, course, entry)), other.runs.row((event, course, entry)))
+      or have_same_result(
+        one,
+        event,
+        course,
+        one.runs.row((event, course, entry)),
+        other.runs.row((event, course, entry)),
+      )
+  }
+
+  claim same_standings(one, other, event, course)
+}
+
+proof fn secrets_change_no_run_keys(one: State, other: State, user_id: Str) {
+  claim if differ_only_in_secrets(one, other, user_id) and one.people.row(user_id) is some(user) {
+    identical(run_keys(one, user.event), run_keys(other, user.event))
+  }
+
+  user = one.people.row(user_id) else return
+  if not differ_only_in_secrets(one, other, user_id) { return }
+  same_members_sorted(run_keys(one, user.event), run_keys(other, user.event), (a, b) => a < b)
+}
