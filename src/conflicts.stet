@@ -4,6 +4,7 @@ import json { Json }
 import server/http { Created, Reply, Request, Response, SignedIn }
 import server/verbs { Verbs }
 import ./access
+import ./listing { run_keys }
 import ./rulings { Reason }
 import ./runs { Choice }
 import ./state { database, State }
@@ -26,17 +27,6 @@ pub fn conflict_list(state: State, user_id: Str) -> ConflictList {
   official = access.permit(state, user_id, :see_records)
   found = run_keys(state, official.event).map(key => conflict_at(state, key))
   ConflictList { conflicts: found.filter_map(conflict => conflict) }
-}
-
-// src/privacy.stet needs these claims, to know that another event's runs can't change the list.
-pub fn run_keys(state: State, event: Str) -> List<(Text, Text, Text)> {
-  claim every key: (Text, Text, Text) {
-    result.has(key) == (key.0 == event and state.runs.row(key) is not none)
-  }
-
-  claim result.strictly_sorted((key, later) => key < later)
-
-  state.runs.all().under(event).keys()
 }
 
 fn conflict_at(state: State, key: (Text, Text, Text)) -> Conflict? {

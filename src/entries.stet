@@ -6,6 +6,7 @@ import server/auth
 import server/http { Created, Reply, Request, Response, SignedIn }
 import server/verbs { Verbs }
 import ./access
+import ./listing { entry_rows }
 import ./state { Chip, database, Entry, Name, Person, State }
 
 pub fn add_routes(edit router: http.Router<Text>) {
@@ -60,8 +61,8 @@ fn list(caller: SignedIn<Text>, request: Request) -> EntryList {
 }
 
 pub fn entry_list(state: State, user_id: Str) -> EntryList {
-  rows = state.entries.all().under(access.permit(state, user_id, :see_records).event)
-  EntryList { entries: rows.map(row => view(row.key().1, row.value())) }
+  rows = entry_rows(state, access.permit(state, user_id, :see_records).event)
+  EntryList { entries: rows.map((((_, id), entry)) => view(id, entry)) }
 }
 
 fn change(caller: SignedIn<Text>, request: Request, id: Str, form: EntryForm) -> Response {

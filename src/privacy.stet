@@ -3,12 +3,13 @@
 // for each new route. src/secrets.tests tries the same on the whole server, and finds routes by
 // itself.
 import error
-import ./conflicts { run_keys }
+import ./conflicts
 import ./courses
 import ./downloads
 import ./entries
 import ./events
 import ./judging { counts, took }
+import ./listing { entry_keys_on, entry_rows, run_keys }
 import ./results
 import ./runs { Run }
 import ./standings { standings, without_voids }
@@ -32,27 +33,28 @@ spec fn have_same_result(state: State, event: Str, course: Str, one: Run?, other
     }
 }
 
-// Whether two states differ only in what this user may not know. This doesn't ask src/access.stet,
-// or a mistake there would change the rule along with the code.
+// Whether two states differ only in what this user may not know: the people, entries and runs of
+// other events, and for a runner, all that lies behind the other runners' results. This doesn't ask
+// src/access.stet, or a mistake there would change the rule along with the code.
 spec fn differ_only_in_secrets(one: State, other: State, user_id: Str) -> Bool {
-  if not identical(other, State { ..one, runs: other.runs }) { return false }
+  if not identical(one.people.row(user_id), other.people.row(user_id)) { return false }
   user = one.people.row(user_id) else return true
-  every course: Text, entry: Text {
+  have_same_set_up(one, other, user.event) and every course: Text, entry: Text {
+    (run, other_run) =
+      (one.runs.row((user.event, course, entry)), other.runs.row((user.event, course, entry)))
     if user.role is :runner and entry != user_id {
-      have_same_result(
-        one,
-        user.event,
-        course,
-        one.runs.row((user.event, course, entry)),
-        other.runs.row((user.event, course, entry)),
-      )
+      have_same_result(one, user.event, course, run, other_run)
     } else {
-      identical(
-        one.runs.row((user.event, course, entry)),
-        other.runs.row((user.event, course, entry)),
-      )
+      identical(run, other_run)
     }
   }
+}
+
+spec fn have_same_set_up(one: State, other: State, event: Str) -> Bool {
+  identical(other, State { ..one, people: other.people, entries: other.entries, runs: other.runs })
+    and every entry: Text {
+      identical(one.entries.row((event, entry)), other.entries.row((event, entry)))
+    }
 }
 
 type Outcome<T> = replied(T) | refused(error.Error)
@@ -119,6 +121,7 @@ pub fn entry_list_keeps_secrets(one: State, other: State, user_id: Str) -> Proof
     fails nothing {
   claim result
 
+  proof secrets_change_no_entries(one, other, user_id)
   keeps_secrets(one, other, user_id, state => entries.entry_list(state, user_id))
 }
 
@@ -142,6 +145,7 @@ pub fn me_keeps_secrets(one: State, other: State, user_id: Str) -> ProofOnly<Boo
   keeps_secrets(one, other, user_id, state => events.me(state, user_id))
 }
 
+// The rest are lemmas, for the replies that walk a table which differs between the two states.
 spec fn same_standings(one: State, other: State, event: Str, course: Str) -> Bool {
   if standings(one, event, course) returns placings
       and standings(other, event, course) returns other_placings {
@@ -162,7 +166,7 @@ proof fn secrets_change_no_standings(one: State, other: State, user_id: Str) {
 }
 
 proof fn same_results_rank_alike(one: State, other: State, event: Str, course: Str) {
-  require identical(other, State { ..one, runs: other.runs })
+  require have_same_set_up(one, other, event)
   require every entry: Text {
     identical(one.runs.row((event, course, entry)), other.runs.row((event, course, entry)))
       or have_same_result(
@@ -175,6 +179,12 @@ proof fn same_results_rank_alike(one: State, other: State, event: Str, course: S
   }
 
   claim same_standings(one, other, event, course)
+
+  same_members_sorted(
+    entry_keys_on(one, event, course),
+    entry_keys_on(other, event, course),
+    (a, b) => a < b,
+  )
 }
 
 proof fn secrets_change_no_run_keys(one: State, other: State, user_id: Str) {
@@ -185,4 +195,21 @@ proof fn secrets_change_no_run_keys(one: State, other: State, user_id: Str) {
   user = one.people.row(user_id) else return
   if not differ_only_in_secrets(one, other, user_id) { return }
   same_members_sorted(run_keys(one, user.event), run_keys(other, user.event), (a, b) => a < b)
+}
+
+proof fn secrets_change_no_entries(one: State, other: State, user_id: Str) {
+  claim if differ_only_in_secrets(one, other, user_id) and one.people.row(user_id) is some(user) {
+    if entry_rows(one, user.event) returns rows
+        and entry_rows(other, user.event) returns other_rows {
+      identical(rows, other_rows)
+    }
+  }
+
+  user = one.people.row(user_id) else return
+  if not differ_only_in_secrets(one, other, user_id) { return }
+  same_members_sorted(
+    entry_rows(one, user.event),
+    entry_rows(other, user.event),
+    (a, b) => a.0 < b.0,
+  )
 }

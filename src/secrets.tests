@@ -3,7 +3,7 @@
 import json
 import server/scenarios { anonymous, Reply, TestClient }
 import server/two_worlds
-import ./scenes { download_body, Meet, new_meet, Runner, with_server }
+import ./scenes { download_body, entry_body, Meet, new_meet, Runner, with_server }
 
 with scenarios
 
@@ -85,5 +85,19 @@ test "another event's people can't tell that Ann has run, or has a conflict" {
         scene.upload(download_body(1, [31, 32], 600))
       },
     )
+  })
+}
+
+test "another event's people can't tell that Ann is entered, or has a token" {
+  set_time_limit(5m)
+  two_worlds.run(with_server, worlds => {
+    (meet, other) = (new_meet(), new_meet("autumn"))
+    course = meet.add_course([31, 32])
+    cy = other.enter("Cy", other.add_course([31, 32]), 2)
+    _ = worlds.secretly(owner: meet.organizer, outsiders: [other.organizer, cy.client], () => {
+      entered = meet.organizer.post("/entries", entry_body("Ann", course, 1))
+      _ = meet.organizer.post("/entries/{entered.text_at("id")}/token", "")
+      entered
+    })
   })
 }

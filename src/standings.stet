@@ -1,6 +1,7 @@
 // Works out results from the stored courses, downloads and voids. No result is saved, so none can
 // be stale.
 import ./judging { appear_in_order, Control, counts, judge, took }
+import ./listing { entry_keys_on }
 import ./ranking { beats, Competitor, in_entry_order, is_listed_above, Placing, rank }
 import ./state { State }
 
@@ -42,7 +43,7 @@ fn competitors_on(state: State, event: Str, course: Str) -> List<Competitor> {
 
   stored = state.courses.get((event, course)) else panic("callers have found the course")
   required = required_controls(state, event, stored.controls)
-  keys = state.entries.all_with_key(it => it.course, (event, course)).keys()
+  keys = entry_keys_on(state, event, course)
   competitors = keys.map(((_, entry)) => timed(state, event, course, required, entry))
   prove every key in keys { key.0 == event }
   prove every j in 0..keys.size {
