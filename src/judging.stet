@@ -30,7 +30,7 @@ pub spec fn appear_in_order(wanted: [Control], punched: [Control]) -> Bool {
     or (punch == control and appear_in_order(wanted[..wanted.size - 1], earlier))
 }
 
-spec fn punched_between(punches: [Punch], start: Moment, finish: Moment) -> [Control] {
+pub spec fn punched_between(punches: [Punch], start: Moment, finish: Moment) -> [Control] {
   punches.filter(punch => start <= punch.time <= finish).map(punch => punch.control)
 }
 
@@ -104,7 +104,34 @@ pub proof fn each_visit_needs_a_punch(wanted: [Control], punched: [Control], con
   }
 }
 
-// One more punch, of any control and at any point, never spoils a run.
+// One more punch, of any control, at any time and anywhere on the chip, never spoils a run or
+// changes its time.
+pub proof fn an_extra_punch_keeps_the_verdict(
+  required: [Control],
+  readout: Readout,
+  longer: Readout,
+  at: Size,
+) {
+  require longer.start == readout.start, longer.finish == readout.finish
+  require at < longer.punches.size,
+    readout.punches == longer.punches[..at] + longer.punches[at + 1..]
+
+  claim if judge(required, readout) is :valid(seconds) {
+    judge(required, longer) == :valid(seconds)
+  }
+
+  start = readout.start else return
+  finish = readout.finish else return
+  earlier = punched_between(longer.punches[..at], start, finish)
+  later = punched_between(longer.punches[at + 1..], start, finish)
+  extra = longer.punches[at]
+  prove longer.punches == longer.punches[..at] + [extra] + longer.punches[at + 1..]
+  prove punched_between(readout.punches, start, finish) == earlier + later
+  prove punched_between(longer.punches, start, finish)
+    == earlier + punched_between([extra], start, finish) + later
+  an_extra_punch_is_harmless(required, earlier, extra.control, later)
+}
+
 pub proof fn an_extra_punch_is_harmless(
   wanted: [Control],
   earlier: [Control],

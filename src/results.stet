@@ -60,6 +60,18 @@ spec fn is_faster(one: Line, other: Line) -> Bool {
     and if other.seconds is some(other_time) { time < other_time } else { true }
 }
 
+// By the chips' own times, with nothing rounded.
+spec fn was_quicker(state: State, event: Str, course: Str, one: Str, other: Str) -> Bool {
+  micros_taken(state, event, course, one) is some(time)
+    and micros_taken(state, event, course, other) is some(other_time)
+    and time < other_time
+}
+
+spec fn micros_taken(state: State, event: Str, course: Str, entry: Str) -> Int? {
+  readout = (try state.runs.row((event, course, entry))).counted().readout
+  (try readout.finish).micros() - (try readout.start).micros()
+}
+
 fn line(state: State, event: Str, placing: Placing) -> Line {
   id = placing.competitor.entry
   entry = state.entries.get((event, id)) else panic("only entries are placed")
@@ -124,6 +136,17 @@ pub fn course_results(state: State, user_id: Str, course: Str) -> Results {
         is_faster(result.results[i], result.results[j])
           or (result.results[i].seconds == result.results[j].seconds
             and result.results[i].entry < result.results[j].entry)
+      }
+    }
+  }
+
+  // Nobody is placed ahead of a runner who was as fast or faster, even by a fraction of a second.
+  claim if succeeds and state.people.row(user_id) is some(user) {
+    every one in result.results {
+      every other in result.results {
+        if one.place is some(place) and other.place is some(other_place) and place < other_place {
+          was_quicker(state, user.event, course, one.entry, other.entry)
+        }
       }
     }
   }

@@ -1,6 +1,6 @@
 // Works out results from the stored courses, downloads and voids. No result is saved, so none can
 // be stale.
-import ./judging { appear_in_order, Control, counts, judge, took }
+import ./judging { appear_in_order, Control, counts, judge, punched_between, Readout, took }
 import ./listing { entry_keys_on }
 import ./ranking { beats, Competitor, in_entry_order, is_listed_above, Placing, rank }
 import ./state { State }
@@ -111,7 +111,35 @@ pub fn standings(state: State, event: Str, course: Str) -> List<Placing> {
   placings
 }
 
-// A run that counted still counts after any number of voids.
+// A run that counted still counts after any number of voids, and has the same time.
+pub proof fn voids_keep_the_verdict(
+  before: State,
+  after: State,
+  event: Str,
+  controls: [Control],
+  readout: Readout,
+) {
+  require every control in controls {
+    if before.voids.row((event, control)) is not none {
+      after.voids.row((event, control)) is not none
+    }
+  }
+
+  claim if judge(required_controls(before, event, controls), readout) is :valid(seconds) {
+    judge(required_controls(after, event, controls), readout) == :valid(seconds)
+  }
+
+  start = readout.start else return
+  finish = readout.finish else return
+  voids_spoil_no_run(
+    before,
+    after,
+    event,
+    controls,
+    punched_between(readout.punches, start, finish),
+  )
+}
+
 pub proof fn voids_spoil_no_run(
   before: State,
   after: State,
