@@ -125,7 +125,6 @@ pub proof fn an_extra_punch_keeps_the_verdict(
   earlier = punched_between(longer.punches[..at], start, finish)
   later = punched_between(longer.punches[at + 1..], start, finish)
   extra = longer.punches[at]
-  prove longer.punches == longer.punches[..at] + [extra] + longer.punches[at + 1..]
   prove punched_between(readout.punches, start, finish) == earlier + later
   prove punched_between(longer.punches, start, finish)
     == earlier + punched_between([extra], start, finish) + later

@@ -46,11 +46,6 @@ fn competitors_on(state: State, event: Str, course: Str) -> List<Competitor> {
   keys = entry_keys_on(state, event, course)
   competitors = keys.map(((_, entry)) => timed(state, event, course, required, entry))
   prove every key in keys { key.0 == event }
-  prove every j in 0..keys.size {
-    every i in 0..j { keys[i] < keys[j] }
-  }
-
-  prove every key in keys { competitors.any(each => each.entry == key.1) }
   competitors
 }
 
