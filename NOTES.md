@@ -12,13 +12,18 @@
 - **Can a runner be moved to another course, or given another chip, after their download?** Here
   not, since a move to a course without the faulty control would be a void without the jury. So a
   clerical slip that's only noticed after the download can't be put right.
+- **May other runners work out a reason from how the results change?** Here they can, in two ways.
+  If I become ranked as a control is voided, they can tell that I'd missed it, and if I don't, that
+  something else was wrong. They also see `has_conflict`, and so that the jury chose a download for
+  me. Hiding either would mean holding the results back until the jury has finished.
 
 ## Rules that must always hold
 1. My run counts exactly when I started, punched my course's required controls in order, and
    finished. Extra punches never cost me, and a control that's visited twice needs two punches.
 2. Nobody slower is placed ahead of me, and nobody whose run doesn't count is placed at all.
-3. Only my event's jury can void a control, and their reason stays on record. Nobody can get the
-   same effect by editing a course or an entry once it has been run.
+3. Only my event's jury can void a control or choose among my downloads. Their reason stays on
+   record, with who ruled and when. Nobody can get the same effect by editing a course or an entry
+   once it has been run.
 4. A void applies to everyone on my course alike, and never costs me a run that counted.
 5. My download is never altered or lost.
 6. I have one result, however often my chip is read.

@@ -70,26 +70,60 @@ of 1,000 punches and 100 choices. Control codes go up to 65,535, and chips to 4,
 
 ## What's proved
 
-These take the library's store on trust.
+The proofs take the library's store and its sign-in on trust, and say nothing of a request that
+panics.
 
-- A course's standings list each of its entries once. A runner has a place exactly when their
-  counted download has a start, a later finish, and the controls that aren't void in order between
-  them. Their place is one more than the number of runs that count and took fewer whole seconds.
-- A control that's visited twice needs two punches. Neither an extra punch nor a void spoils a run.
-- No route lets anyone but an event's jury void a control or choose a download, or anyone but the
-  admin appoint a juror. A void and its reason are never changed or removed.
-- No route alters or removes a download, stores one twice for a runner, or gives a runner a second
-  run. A further download doesn't change which one counts.
-- Once a runner has a download, no route changes their course, their chip or that course's controls.
+**Results** (src/results.stet), from the stored rows to the record that's sent:
+- Everyone at an event gets its courses' results, and nobody else does. They list each entry once,
+  under its name, and say truly whether it has a download or a conflict, and which controls are void.
+- A runner is ranked exactly when their counted download has a start, a later finish, and the
+  controls that aren't void in order between them. The counted download is the jury's latest
+  choice, or else the first.
+- Their seconds are from start to finish, rounded down, and their place is one more than the number
+  of ranked runners with fewer. So nobody is placed ahead of someone who was as fast or faster.
+- The fastest are listed first and the unranked last. Otherwise they're in the order of their
+  entries' ids, which the library issues in ascending order.
+- A runner and their event's officials get that runner's own result, and nobody else does. It has
+  the same status, place and seconds as the course's results. Its `reason` is the first thing that's
+  wrong with the run, and is `valid` exactly when they're ranked. The sentence in `explanation` is
+  only tested.
+- A control that's visited twice needs two punches. Neither an extra punch nor a void spoils a run
+  that counts, or changes its time.
 
-The rules about routes are also checked at run time, before each change is saved, except that a
+**Privacy** (src/privacy.stet), for today's GET routes other than the admin's, refusals included:
+- All that a runner can learn of another's run is whether it has been read, whether it counts, its
+  whole seconds if it does, and whether it awaits a choice. No reply depends on its punches, its
+  times, what's wrong with it, which download the jury chose, or why, in any other way.
+- No reply depends on another event's runs, entries or people.
+
+These are about one reply at a time, and not about how long it takes. Someone who watches the
+results as a control is voided can still see whom that helped (NOTES.md). A new route needs a proof
+of its own.
+
+**Uploads** (src/downloads.stet): a readout is stored for the runner who has the chip, under the
+number on the receipt, and changes nobody else's run. A repeat changes nothing. A well-formed upload
+by finish staff is turned down only for an unknown chip or a 21st different download.
+
+**Every route,** including any that's added later (src/state.stet):
+- Nobody but an event's jury voids a control or chooses a download, and each ruling has the id and
+  name of the juror who made it, and the time. It's never changed or removed, and nor is its reason.
+- Nobody but the admin appoints a juror.
+- No download is altered, removed or stored twice for a runner, and no runner gets a second run.
+  Only the jury's choice changes which download counts.
+- Once a runner has a download, their course, their chip and that course's controls don't change.
+
+The rules for every route are also checked at run time, before each change is saved, except that a
 download isn't stored twice, which is checked as the data is loaded.
 
 ## What's only tested
 
-- Signing in by token, keeping events apart, and hiding a runner's reason from other runners.
-- Reading a download from JSON, finding its runner by chip, and turning the standings and the
-  reasons into JSON. The results that are sent are compared with a plain model of the rules.
+- Signing in by token, and that each handler passes on its real caller and what they sent.
+- Reading and writing JSON. The results, reasons and conflicts that are sent are compared with a
+  plain model of two events (src/model.tests), after each upload, choice, void, edit and restart.
+- That a valid void, choice, course or entry is accepted and stored as it was sent, and what the
+  lists of those, and of downloads and conflicts, show.
+- That no reply to a write gives a runner's secrets away, and that events' courses and voids are
+  kept from each other's readers. src/secrets.tests and src/main.tests try every route for those.
 - Races, crashes and disk failures, in a simulation.
 - Size: test/largest.stet runs a course of 20,000 runners with 1,000 punches each. Its results take
   about a quarter of a second, and the server about 400 MB.
