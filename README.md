@@ -101,8 +101,9 @@ results as a control is voided can still see whom that helped (NOTES.md). A new 
 of its own.
 
 **Uploads** (src/downloads.stet): a readout is stored for the runner who has the chip, under the
-number on the receipt, and changes nobody else's run. A repeat changes nothing. A well-formed upload
-by finish staff is turned down only for an unknown chip or a 21st different download.
+number on the receipt, and changes nobody else's run. A repeat changes nothing. Once the request has
+been read and its caller let in, it's turned down only for an unknown chip or a 21st different
+download.
 
 **Every route,** including any that's added later (src/state.stet):
 - Nobody but an event's jury voids a control or chooses a download, and each ruling has the id and
@@ -117,7 +118,8 @@ download isn't stored twice, which is checked as the data is loaded.
 
 ## What's only tested
 
-- Signing in by token, and that each handler passes on its real caller and what they sent.
+- Signing in by token, that each official is let in to do their job, and that each handler passes on
+  its real caller and what they sent.
 - Reading and writing JSON. The results, reasons and conflicts that are sent are compared with a
   plain model of two events (src/model.tests), after each upload, choice, void, edit and restart.
 - That a valid void, choice, course or entry is accepted and stored as it was sent, and what the
