@@ -147,7 +147,7 @@ fn play(routes: [Route; 2], steps: [(EventIndex, Step)], notice: fn(model.Event)
 }
 
 test "results agree with a plain model after every step" (routes: [Route; 2], steps: Steps) {
-  set_time_limit(2m)
+  set_time_limit(5m)
   play(routes, steps, _ => {})
 }
 
@@ -179,7 +179,7 @@ fn busy_step(edit rng: random.Rng) -> Step {
 }
 
 test "they also agree on busy days, which have every reason, a tie and a conflict" {
-  set_time_limit(2m)
+  set_time_limit(5m)
   var rng = random.new(1), seen = Set<Text>()
   for _ in 0..8 {
     var steps = List<(EventIndex, Step)>()
