@@ -1,4 +1,5 @@
-// Takes the built server through the largest course that its limits allow, and then kills it.
+// Takes the built server through a course with as many runners and punches as its limits allow,
+// with a kill partway, and then through an event with as many voids.
 import exec
 import json { Json }
 import settings
@@ -13,7 +14,8 @@ const punch_count = 1_000
 data Made is Json { id: Text }
 data Issued is Json { token: Text }
 data Receipt is Json { download: Int }
-data Voided is Json { control: Int }
+data Voided is Json { control: Int, reason: Text }
+data Voids is Json { voids: List<Voided> }
 data Punch is Json { control: Int, time: Moment }
 data Download is Json { chip: Int, start: Moment, finish: Moment, punches: List<Punch> }
 data Line is Json { name: Text, place: Int?, seconds: Int? }
@@ -36,6 +38,10 @@ fn start() -> exec.Child {
 
 fn client(url: Url, token: Str) -> web.Client {
   web.Client { site: web.site(url), auth: web.bearer_from_secret(copy token, url) }
+}
+
+fn new_event(url: Url) -> Text {
+  client(url, admin_token).post_json<Made>("/events", json.object().put("name", "Cup").finish()).id
 }
 
 fn official(url: Url, event: Str, role: Str) -> web.Client {
@@ -75,13 +81,46 @@ fn check_results(reader: web.Client, course: Str, step: Int) {
   }
 }
 
+// Returns false if the server refuses the void.
+fn try_void(jury: web.Client, void: Voided) -> Bool {
+  request = web.Request { method: "POST", body: :json(json.encode(void)) }
+  :response(response) = jury.send("/voids", request) else panic("a void got no response")
+  if response.status is not (201 | 409) { panic("a void went wrong") }
+  response.status == 201
+}
+
+// Voids course after course with the longest reasons, until the server takes no more. All that it
+// has taken has to stay readable.
+fn check_most_voids(url: Url) {
+  event = new_event(url)
+  (organizer, jury) = (official(url, event, "organizer"), official(url, event, "jury"))
+  reason = "🧭".repeat(2_000)
+  var accepted = List<Voided>()
+  for first in 1..=65_535 by control_count {
+    controls = List.filled_by(min(control_count, 65_536 - first), i => first + i)
+    _ = organizer.post_json<Made>(
+      "/courses",
+      json.object().put("name", "Faulty").put("controls", controls).finish(),
+    )
+
+    voids = controls.map(control => Voided { control, reason })
+    is_taken = tasks.map_index(voids.size, max_tasks: 32, i => try_void(jury, voids[i]))
+    for i, void in voids {
+      if is_taken[i] { accepted.push(void) }
+    }
+
+    listed = jury.request("/voids", web.Request { max_body: 1 << 30 }).parse_json<Voids>()
+    if listed.voids != accepted { panic("a void isn't on record") }
+    if is_taken.has(false) { break }
+  }
+
+  if accepted.size < 1_000 { panic("a void was refused too soon") }
+}
+
 fn main() {
   url = settings.url("URL") else panic("URL isn't set")
   var server = start()
-  event = client(url, admin_token).post_json<Made>(
-    "/events",
-    json.object().put("name", "Cup").finish(),
-  ).id
+  event = new_event(url)
   organizer = official(url, event, "organizer")
   staff = official(url, event, "finish_staff")
   jury = official(url, event, "jury")
@@ -106,5 +145,6 @@ fn main() {
   _ = exec.stop(server, :kill, 0s)
   server = start()
   check_results(staff, course, step: 1)
+  check_most_voids(url)
   if exec.stop(server, :term, 10s) is not :exited(0) { panic("the server didn't stop cleanly") }
 }
