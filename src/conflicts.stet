@@ -7,14 +7,12 @@ import ./access
 import ./listing { run_keys }
 import ./rulings { Reason }
 import ./runs { Choice }
-import ./state { database, State }
+import ./state { database, max_choices, State }
 
 pub fn add_routes(edit router: http.Router<Text>) {
   router.read("GET /conflicts", list)
   router.write("POST /entries/:id/choices", choose)
 }
-
-const max_choices = 100
 
 pub data Conflict is Json { entry: Text, name: Text, course: Text }
 pub data ConflictList is Json { conflicts: List<Conflict> }

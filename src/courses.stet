@@ -5,7 +5,7 @@ import server/http { Created, Reply, Request, Response, SignedIn }
 import server/verbs { Verbs }
 import ./access
 import ./judging { Control }
-import ./state { Controls, Course, database, Name, State }
+import ./state { Controls, Course, database, max_courses, Name, State }
 
 pub fn add_routes(edit router: http.Router<Text>) {
   router.write("POST /courses", add)
@@ -13,8 +13,6 @@ pub fn add_routes(edit router: http.Router<Text>) {
   router.write("PUT /courses/:id", change)
   router.write("DELETE /courses/:id", remove)
 }
-
-const max_courses = 500
 
 data CourseForm is Json { name: Name, controls: Controls }
 pub data CourseView is Json { id: Text, name: Text, controls: List<Control> }

@@ -7,14 +7,12 @@ import ./access
 import ./conflicts { ChoiceView }
 import ./judging { ChipTime, Punch, Readout }
 import ./runs { Download, Run }
-import ./state { Chip, database, Entry, State }
+import ./state { Chip, database, Entry, max_downloads, State }
 
 pub fn add_routes(edit router: http.Router<Text>) {
   router.with(http.Options { max_body: 262_144 }, group => group.write("POST /downloads", upload))
   router.read("GET /entries/:id/downloads", list)
 }
-
-const max_downloads = 20
 
 type Punches = List<Punch> where it.size <= 1_000, "must have at most 1,000 punches"
 data Upload is Json { chip: Chip, start: ChipTime?, finish: ChipTime?, punches: Punches }

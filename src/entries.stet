@@ -7,7 +7,7 @@ import server/http { Created, Reply, Request, Response, SignedIn }
 import server/verbs { Verbs }
 import ./access
 import ./listing { entry_rows }
-import ./state { Chip, database, Entry, Name, Person, State }
+import ./state { Chip, database, Entry, max_entries, Name, Person, State }
 
 pub fn add_routes(edit router: http.Router<Text>) {
   router.write("POST /entries", add)
@@ -16,8 +16,6 @@ pub fn add_routes(edit router: http.Router<Text>) {
   router.write("DELETE /entries/:id", remove)
   router.write("POST /entries/:id/token", issue_token)
 }
-
-const max_entries = 20_000
 
 data EntryForm is Json { name: Name, course: Text, chip: Chip }
 pub data EntryView is Json { id: Text, name: Text, course: Text, chip: Chip }

@@ -11,6 +11,13 @@ import ./runs { Run }
 // The library's role for whoever holds ADMIN_TOKEN. Everyone else has 0.
 pub const admin_role = 1
 
+// Each list is sent whole, so it needs a limit that keeps it within what one request may use.
+pub const max_courses = 500     // for an event
+pub const max_entries = 20_000  // for an event
+pub const max_voids = 1_000     // for an event
+pub const max_downloads = 20    // for a run
+pub const max_choices = 100     // for a run
+
 pub type Name = Text
   where it.char_count() <= 200 and not unicode.trim(it).is_empty(),
     "must have 1 to 200 characters, and not be blank"
@@ -177,6 +184,24 @@ pub State is saved_state.Stored {
       chosen_by_jury,
     )
     proved require kept_chosen_by_jury
+
+    within_limits = courses.all_changes(before.courses, ((event, _), old_course, _) => {
+      old_course is not none or courses.count_under(event) <= max_courses
+    })
+      and entries.all_changes(before.entries, ((event, _), old_entry, _) => {
+        old_entry is not none or entries.count_under(event) <= max_entries
+      })
+      and voids.all_changes(before.voids, ((event, _), _, _) => {
+        voids.count_under(event) <= max_voids
+      })
+      and runs.all_changes(before.runs, (_, old_run, new_run) => {
+        run = new_run else return true
+        run.downloads.size <= max(old_run?.downloads.size else 0, max_downloads)
+          and run.choices.size <= max(old_run?.choices.size else 0, max_choices)
+      })
+
+    kept_limits = tx.keeps_rule("no list of an event's grows past its limit", within_limits)
+    proved require kept_limits
   }
 }
 

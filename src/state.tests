@@ -141,3 +141,35 @@ test "only the jury voids a control, and nobody rewrites a void" {
     reason: "Oh.",
   })).is_empty()
 }
+
+// Has the person with this id add one more to a list, which then has `size`.
+fn grow(edit state: State, list: Str, size: Int, id: Str) {
+  match list {
+    "courses" => state.courses.put(("cup", "{size}"), Course { name: "More", controls: [31] })
+    "entries" =>
+      state.entries.put(("cup", "{size}"), Entry { name: "Cy", course: "long", chip: size })
+    "voids" => state.voids.put(("cup", 100 + size), ruling(id))
+    "choices" => choose_for_ann(edit state, [ruling(id)])
+    else => _ = state.runs.update(ann_run, run => {
+      more = download(size)
+      if run.find(more.readout) is none { run.add(more) }
+    })
+  }
+}
+
+test "each list can reach its limit, and nobody takes it further" {
+  (list, at_first, limit, role) = each(
+    ("courses", 2, 500, "organizer"),
+    ("entries", 2, 20_000, "organizer"),
+    ("voids", 1, 1_000, "jury"),
+    ("downloads", 1, 20, "finish_staff"),
+    ("choices", 0, 100, "jury"),
+  )
+
+  var before = event_under_way()
+  for size in at_first + 1..limit { grow(edit before, list, size, role) }
+  expect who_may_from(before, (state, id) => grow(edit state, list, limit, id)) == [role]
+
+  grow(edit before, list, limit, role)
+  expect who_may_from(before, (state, id) => grow(edit state, list, limit + 1, id)).is_empty()
+}
