@@ -28,6 +28,7 @@
 5. My download is never altered or lost.
 6. I have one result, however often my chip is read.
 7. Other runners can't see why my run didn't count, and other events' people see nothing of mine.
+8. Nobody can make my event's records too long to read: each of its lists has a limit.
 
 ## Other rules
 - The order of punches is the order in which the chip recorded them, even if their times disagree.

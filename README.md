@@ -65,8 +65,9 @@ A token is shown once, when it's issued. *Officials* are organizers, finish staf
 
 A refusal looks like `{"error":"unknown_chip","message":"Nobody is entered with this chip."}`.
 
-An event can have 500 courses of 200 controls, and 20,000 entries, each with 20 different downloads
-of 1,000 punches and 100 choices. Control codes go up to 65,535, and chips to 4,294,967,295.
+An event can have 500 courses of 200 controls, 1,000 voids, and 20,000 entries, each with 20
+different downloads of 1,000 punches and 100 choices. Control codes go up to 65,535, and chips to
+4,294,967,295.
 
 ## What's proved
 
@@ -112,6 +113,7 @@ download.
 - No download is altered, removed or stored twice for a runner, and no runner gets a second run.
   Only the jury's choice changes which download counts.
 - Once a runner has a download, their course, their chip and that course's controls don't change.
+- No course, entry, void, download or choice is added past the limit on how many there can be.
 
 The rules for every route are also checked at run time, before each change is saved, except that a
 download isn't stored twice, which is checked as the data is loaded.

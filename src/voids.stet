@@ -6,7 +6,7 @@ import server/verbs { Verbs }
 import ./access
 import ./judging { Control }
 import ./rulings { Reason, Ruling }
-import ./state { database, State }
+import ./state { database, max_voids, State }
 
 pub fn add_routes(edit router: http.Router<Text>) {
   router.write("POST /voids", add)
@@ -58,6 +58,10 @@ fn add(caller: SignedIn<Text>, request: Request, new: NewVoid) -> Response {
     visitors = courses_by_control(state, juror.event)
     affected = visitors.get(new.control)
       else fail error.conflict("No course visits this control.", code: "unknown_control")
+    if state.voids.count_under(juror.event) >= max_voids {
+      fail error.conflict("An event can have {max_voids} voids.", code: "too_many_voids")
+    }
+
     ruling = juror.ruling(new.reason, tx.now)
     state.voids.insert(key, ruling)
     Created(view(new.control, ruling, affected)).respond()
