@@ -98,8 +98,9 @@ panics.
 - No reply depends on another event's runs, entries or people.
 
 These are about one reply at a time, and not about how long it takes. Someone who watches the
-results as a control is voided can still see whom that helped (NOTES.md). A new route needs a proof
-of its own.
+results as a control is voided can still see whom that helped (NOTES.md). `stet prove` refuses a new
+route that reads until it's listed in src/privacy.stet. It doesn't check that the route was given a
+proof, or that its handler calls the proved function.
 
 **Uploads** (src/downloads.stet): a readout is stored for the runner who has the chip, under the
 number on the receipt, and changes nobody else's run. A repeat changes nothing. Once the request has

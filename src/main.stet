@@ -20,6 +20,11 @@ import ./privacy
 import ./state { admin_role, database }
 
 fn add_routes(edit router: http.Router<Text>) {
+  // A route that reads is the admin's, or is listed beside the proof that it keeps secrets.
+  claim before http.Router.adds(_, route, _) {
+    route.writes or route.entry is :staff or privacy.covers(route.text)
+  }
+
   events.add_routes(edit router)
   courses.add_routes(edit router)
   entries.add_routes(edit router)

@@ -1,7 +1,6 @@
 // Proves that no reply gives away what its reader may not know of a runner. Nothing calls this
-// code. There's a proof for each GET that reads the stored data for someone at an event, so add one
-// for each new route. src/secrets.tests tries the same on the whole server, and finds routes by
-// itself.
+// code. There's a proof for each GET that reads the stored data for someone at an event.
+// src/secrets.tests tries the same on the whole server, and finds routes by itself.
 import error
 import ./conflicts
 import ./courses
@@ -15,6 +14,21 @@ import ./runs { Run }
 import ./standings { standings, without_voids }
 import ./state { State }
 import ./voids
+
+// `add_routes` in src/main.stet claims that there's no other route that reads, but the admin's.
+// List a new one only once it has a proof.
+pub spec fn covers(route: Str) -> Bool {
+  route == "GET /courses/:id/results"  // course_results_keeps_secrets
+    or route == "GET /entries/:id/result"     // explained_keeps_secrets
+    or route == "GET /me/result"              // explained_keeps_secrets
+    or route == "GET /entries/:id/downloads"  // download_list_keeps_secrets
+    or route == "GET /conflicts"              // conflict_list_keeps_secrets
+    or route == "GET /entries"                // entry_list_keeps_secrets
+    or route == "GET /courses"                // course_list_keeps_secrets
+    or route == "GET /voids"                  // void_list_keeps_secrets
+    or route == "GET /me"                     // me_keeps_secrets
+    or route == "GET /healthz"                // It reads no data.
+}
 
 // The results show whether a run counts, its whole seconds if it does, and whether it awaits a
 // choice. Two runs that agree on those may differ in everything else.
