@@ -72,6 +72,43 @@ test "another runner can't tell whether Ann's run counts only because of a void"
   })
 }
 
+test "another runner learns nothing of Ann's times but her whole seconds" {
+  set_time_limit(5m)
+  two_worlds.run(with_server, worlds => {
+    scene = set_up()
+    run = download_body(1, [31, 32], 600)
+
+    // She starts an hour earlier, is slower to each control, and takes half a second more.
+    other_run = run
+      .replace("T08:00:01", "T08:04:00")
+      .replace("T08:00:02", "T08:09:00")
+      .replace("T08:10:00.000", "T08:10:00.500")
+      .replace("T08:", "T07:")
+    expect other_run.contains("T07:04:00") and other_run.contains("T07:10:00.500")
+    _ = worlds.secretly_either(
+      owner: scene.ann.client,
+      outsiders: scene.outsiders,
+      () => scene.upload(run),
+      () => scene.upload(other_run),
+    )
+  })
+}
+
+test "another runner can't tell how many different downloads Ann has" {
+  set_time_limit(5m)
+  two_worlds.run(with_server, worlds => {
+    scene = set_up()
+    _ = scene.upload(download_body(1, [31, 32], 600))
+    _ = scene.upload(no_finish)
+    _ = worlds.secretly_either(
+      owner: scene.ann.client,
+      outsiders: scene.outsiders,
+      () => scene.upload(no_finish),
+      () => scene.upload(no_start),
+    )
+  })
+}
+
 test "another event's people can't tell that Ann has run, or has a conflict" {
   set_time_limit(5m)
   two_worlds.run(with_server, worlds => {
