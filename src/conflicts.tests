@@ -1,4 +1,4 @@
-import server/scenarios
+import server/scenarios { wait }
 import ./scenes { admin, new_meet, with_server }
 
 with scenarios
@@ -59,5 +59,33 @@ test "only the event's jury chooses, and only a download that exists" {
     }
 
     expect ann.client.get("/me/result").int_at("seconds") == 600
+  })
+}
+
+test "a conflict names its runner and course, and a choice its juror and time" {
+  with_server(() => {
+    meet = new_meet()
+    course = meet.add_course([31])
+    ann = meet.enter("Ann", course, 1)
+    for seconds in [600, 500] { _ = meet.upload(1, [31], seconds) }
+    expect meet.jury.get("/conflicts").json_at("conflicts.0")
+      == json.object().put("entry", ann.id).put("name", "Ann").put("course", course).finish()
+
+    _ = meet.jury.post("/entries/{ann.id}/choices", choice(2))
+    wait(1h)
+    record = ann.client.get("/entries/{ann.id}/downloads")
+    expect record.int_at("choices.0.download") == 2
+    expect record.text_at("choices.0.ruled_by") == "spring jury"
+    expect record.is_time_near("choices.0.ruled_at", -1h)
+  })
+}
+
+test "the jury can choose 100 times for a runner" {
+  with_server(() => {
+    meet = new_meet()
+    path = "/entries/{meet.enter("Ann", meet.add_course([31]), 1).id}/choices"
+    _ = meet.upload(1, [31], 600)
+    for _ in 0..100 { expect meet.jury.post(path, choice(1)).status() == 201 }
+    expect meet.jury.post(path, choice(1)).text_at("error") == "too_many_choices"
   })
 }

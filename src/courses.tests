@@ -42,3 +42,13 @@ test "a course has 1 to 200 controls, with codes from 1 to 65,535" {
       == 201
   })
 }
+
+test "an event can have 500 courses" {
+  with_server(() => {
+    (meet, other) = (new_meet(), new_meet("autumn"))
+    body = course_body("Long", [31])
+    for _ in 0..500 { expect meet.organizer.post("/courses", body).status() == 201 }
+    expect meet.organizer.post("/courses", body).text_at("error") == "too_many_courses"
+    expect other.organizer.post("/courses", body).status() == 201
+  })
+}

@@ -1,4 +1,4 @@
-import server/scenarios
+import server/scenarios { wait }
 import ./scenes { course_body, download_body, entry_body, new_meet, with_server }
 
 with scenarios
@@ -93,5 +93,25 @@ test "a chip has at most 20 downloads of 1,000 punches, and can still repeat one
     for seconds in 1..20 { expect meet.upload(1, [], seconds).status() == 201 }
     expect meet.upload(1, [], 20).text_at("error") == "too_many_downloads"
     expect meet.upload(1, [], 19).status() == 200
+  })
+}
+
+test "each download is listed under the number on its receipt, with when it came" {
+  with_server(() => {
+    meet = new_meet()
+    ann = meet.enter("Ann", meet.add_course([31]), 7)
+    for control in [31, 32] {
+      receipt = meet.upload(7, [control], 600)
+      expect receipt.text_at("name") == "Ann" and receipt.int_at("download") == control - 30
+      wait(1h)
+    }
+
+    stored = ann.client.get("/entries/{ann.id}/downloads")
+    expect stored.int_at("chip") == 7
+    for i, control in [31, 32] {
+      expect stored.int_at("downloads.{i}.download") == i + 1
+      expect stored.int_at("downloads.{i}.punches.0.control") == control
+      expect stored.is_time_near("downloads.{i}.uploaded_at", 1h * (i - 2))
+    }
   })
 }

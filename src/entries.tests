@@ -19,6 +19,13 @@ test "an entry needs one of the event's courses, and a chip of its own" {
 
     expect meet.staff.get("/entries").int_at("entries.size") == 2
     expect meet.jury.get("/entries").contains("Anne")
+    expect meet.jury.get("/entries").json_at("entries.1")
+      == json.object()
+        .put("id", bo.id)
+        .put("name", "Bo")
+        .put("course", course)
+        .put("chip", 2)
+        .finish()
     expect meet.organizer.delete("/courses/{course}").text_at("error") == "course_has_entries"
   })
 }

@@ -18,6 +18,7 @@ test "each course ranks its own valid runs by time" {
     _ = meet.upload(7, [31], 50)
     expect meet.results(long) == "1 Flo, 2 Cy, 2 Di, 4 Bo, not_ranked Ann, no_download Ed"
     expect meet.results(short) == "1 Gus"
+    expect meet.jury.get("/courses/{short}/results").text_at("name") == "Short"
     expect meet.jury.get("/courses/{long}/results").int_at("results.0.seconds") == 599
   })
 }

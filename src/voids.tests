@@ -1,4 +1,4 @@
-import server/scenarios { anonymous }
+import server/scenarios { anonymous, wait }
 import ./scenes { admin, new_meet, with_server }
 
 with scenarios
@@ -77,8 +77,10 @@ test "a void needs a reason, which outlasts a second void and the juror's dismis
     juror = meet.jury.get("/me").text_at("id")
     expect admin().delete("/events/{meet.id}/officials/{juror}").status() == 204
 
+    wait(1h)
     voids = ann.client.get("/voids")
     expect voids.text_at("voids.0.reason") == "Its battery was flat."
     expect voids.text_at("voids.0.ruled_by") == "spring jury"
+    expect voids.is_time_near("voids.0.ruled_at", -1h)
   })
 }
