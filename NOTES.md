@@ -1,6 +1,22 @@
 # Notes
 
 ## Open questions
+- **May an organizer drop a control while the runners are out?** Here they can, until the course's
+  first download, since the server doesn't know when anyone starts. That works as a void with no
+  jury and no reason. They can also move those who haven't finished to a new course. The alternative
+  is to lock courses and entries at a start time, or by a step that only the jury can undo.
+- **May an organizer rename a runner after their download?** Here they can, to mend a spelling, and
+  the old name isn't kept. So swapping two names gives one runner the other's place in the results.
+  The alternative is to leave that to the jury, with a reason.
+- **Does a choice settle a download that the juror hasn't seen?** Here it settles all that have
+  arrived. So one that comes while the juror is deciding leaves `GET /conflicts` unseen, and only the
+  reply's `out_of` shows it. The alternative is for the juror to send how many they saw, and be
+  refused if there are more.
+- **Should a dismissed organizer's runner tokens end too?** Here they don't, or every runner would
+  be locked out. But an organizer who kept them can still read those runners' downloads and reasons,
+  until someone issues new ones.
+- **Are 1,000 punches enough?** The spec allows any number of extra ones. Here a download with more
+  is refused whole, as is one with a punch that has no time, or a code outside 1 to 65,535.
 - **Does a punch count if it's timed before the start or after the finish?** Here it doesn't, or a
   runner could stop the clock and then go back for a control. The price is that a control whose
   clock is far out fails everyone who visits it, until the jury voids it.
@@ -22,8 +38,8 @@
    finished. Extra punches never cost me, and a control that's visited twice needs two punches.
 2. Nobody slower is placed ahead of me, and nobody whose run doesn't count is placed at all.
 3. Only my event's jury can void a control or choose among my downloads. Their reason stays on
-   record, with who ruled and when. Nobody can get the same effect by editing a course or an entry
-   once it has been run.
+   record, with who ruled and when. Once my chip has been read, nobody can get the same effect by
+   changing my course, its controls or my chip.
 4. A void applies to everyone on my course alike, and never costs me a run that counted.
 5. My download is never altered or lost.
 6. I have one result, however often my chip is read.

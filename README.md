@@ -130,5 +130,8 @@ download isn't stored twice, which is checked as the data is loaded.
 - That no reply to a write gives a runner's secrets away, and that events' courses and voids are
   kept from each other's readers. src/secrets.tests and src/main.tests try every route for those.
 - Races, crashes and disk failures, in a simulation.
-- Size: test/largest.stet runs a course of 20,000 runners with 1,000 punches each. Its results take
-  about a quarter of a second, and the server about 400 MB.
+- Size: test/largest.stet runs a course of 20,000 runners with one download of 1,000 punches each,
+  and reads back 1,000 voids with the longest reasons. That course's results take about a quarter of
+  a second, and the server about 400 MB. One runner's result takes as long, since it ranks the whole
+  course, so if hundreds of them ask at once, some get 503 or 504. Twenty such downloads each would
+  take about 8 GB, which isn't tested. All events share the server's memory.
