@@ -5,6 +5,7 @@ import server/http { Created, Reply, Request, Response, SignedIn }
 import server/verbs { Verbs }
 import ./access
 import ./judging { Control }
+import ./locks { LockView }
 import ./state { Controls, Course, database, max_courses, Name, State }
 
 pub fn add_routes(edit router: http.Router<Text>) {
@@ -16,7 +17,8 @@ pub fn add_routes(edit router: http.Router<Text>) {
 
 data CourseForm is Json { name: Name, controls: Controls }
 pub data CourseView is Json { id: Text, name: Text, controls: List<Control> }
-pub data CourseList is Json { courses: List<CourseView> }
+pub data CourseList { courses: List<CourseView>, lock: LockView? }
+CourseList is Json { writes_null = true }
 
 fn view(id: Str, course: Course) -> CourseView {
   CourseView { id, name: course.name, controls: course.controls }
@@ -40,8 +42,11 @@ fn list(caller: SignedIn<Text>, request: Request) -> CourseList {
 }
 
 pub fn course_list(state: State, user_id: Str) -> CourseList {
-  rows = state.courses.all().under(access.viewer(state, user_id).event)
-  CourseList { courses: rows.map(row => view(row.key().1, row.value())) }
+  event = access.viewer(state, user_id).event
+  CourseList {
+    courses: state.courses.all().under(event).map(row => view(row.key().1, row.value())),
+    lock: state.locks.get(event).map(locks.view),
+  }
 }
 
 fn change(caller: SignedIn<Text>, request: Request, id: Str, form: CourseForm) -> Response {

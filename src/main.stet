@@ -11,6 +11,7 @@ import server/saved_state
 import ./access
 import ./events
 import ./courses
+import ./locks
 import ./entries
 import ./downloads
 import ./results
@@ -27,6 +28,7 @@ fn add_routes(edit router: http.Router<Text>) {
 
   events.add_routes(edit router)
   courses.add_routes(edit router)
+  locks.add_routes(edit router)
   entries.add_routes(edit router)
   downloads.add_routes(edit router)
   results.add_routes(edit router)

@@ -87,8 +87,9 @@ fn set_up_event(name: Str) -> Customer {
     staff_only: ["/events/*"],
     refused: [
       (meet.organizer, "POST /voids"),
+      (meet.organizer, "POST /lock"),
       (meet.staff, "POST PUT DELETE /* except /downloads"),
-      (meet.jury, "POST PUT DELETE /* except /voids /entries/:id/choices"),
+      (meet.jury, "POST PUT DELETE /* except /lock /voids /entries/:id/choices"),
       (runner.client, "POST PUT DELETE /*"),
     ],
     leavers: [(with_token("{name} spare", spare.text_at("token")), dismissal)],

@@ -7,3 +7,6 @@ pub type Reason = Text
 
 // The juror's name is copied, since they may be dismissed later.
 pub data Ruling { reason: Reason, juror_id: Text, juror_name: Text, at: Moment }
+
+// Who locked an event's courses, and when. That needs no reason.
+pub data Lock { juror_id: Text, juror_name: Text, at: Moment }

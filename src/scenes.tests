@@ -93,3 +93,16 @@ pub fn Meet.results(self, course: Str) -> Text {
 
   lines.join(", ")
 }
+
+// An event whose juror is Jo. Ann, Bob and Cy have chips 1 to 3, and are entered on `long`, whose
+// controls are 31, 32 and 33.
+pub data Race { meet: Meet, long: Text, ann: Runner, bob: Runner, cy: Runner }
+
+pub fn new_race() -> Race {
+  var meet = new_meet()
+  meet.jury = official(meet.id, "Jo", "jury")
+  long = meet.add_course([31, 32, 33])
+  (ann, bob, cy) =
+    (meet.enter("Ann", long, 1), meet.enter("Bob", long, 2), meet.enter("Cy", long, 3))
+  Race { meet, long, ann, bob, cy }
+}

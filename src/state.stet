@@ -5,7 +5,7 @@ import unicode
 import server/saved_state { Tx }
 import server/store
 import ./judging { Control }
-import ./rulings { Ruling }
+import ./rulings { Lock, Ruling }
 import ./runs { Run }
 
 // The library's role for whoever holds ADMIN_TOKEN. Everyone else has 0.
@@ -61,6 +61,7 @@ pub type State {
   pub entries: store.Table<(Text, Text), Entry, store.InMemory, EntryIndexes> = store.Table(),
   pub runs: store.Table<(Text, Text, Text), Run> = store.Table(),  // by event, course and entry
   pub voids: store.Table<(Text, Int), Ruling> = store.Table(),     // by event and control
+  pub locks: store.Table<Text, Lock> = store.Table(),              // by event
 }
 
 pub State is store.Tables
@@ -79,7 +80,7 @@ pub State is saved_state.Stored {
   // This runs after every change, whichever route made it. If a rule is broken, nothing is saved.
   fn rules(before: State, after: State, edit tx: Tx) {
     // A new table won't compile until it's listed here.
-    State { events, people, courses, entries, runs, voids } = after
+    State { events, people, courses, entries, runs, voids, locks } = after
 
     by_admin = tx.role == admin_role
       or (events.all_changes(before.events, (_, _, _) => false)
@@ -171,6 +172,19 @@ pub State is saved_state.Stored {
     kept_voids = tx.keeps_rule("a void is final", voids.all_old_rows(before.voids, _ => false))
     proved require kept_voids
 
+    locked_by_jury = locks.all_changes(before.locks, (event, _, new) => {
+      new is some(lock) and before.may_sign(tx, event, lock.juror_id, lock.juror_name, lock.at)
+    })
+
+    kept_locked_by_jury = tx.keeps_rule(
+      "only an event's jurors lock its courses, each in their own name",
+      locked_by_jury,
+    )
+    proved require kept_locked_by_jury
+
+    kept_locks = tx.keeps_rule("a lock is final", locks.all_old_rows(before.locks, _ => false))
+    proved require kept_locks
+
     // The choices that a run already had are left to the rule that none is altered or removed.
     chosen_by_jury = runs.all_changes(before.runs, ((event, _, _), old_run, new_run) => {
       run = new_run else return true
@@ -210,12 +224,16 @@ fn State.has_role(self, id: Str, role: Role, event: Str) -> Bool {
   @people.get(id) is some(person) and person.role == role and person.event == event
 }
 
-// Whether the change is made by one of the event's jurors, and the ruling says truly who and when.
 fn State.may_record(self, tx: Tx, event: Str, ruling: Ruling) -> Bool {
+  @may_sign(tx, event, ruling.juror_id, ruling.juror_name, ruling.at)
+}
+
+// Whether the change is made by one of the event's jurors, and these say truly who and when.
+fn State.may_sign(self, tx: Tx, event: Str, juror_id: Str, juror_name: Str, at: Moment) -> Bool {
   @has_role(tx.user_id, :jury, event)
-    and ruling.juror_id == tx.user_id
-    and @people.get(tx.user_id)?.name == ruling.juror_name
-    and ruling.at == tx.now
+    and juror_id == tx.user_id
+    and @people.get(tx.user_id)?.name == juror_name
+    and at == tx.now
 }
 
 // Organizers look after the tokens of their own event's runners, and no others.

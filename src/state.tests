@@ -18,6 +18,8 @@ fn ruling(juror_id: Str) -> Ruling {
   Ruling { reason: "It was flat.", juror_id, juror_name: juror_id, at: Moment.epoch() }
 }
 
+fn lock(juror_id: Str) -> Lock { Lock { juror_id, juror_name: juror_id, at: Moment.epoch() } }
+
 // Chooses Ann's first download once for each ruling.
 fn choose_for_ann(edit state: State, rulings: [Ruling]) {
   _ = state.runs.update(ann_run, run => {
@@ -140,6 +142,23 @@ test "only the jury voids a control, and nobody rewrites a void" {
     ..ruling(id),
     reason: "Oh.",
   })).is_empty()
+}
+
+test "only the jury locks the courses, truthfully, and nobody rewrites or removes a lock" {
+  expect who_may((state, id) => state.locks.put("cup", lock(id))) == ["jury"]
+
+  forged = each(
+    Lock { ..lock("jury"), juror_id: "someone else" },
+    Lock { ..lock("jury"), juror_name: "someone else" },
+    Lock { ..lock("jury"), at: Moment.epoch() - 1s },
+  )
+
+  expect who_may((state, _) => state.locks.put("cup", forged)).is_empty()
+
+  var locked = event_under_way()
+  locked.locks.put("cup", lock("a colleague"))
+  expect who_may_from(locked, (state, id) => state.locks.put("cup", lock(id))).is_empty()
+  expect who_may_from(locked, (state, _) => state.locks.remove("cup")).is_empty()
 }
 
 // Has the person with this id add one more to a list, which then has `size`.
