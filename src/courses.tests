@@ -50,5 +50,8 @@ test "an event can have 500 courses" {
     for _ in 0..500 { expect meet.organizer.post("/courses", body).status() == 201 }
     expect meet.organizer.post("/courses", body).text_at("error") == "too_many_courses"
     expect other.organizer.post("/courses", body).status() == 201
+
+    _ = meet.jury.post("/lock", "")
+    expect meet.organizer.post("/courses", body).text_at("error") == "courses_locked"
   })
 }

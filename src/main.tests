@@ -35,6 +35,25 @@ test "a course that's edited as its first download arrives changes before it, or
   })
 }
 
+test "a course that's edited as the jury locks it changes before the lock, or not at all" {
+  with_server(() => {
+    meet = new_meet()
+    course = meet.add_course([31, 32])
+    replies = simulate(only: [], () => tasks.map_index(2, i => {
+      if i == 0 {
+        return meet.organizer.put("/courses/{course}", course_body("Long", [31]))
+      }
+
+      expect meet.jury.post("/lock", "").status() == 201
+      meet.jury.get("/courses")
+    }))
+
+    expect meet.jury.get("/courses").body == replies[1].body
+    outcome = "{replies[0].status()} {replies[1].json_at("courses.0.controls")}"
+    expect outcome == "200 [31]" or outcome == "409 [31,32]"
+  })
+}
+
 test "whatever fails, what was acknowledged is kept, and a retry doesn't save it twice" {
   set_time_limit(5m)
   with_server(() => {

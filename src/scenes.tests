@@ -16,6 +16,9 @@ pub fn with_token(name: Str, token: Str) -> TestClient {
 
 pub fn admin() -> TestClient { with_token("admin", admin_token) }
 
+// A refusal's status and code, as in "409 already_run".
+pub fn refusal(reply: Reply) -> Text { "{reply.status()} {reply.text_at("error")}" }
+
 pub fn appoint(event: Str, name: Str, role: Str) -> Reply {
   admin()
     .post("/events/{event}/officials", json.object().put("name", name).put("role", role).finish())
