@@ -161,6 +161,15 @@ pub State is saved_state.Stored {
     kept_course = tx.keeps_rule("a course that has been run keeps its controls", course_is_fixed)
     proved require kept_course
 
+    // A course that's added or removed has controls on one side only.
+    lock_holds = courses.all_changes(before.courses, ((event, _), old_course, new_course) => {
+      not locks.has(event) or old_course?.controls == new_course?.controls
+    })
+
+    kept_lock_holds =
+      tx.keeps_rule("a locked event keeps its courses and their controls", lock_holds)
+    proved require kept_lock_holds
+
     by_jury = voids.all_changes(before.voids, ((event, _), _, new) => {
       new is some(ruling) and before.may_record(tx, event, ruling)
     })

@@ -161,6 +161,23 @@ test "only the jury locks the courses, truthfully, and nobody rewrites or remove
   expect who_may_from(locked, (state, _) => state.locks.remove("cup")).is_empty()
 }
 
+test "a lock leaves only the names of its event's courses to change" {
+  var locked = event_under_way()
+  spare = Course { name: "Spare", controls: [31, 32] }
+  locked.courses.put(("cup", "spare"), spare)
+  locked.locks.put("cup", lock("jury"))
+
+  (renamed, reordered) = (Course { ..spare, name: "Easy" }, Course { ..spare, controls: [32, 31] })
+  expect who_may_from(locked, (state, _) => state.courses.put(("cup", "spare"), renamed))
+    == ["organizer"]
+  expect who_may_from(locked, (state, _) => state.courses.put(("cup", "spare"), reordered))
+    .is_empty()
+  expect who_may_from(locked, (state, _) => state.courses.remove(("cup", "spare"))).is_empty()
+  expect who_may_from(locked, (state, _) => state.courses.put(("cup", "new"), spare)).is_empty()
+  expect who_may_from(locked, (state, _) => state.courses.put(("relay", "new"), spare))
+    == ["other organizer"]
+}
+
 // Has the person with this id add one more to a list, which then has `size`.
 fn grow(edit state: State, list: Str, size: Int, id: Str) {
   match list {
