@@ -1,10 +1,6 @@
 # Notes
 
 ## Open questions
-- **May an organizer drop a control while the runners are out?** Here they can, until the course's
-  first download, since the server doesn't know when anyone starts. That works as a void with no
-  jury and no reason. They can also move those who haven't finished to a new course. The alternative
-  is to lock courses and entries at a start time, or by a step that only the jury can undo.
 - **May an organizer rename a runner after their download?** Here they can, to mend a spelling, and
   the old name isn't kept. So swapping two names gives one runner the other's place in the results.
   The alternative is to leave that to the jury, with a reason.
@@ -45,6 +41,7 @@
 6. I have one result, however often my chip is read.
 7. Other runners can't see why my run didn't count, and other events' people see nothing of mine.
 8. Nobody can make my event's records too long to read: each of its lists has a limit.
+9. Once the courses are locked, only a jury's void changes which controls a course requires.
 
 ## Other rules
 - The order of punches is the order in which the chip recorded them, even if their times disagree.
@@ -58,3 +55,5 @@
 - Runners who tie, and those who aren't ranked, are listed in the order that they were entered.
 - A control can be voided only while some course visits it. The void also covers later downloads,
   and courses that are added later.
+- The server doesn't know when the first start is, so the jury can lock at any time, even after a
+  download. `courses_locked` comes ahead of any other 409.

@@ -7,7 +7,14 @@ runs, and lets only the jury void a faulty control.
 - Runs are ranked by whole seconds, rounded down. Equal times share a place: 1, 2, 2, 4.
 - Uploading a download again changes nothing. A *different* download for the same chip is kept
   beside the first, and marks the result `has_conflict`. The first counts until the jury chooses.
+- The jury locks the courses before the first start. From then on, adding a course, removing one or
+  changing its controls gets 409 `courses_locked`. A lock is final.
 - A void removes a control from every course of the event, and the results follow at once.
+
+**In an event that isn't locked,** an organizer can change a course's controls until its first
+download, even while the runners are out. That works as a void, with no jury and no reason on
+record. A lock doesn't cover courses' names, or entries: until a runner's chip is read, an organizer
+can still move them to another of the locked courses.
 
 NOTES.md has the finer rules and the open questions.
 
@@ -33,6 +40,7 @@ It listens on `HOST` (127.0.0.1) and `PORT` (8080), and keeps its data in the fo
     course=$(post $organizer /courses '{"name":"Long","controls":[31,32]}' | field id)
     entry=$(post $organizer /entries '{"name":"Ann","chip":7001,"course":"'$course'"}' | field id)
     ann=$(post $organizer /entries/$entry/token '' | field token)
+    post $jury /lock ''
 
     post $staff /downloads '{"chip":7001,"start":"2027-05-01T10:00:00Z",
       "finish":"2027-05-01T10:42:10Z","punches":[{"control":31,"time":"2027-05-01T10:15:00Z"}]}'
@@ -54,13 +62,15 @@ A token is shown once, when it's issued. *Officials* are organizers, finish staf
 | `POST /entries`, `PUT`, `DELETE /entries/:id` | organizer | `name`, `course`, `chip` |
 | `POST /entries/:id/token` | organizer | Issues the runner's token |
 | `POST /downloads` | finish staff | `chip`, `punches`, and any `start` and `finish`. 201 if it's new, 200 if not |
+| `POST /lock` | jury | No body. It shows `locked_by` and `locked_at`, and a second gets 409 `already_locked` |
 | `POST /voids` | jury | `control`, `reason` |
 | `POST /entries/:id/choices` | jury | `download` (its number, from 1), `reason` |
 | `GET /entries`, `GET /conflicts` | officials | All entries, or those that await a choice |
 | `GET /entries/:id/result` | officials, that runner | The result and its reason. Runners also have `GET /me/result` |
 | `GET /entries/:id/downloads` | officials, that runner | The original downloads, and the jury's choices |
 | `GET /courses/:id/results` | all at the event | Each runner as `ranked`, `not_ranked` or `no_download` |
-| `GET /courses`, `GET /voids`, `GET /me` | all at the event | |
+| `GET /courses` | all at the event | The `courses`, and their `lock` or null |
+| `GET /voids`, `GET /me` | all at the event | |
 | `GET /healthz` | anyone | |
 
 A refusal looks like `{"error":"unknown_chip","message":"Nobody is entered with this chip."}`.
@@ -114,6 +124,8 @@ download.
 - No download is altered, removed or stored twice for a runner, and no runner gets a second run.
   Only the jury's choice changes which download counts.
 - Once a runner has a download, their course, their chip and that course's controls don't change.
+- Nobody but an event's jury locks its courses, in their own name, and a lock is never changed or
+  removed. After it, no course is added or removed, and none has its controls changed.
 - No course, entry, void, download or choice is added past the limit on how many there can be.
 
 The rules for every route are also checked at run time, before each change is saved, except that a

@@ -27,6 +27,7 @@ fn view(id: Str, course: Course) -> CourseView {
 fn add(caller: SignedIn<Text>, request: Request, form: CourseForm) -> Response {
   database.write(request, caller, (state, tx) => {
     organizer = access.permit(state, tx.user_id, :set_up)
+    check_not_locked(state, organizer.event)
     if state.courses.count_under(organizer.event) >= max_courses {
       fail error.conflict("An event can have {max_courses} courses.", code: "too_many_courses")
     }
@@ -52,7 +53,11 @@ pub fn course_list(state: State, user_id: Str) -> CourseList {
 fn change(caller: SignedIn<Text>, request: Request, id: Str, form: CourseForm) -> Response {
   database.write(request, caller, (state, tx) => {
     key = access.permit(state, tx.user_id, :set_up).key(id)
-    if error.found(state.courses.get(key)).controls != form.controls { check_not_run(state, key) }
+    if error.found(state.courses.get(key)).controls != form.controls {
+      check_not_locked(state, key.0)
+      check_not_run(state, key)
+    }
+
     course = Course { name: form.name, controls: form.controls }
     state.courses.put(key, course)
     http.json_of(200, view(id, course))
@@ -63,6 +68,7 @@ fn remove(caller: SignedIn<Text>, request: Request, id: Str) -> Response {
   database.write(request, caller, (state, tx) => {
     key = access.permit(state, tx.user_id, :set_up).key(id)
     _ = error.found(state.courses.get(key))
+    check_not_locked(state, key.0)
     check_not_run(state, key)
     if state.entries.count_by(it => it.course, key) > 0 {
       fail error.conflict("Runners are entered on this course.", code: "course_has_entries")
@@ -71,6 +77,15 @@ fn remove(caller: SignedIn<Text>, request: Request, id: Str) -> Response {
     state.courses.remove(key)
     http.empty(204)
   })
+}
+
+fn check_not_locked(state: State, event: Str) {
+  if state.locks.has(event) {
+    fail error.conflict(
+      "The courses are locked. Only the jury can void a control.",
+      code: "courses_locked",
+    )
+  }
 }
 
 fn check_not_run(state: State, key: (Text, Text)) {

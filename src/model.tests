@@ -45,7 +45,12 @@ pub data Runner {
   has_conflict: Bool = false,
 }
 
-pub data Event { courses: List<Course>, runners: List<Runner>, voided: List<Small> = [] }
+pub data Event {
+  courses: List<Course>,
+  runners: List<Runner>,
+  voided: List<Small> = [],
+  is_locked: Bool = false,
+}
 
 // Each of these changes returns the status that the server should reply with.
 pub fn Event.upload(edit self, runner: Size, reading: Reading) -> Int {
@@ -69,9 +74,15 @@ pub fn Event.void(edit self, control: Small) -> Int {
   201
 }
 
+pub fn Event.lock(edit self) -> Int {
+  if @is_locked { return 409 }
+  @is_locked = true
+  201
+}
+
 pub fn Event.reroute(edit self, course: Size, route: Route) -> Int {
   has_been_run = @runners.any(runner => runner.course == course and not runner.readings.is_empty())
-  if has_been_run and route != @courses[course].route { return 409 }
+  if (@is_locked or has_been_run) and route != @courses[course].route { return 409 }
   @courses[course].route = route
   200
 }

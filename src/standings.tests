@@ -16,6 +16,7 @@ type Step =
   | upload(RunnerIndex, Reading)
   | choose(RunnerIndex, Small)
   | void(Small)
+  | lock
   | reroute(CourseIndex, Route)
   | move(RunnerIndex, CourseIndex)
   | restart
@@ -74,6 +75,7 @@ fn Pair.take_step(edit self, step: Step) {
       body = json.object().put("control", control).put("reason", "Flat").finish()
       expect @meet.jury.post("/voids", body).status() == @model.void(control)
     }
+    :lock => expect @meet.jury.post("/lock", "").status() == @model.lock()
     :reroute(course, route) => {
       body = course_body(@model.courses[course].name, codes(route))
       reply = @meet.organizer.put("/courses/{@model.courses[course].id}", body)
