@@ -1,5 +1,5 @@
 import server/scenarios
-import ./scenes { entry_body, new_meet, with_server, with_token }
+import ./scenes { entry_body, new_meet, new_race, Race, refusal, with_server, with_token }
 
 with scenarios
 
@@ -67,5 +67,17 @@ test "only organizers change entries, and runners can't list them" {
     }
 
     expect ann.client.get("/entries").status() == 403
+  })
+}
+
+test "an organizer can change a runner's name only until their chip is read" {
+  with_server(() => {
+    Race { meet, long, ann, cy, .. } = new_race()
+    _ = meet.upload(1, [31, 32, 33], 2_400)
+    expect refusal(meet.organizer.put("/entries/{ann.id}", entry_body("Bob", long, 1)))
+      == "409 already_run"
+    expect meet.organizer.put("/entries/{ann.id}", entry_body("Ann", long, 1)).status() == 200
+    expect meet.organizer.put("/entries/{cy.id}", entry_body("Cyd", long, 3)).status() == 200
+    expect meet.results(long) == "1 Ann, no_download Bob, no_download Cyd"
   })
 }
