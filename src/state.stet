@@ -143,13 +143,13 @@ pub State is saved_state.Stored {
 
     entry_is_fixed = entries.all_changes(before.entries, ((event, id), old_entry, new_entry) => {
       if old_entry is some(entry) and runs.has((event, entry.course, id)) {
-        new_entry is some(new) and new.course == entry.course and new.chip == entry.chip
+        new_entry == entry
       } else {
         true
       }
     })
 
-    kept_entry = tx.keeps_rule("an entry that has run keeps its course and chip", entry_is_fixed)
+    kept_entry = tx.keeps_rule("an entry that has run doesn't change", entry_is_fixed)
     proved require kept_entry
 
     course_is_fixed = courses.all_changes(before.courses, (key, old_course, new_course) => {

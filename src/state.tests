@@ -76,11 +76,12 @@ test "only organizers change courses and entries, until they've been run" {
   expect who_may((state, _) => state.entries.remove(("cup", "bo"))) == ["organizer"]
   expect who_may((state, _) => state.entries.remove(("cup", "ann"))).is_empty()
 
-  moved = each(
+  edited = each(
+    Entry { name: "Bo", course: "long", chip: 1 },
     Entry { name: "Ann", course: "short", chip: 1 },
     Entry { name: "Ann", course: "long", chip: 3 },
   )
-  expect who_may((state, _) => state.entries.put(("cup", "ann"), moved)).is_empty()
+  expect who_may((state, _) => state.entries.put(("cup", "ann"), edited)).is_empty()
 }
 
 test "every entry has a course" {
