@@ -1,9 +1,6 @@
 # Notes
 
 ## Open questions
-- **May an organizer rename a runner after their download?** Here they can, to mend a spelling, and
-  the old name isn't kept. So swapping two names gives one runner the other's place in the results.
-  The alternative is to leave that to the jury, with a reason.
 - **Does a choice settle a download that the juror hasn't seen?** Here it settles all that have
   arrived. So one that comes while the juror is deciding leaves `GET /conflicts` unseen, and only the
   reply's `out_of` shows it. The alternative is for the juror to send how many they saw, and be
@@ -34,8 +31,9 @@
    finished. Extra punches never cost me, and a control that's visited twice needs two punches.
 2. Nobody slower is placed ahead of me, and nobody whose run doesn't count is placed at all.
 3. Only my event's jury can void a control or choose among my downloads. Their reason stays on
-   record, with who ruled and when. Once my chip has been read, nobody can get the same effect by
-   changing my course, its controls or my chip.
+   record, with who ruled and when. Nobody can get the same effect by editing a course or an entry
+   once it has been run: once my chip has been read, no edit of a course or an entry changes my
+   result or whose name is on it, except the jury's, on record.
 4. A void applies to everyone on my course alike, and never costs me a run that counted.
 5. My download is never altered or lost.
 6. I have one result, however often my chip is read.
@@ -50,8 +48,8 @@
 - Two downloads are the same if their start, finish and punches are. Times are kept in UTC, to the
   microsecond.
 - A download for a chip that nobody is entered with is refused. Correct the entry and upload again.
-- Once a runner's chip has been read, their entry and their course can't be removed, and only the
-  names of those can change.
+- Once a runner's chip has been read, their entry and their course can't be removed, and all that
+  an organizer can change of those is the course's name.
 - Runners who tie, and those who aren't ranked, are listed in the order that they were entered.
 - A control can be voided only while some course visits it. The void also covers later downloads,
   and courses that are added later.

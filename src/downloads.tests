@@ -74,13 +74,13 @@ test "an organizer can't edit a control out of a run" {
       organizer.delete("/courses/{long}"),
       organizer.put("/entries/{ann.id}", entry_body("Ann", short, 1)),
       organizer.put("/entries/{ann.id}", entry_body("Ann", long, 2)),
+      organizer.put("/entries/{ann.id}", entry_body("Anne", long, 1)),
       organizer.delete("/entries/{ann.id}"),
     ]
 
     expect refusals.all(reply => reply.text_at("error") == "already_run")
     expect organizer.put("/courses/{long}", course_body("Longer", [31, 32])).status() == 200
     expect organizer.put("/courses/{short}", course_body("Short", [33])).status() == 200
-    expect organizer.put("/entries/{ann.id}", entry_body("Anne", long, 1)).status() == 200
   })
 }
 

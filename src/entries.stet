@@ -21,6 +21,8 @@ data EntryForm is Json { name: Name, course: Text, chip: Chip }
 pub data EntryView is Json { id: Text, name: Text, course: Text, chip: Chip }
 pub data EntryList is Json { entries: List<EntryView> }
 
+fn EntryForm.entry(self) -> Entry { Entry { name: @name, course: @course, chip: @chip } }
+
 fn view(id: Str, entry: Entry) -> EntryView {
   EntryView { id, name: entry.name, course: entry.course, chip: entry.chip }
 }
@@ -32,7 +34,7 @@ fn checked(state: State, key: (Text, Text), form: EntryForm) -> Entry {
     state.courses.get((key.0, form.course)),
     "must be the id of one of the event's courses",
   )
-  entry = Entry { name: form.name, course: form.course, chip: form.chip }
+  entry = form.entry()
   if state.entries.has_conflict(key, entry) {
     fail error.conflict("Another runner has this chip.", code: "chip_taken")
   }
@@ -67,9 +69,7 @@ fn change(caller: SignedIn<Text>, request: Request, id: Str, form: EntryForm) ->
   database.write(request, caller, (state, tx) => {
     key = access.permit(state, tx.user_id, :set_up).key(id)
     stored = error.found(state.entries.get(key))
-    if form.course != stored.course or form.chip != stored.chip {
-      check_not_run(state, key, stored)
-    }
+    if form.entry() != stored { check_not_run(state, key, stored) }
 
     entry = checked(state, key, form)
     state.entries.put(key, entry)
@@ -90,7 +90,7 @@ fn remove(caller: SignedIn<Text>, request: Request, id: Str) -> Response {
 fn check_not_run(state: State, key: (Text, Text), entry: Entry) {
   if state.runs.has((key.0, entry.course, key.1)) {
     fail error.conflict(
-      "This runner's chip has been read. Only their name can change.",
+      "This runner's chip has been read, so their entry can't change.",
       code: "already_run",
     )
   }
