@@ -55,3 +55,4 @@
   and courses that are added later.
 - The server doesn't know when the first start is, so the jury can lock at any time, even after a
   download. `courses_locked` comes ahead of any other 409.
+- A rename to the name that the runner already has is recorded, and counts toward their 20.

@@ -10,6 +10,7 @@ runs, and lets only the jury void a faulty control.
 - The jury locks the courses before the first start. From then on, adding a course, removing one or
   changing its controls gets 409 `courses_locked`. A lock is final.
 - A void removes a control from every course of the event, and the results follow at once.
+- Once a runner's chip has been read, only the jury can change their name, with a reason on record.
 
 **In an event that isn't locked,** an organizer can change a course's controls until its first
 download, even while the runners are out. That works as a void, with no jury and no reason on
@@ -65,9 +66,10 @@ A token is shown once, when it's issued. *Officials* are organizers, finish staf
 | `POST /lock` | jury | No body. It shows `locked_by` and `locked_at`, and a second gets 409 `already_locked` |
 | `POST /voids` | jury | `control`, `reason` |
 | `POST /entries/:id/choices` | jury | `download` (its number, from 1), `reason` |
+| `POST /entries/:id/renames` | jury | `name`, `reason`. 409 `no_download` until the chip is read |
 | `GET /entries`, `GET /conflicts` | officials | All entries, or those that await a choice |
 | `GET /entries/:id/result` | officials, that runner | The result and its reason. Runners also have `GET /me/result` |
-| `GET /entries/:id/downloads` | officials, that runner | The original downloads, and the jury's choices |
+| `GET /entries/:id/downloads` | officials, that runner | The original downloads, and the jury's choices and renames, oldest first |
 | `GET /courses/:id/results` | all at the event | Each runner as `ranked`, `not_ranked` or `no_download` |
 | `GET /courses` | all at the event | The `courses`, and their `lock` or null |
 | `GET /voids`, `GET /me` | all at the event | |
@@ -76,8 +78,8 @@ A token is shown once, when it's issued. *Officials* are organizers, finish staf
 A refusal looks like `{"error":"unknown_chip","message":"Nobody is entered with this chip."}`.
 
 An event can have 500 courses of 200 controls, 1,000 voids, and 20,000 entries, each with 20
-different downloads of 1,000 punches and 100 choices. Control codes go up to 65,535, and chips to
-4,294,967,295.
+different downloads of 1,000 punches, 100 choices and 20 renames. Control codes go up to 65,535, and
+chips to 4,294,967,295.
 
 ## What's proved
 
@@ -104,7 +106,8 @@ panics.
 **Privacy** (src/privacy.stet), for today's GET routes other than the admin's, refusals included:
 - All that a runner can learn of another's run is whether it has been read, whether it counts, its
   whole seconds if it does, and whether it awaits a choice. No reply depends on its punches, its
-  times, what's wrong with it, which download the jury chose, or why, in any other way.
+  times, what's wrong with it, which download the jury chose, their earlier names or the jury's
+  reasons in any other way.
 - No reply depends on another event's runs, entries or people.
 
 These are about one reply at a time, and not about how long it takes. Someone who watches the
@@ -118,15 +121,17 @@ been read and its caller let in, it's turned down only for an unknown chip or a 
 download.
 
 **Every route,** including any that's added later (src/state.stet):
-- Nobody but an event's jury voids a control or chooses a download, and each ruling has the id and
-  name of the juror who made it, and the time. It's never changed or removed, and nor is its reason.
+- Nobody but an event's jury voids a control, chooses a download or renames a runner who has one.
+  Each ruling has the id and name of the juror who made it, and the time. It's never changed or
+  removed, and nor is its reason.
 - Nobody but the admin appoints a juror.
 - No download is altered, removed or stored twice for a runner, and no runner gets a second run.
   Only the jury's choice changes which download counts.
 - Once a runner has a download, their course, their chip and that course's controls don't change.
+  Their name changes only with a rename on record, which has the true old and new names.
 - Nobody but an event's jury locks its courses, in their own name, and a lock is never changed or
   removed. After it, no course is added or removed, and none has its controls changed.
-- No course, entry, void, download or choice is added past the limit on how many there can be.
+- No course, entry, void, download, choice or rename is added past the limit on their number.
 
 The rules for every route are also checked at run time, before each change is saved, except that a
 download isn't stored twice, which is checked as the data is loaded.
@@ -137,8 +142,8 @@ download isn't stored twice, which is checked as the data is loaded.
   its real caller and what they sent.
 - Reading and writing JSON. The results, reasons and conflicts that are sent are compared with a
   plain model of two events (src/model.tests), after each upload, choice, void, edit and restart.
-- That a valid void, choice, course or entry is accepted and stored as it was sent, and what the
-  lists of those, and of downloads and conflicts, show.
+- That a valid void, choice, rename, lock, course or entry is accepted and stored as it was sent,
+  and what the lists of those, and of downloads and conflicts, show.
 - That no reply to a write gives a runner's secrets away, and that events' courses and voids are
   kept from each other's readers. src/secrets.tests and src/main.tests try every route for those.
 - Races, crashes and disk failures, in a simulation.

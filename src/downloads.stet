@@ -6,6 +6,7 @@ import server/verbs { Verbs }
 import ./access
 import ./conflicts { ChoiceView }
 import ./judging { ChipTime, Punch, Readout }
+import ./renames { RenameView }
 import ./runs { Download, Run }
 import ./state { Chip, database, Entry, max_downloads, State }
 
@@ -114,6 +115,7 @@ pub data DownloadList {
   counted: Int? = none,
   downloads: List<DownloadView> = [],
   choices: List<ChoiceView> = [],
+  renames: List<RenameView> = [],
 }
 
 DownloadList is Json { writes_null = true }
@@ -135,5 +137,6 @@ pub fn download_list(state: State, user_id: Str, id: Str) -> DownloadList {
     counted: run.counted_index() + 1,
     downloads: List.filled_by(run.downloads.size, at => view(at + 1, run.downloads[at])),
     choices: run.choices.map(conflicts.view),
+    renames: run.renames.map(renames.view),
   }
 }

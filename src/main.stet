@@ -17,6 +17,7 @@ import ./downloads
 import ./results
 import ./voids
 import ./conflicts
+import ./renames
 import ./privacy
 import ./state { admin_role, database }
 
@@ -34,6 +35,7 @@ fn add_routes(edit router: http.Router<Text>) {
   results.add_routes(edit router)
   voids.add_routes(edit router)
   conflicts.add_routes(edit router)
+  renames.add_routes(edit router)
   router.health("/healthz", () => true)
 }
 

@@ -4,7 +4,9 @@ import tasks
 import server/access_test { Customer }
 import server/request_search
 import server/scenarios
-import ./scenes { admin, appoint, course_body, new_meet, with_server, with_token }
+import ./scenes {
+  admin, appoint, course_body, entry_body, new_meet, rename_body, with_server, with_token,
+}
 
 with scenarios
 
@@ -86,12 +88,14 @@ fn set_up_event(name: Str) -> Customer {
   short = meet.add_course([31], "{name} short")
   _ = meet.organizer.put("/courses/{short}", course_body("{name} short", [33]))
   runner = meet.enter("{name} runner", course, 1)
-  _ = meet.enter("{name} late starter", course, 2)
+  late = meet.enter("{name} starter", course, 2)
+  _ = meet.organizer.put("/entries/{late.id}", entry_body("{name} late starter", course, 2))
   for seconds in [600, 500] { _ = meet.upload(1, [31], seconds) }
   _ = meet.jury.post(
     "/entries/{runner.id}/choices",
     json.object().put("download", 1).put("reason", "{name} choice").finish(),
   )
+  _ = meet.jury.post("/entries/{runner.id}/renames", rename_body("{name} winner", "{name} slip"))
   _ = meet.upload(1, [31, 33], 400)
   _ = meet.jury.post(
     "/voids",
@@ -108,7 +112,10 @@ fn set_up_event(name: Str) -> Customer {
       (meet.organizer, "POST /voids"),
       (meet.organizer, "POST /lock"),
       (meet.staff, "POST PUT DELETE /* except /downloads"),
-      (meet.jury, "POST PUT DELETE /* except /lock /voids /entries/:id/choices"),
+      (
+        meet.jury,
+        "POST PUT DELETE /* except /lock /voids /entries/:id/choices /entries/:id/renames",
+      ),
       (runner.client, "POST PUT DELETE /*"),
     ],
     leavers: [(with_token("{name} spare", spare.text_at("token")), dismissal)],

@@ -1,4 +1,4 @@
-// All that has been read from one runner's chip, and the jury's choices among it.
+// All that has been read from one runner's chip, and the jury's rulings on it.
 import server/store
 import ./judging { Readout }
 import ./rulings { Ruling }
@@ -8,7 +8,14 @@ pub data Download { readout: Readout, uploaded_by: Text, uploaded_at: Moment }
 // The jury chose the download at `index`, when the chip had `out_of` of them.
 pub data Choice { index: Size, out_of: Size, ruling: Ruling }
 
-pub type Run { pub readonly downloads: List<Download>, pub readonly choices: List<Choice> = [] }
+// The jury changed the name on the runner's entry.
+pub data Rename { from: Text, to: Text, ruling: Ruling }
+
+pub type Run {
+  pub readonly downloads: List<Download>,
+  pub readonly choices: List<Choice> = [],
+  pub readonly renames: List<Rename> = [],
+}
   claim @downloads.size >= 1
   claim every choice in @choices { choice.index < choice.out_of <= @downloads.size }
   // No readout is stored twice.
@@ -65,11 +72,14 @@ pub fn Run.choose(edit self, index: Size, take ruling: Ruling) -> Choice {
   choice
 }
 
+pub fn Run.record_rename(edit self, take rename: Rename) { @renames.push(rename) }
+
 // Whether this has all that `earlier` had, in the same places.
 pub fn Run.extends(self, earlier: Run) -> Bool {
   claim if result {
     every i, download in earlier.downloads { @downloads.get(i) == download }
       and every i, choice in earlier.choices { @choices.get(i) == choice }
+      and every i, rename in earlier.renames { @renames.get(i) == rename }
   }
 
   // So only a new choice, which is the jury's alone, can change which download counts.
@@ -77,4 +87,5 @@ pub fn Run.extends(self, earlier: Run) -> Bool {
 
   @downloads.first_items(earlier.downloads.size) == earlier.downloads
     and @choices.first_items(earlier.choices.size) == earlier.choices
+    and @renames.first_items(earlier.renames.size) == earlier.renames
 }

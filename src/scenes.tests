@@ -85,6 +85,10 @@ pub fn Meet.upload(self, chip: Int, controls: [Int], seconds: Int) -> Reply {
   @staff.post("/downloads", download_body(chip, controls, seconds))
 }
 
+pub fn rename_body(name: Str, reason: Str = "Misspelt on the form.") -> Text {
+  json.object().put("name", name).put("reason", reason).finish()
+}
+
 // A course's results on one line, as in "1 Ann, 1 Bo, not_ranked Cy".
 pub fn Meet.results(self, course: Str) -> Text {
   reply = @staff.get("/courses/{course}/results")

@@ -17,6 +17,7 @@ pub const max_entries = 20_000  // for an event
 pub const max_voids = 1_000     // for an event
 pub const max_downloads = 20    // for a run
 pub const max_choices = 100     // for a run
+pub const max_renames = 20      // for a run
 
 pub type Name = Text
   where it.char_count() <= 200 and not unicode.trim(it).is_empty(),
@@ -98,10 +99,12 @@ pub State is saved_state.Stored {
       before.courses,
       ((event, _), _, _) => before.has_role(tx.user_id, :organizer, event),
     )
-      and entries.all_changes(
-        before.entries,
-        ((event, _), _, _) => before.has_role(tx.user_id, :organizer, event),
-      )
+      and entries.all_changes(before.entries, ((event, id), old_entry, _) => {
+        // An entry that has run has a stricter rule of its own, below.
+        before.has_role(tx.user_id, :organizer, event)
+          or (old_entry is some(entry) and runs.has((event, entry.course, id)))
+      })
+
     kept_by_organizer = tx.keeps_rule("only an event's organizers set it up", by_organizer)
     proved require kept_by_organizer
 
@@ -130,7 +133,8 @@ pub State is saved_state.Stored {
       }
     })
 
-    kept_history = tx.keeps_rule("no download or choice is altered or removed", history_only_grows)
+    kept_history =
+      tx.keeps_rule("no download, choice or rename is altered or removed", history_only_grows)
     proved require kept_history
 
     // With the next rule, this leaves an entry only one key that its run can have.
@@ -142,15 +146,32 @@ pub State is saved_state.Stored {
     proved require kept_on_entered_course
 
     entry_is_fixed = entries.all_changes(before.entries, ((event, id), old_entry, new_entry) => {
-      if old_entry is some(entry) and runs.has((event, entry.course, id)) {
-        new_entry == entry
-      } else {
-        true
+      entry = old_entry else return true
+      run = runs.get((event, entry.course, id)) else return true
+      new = new_entry else return false
+      renames_before = before.runs.get((event, entry.course, id))?.renames.size else 0
+      Entry { ..new, name: entry.name } == entry
+        and (new.name == entry.name or run.renames.size > renames_before)
+    })
+
+    kept_entry =
+      tx.keeps_rule("an entry that has run changes only by a rename on record", entry_is_fixed)
+    proved require kept_entry
+
+    renamed_by_jury = runs.all_changes(before.runs, ((event, _, id), old_run, new_run) => {
+      run = new_run else return true
+      every i in (old_run?.renames.size else 0)..run.renames.size {
+        before.may_record(tx, event, run.renames[i].ruling)
+          and before.entries.get((event, id))?.name == run.renames[i].from
+          and entries.get((event, id))?.name == run.renames[i].to
       }
     })
 
-    kept_entry = tx.keeps_rule("an entry that has run doesn't change", entry_is_fixed)
-    proved require kept_entry
+    kept_renamed_by_jury = tx.keeps_rule(
+      "only an event's jurors rename a runner, and the record has the true names",
+      renamed_by_jury,
+    )
+    proved require kept_renamed_by_jury
 
     course_is_fixed = courses.all_changes(before.courses, (key, old_course, new_course) => {
       old_course is none
@@ -221,6 +242,7 @@ pub State is saved_state.Stored {
         run = new_run else return true
         run.downloads.size <= max(old_run?.downloads.size else 0, max_downloads)
           and run.choices.size <= max(old_run?.choices.size else 0, max_choices)
+          and run.renames.size <= max(old_run?.renames.size else 0, max_renames)
       })
 
     kept_limits = tx.keeps_rule("no list of an event's grows past its limit", within_limits)

@@ -1,7 +1,7 @@
 // These tests break each rule in `State.rules` on purpose. The routes never do, so nothing else
 // would notice if a rule were weakened or removed.
 import ./judging { Readout }
-import ./runs { Download }
+import ./runs { Download, Rename }
 
 const ann_run: (Text, Text, Text) = ("cup", "long", "ann")
 
@@ -25,6 +25,16 @@ fn choose_for_ann(edit state: State, rulings: [Ruling]) {
   _ = state.runs.update(ann_run, run => {
     for made in rulings { _ = run.choose(0, made) }
   })
+}
+
+fn record_for_ann(edit state: State, from: Str, to: Str, made: Ruling) {
+  _ = state.runs.update(ann_run, run => run.record_rename(Rename { from, to, ruling: made }))
+}
+
+// Changes her name to Anne, whatever the record says.
+fn rename_ann(edit state: State, made: Ruling, from: Str = "Ann", to: Str = "Anne") {
+  _ = state.entries.update(("cup", "ann"), entry => { entry.name = "Anne" })
+  record_for_ann(edit state, from, to, made)
 }
 
 // Each role's name is also the id of someone who has it. Ann has run, and Bo hasn't.
@@ -102,7 +112,7 @@ test "only the jury chooses a download" {
   expect who_may((state, id) => choose_for_ann(edit state, [ruling(id)])) == ["jury"]
 }
 
-test "nobody makes a void or a choice under another's id or name, or backdates it" {
+test "nobody makes a void, a choice or a rename under another's id or name, or backdates it" {
   honest = ruling("jury")
   forged = each(
     Ruling { ..honest, juror_id: "someone else" },
@@ -113,6 +123,38 @@ test "nobody makes a void or a choice under another's id or name, or backdates i
   expect who_may((state, _) => state.voids.put(("cup", 32), forged)).is_empty()
   expect who_may((state, _) => choose_for_ann(edit state, [forged])).is_empty()
   expect who_may((state, _) => choose_for_ann(edit state, [forged, honest])).is_empty()
+  expect who_may((state, _) => rename_ann(edit state, forged)).is_empty()
+}
+
+test "only the jury renames a runner who has run, with a true record, and changes nothing else" {
+  expect who_may((state, id) => rename_ann(edit state, ruling(id))) == ["jury"]
+  expect who_may((state, id) => rename_ann(edit state, ruling(id), from: "Bo")).is_empty()
+  expect who_may((state, id) => rename_ann(edit state, ruling(id), to: "Bo")).is_empty()
+  expect who_may((state, id) => record_for_ann(edit state, "Ann", "Anne", ruling(id))).is_empty()
+
+  chip_changers = who_may((state, id) => {
+    rename_ann(edit state, ruling(id))
+    _ = state.entries.update(("cup", "ann"), entry => { entry.chip = 3 })
+  })
+
+  expect chip_changers.is_empty()
+}
+
+test "nobody rewrites or removes a rename, or passes it off as the record of another" {
+  var before = event_under_way()
+  rename_ann(edit before, ruling("a colleague"))
+  expect who_may_from(before, (state, _) => state.runs.put(ann_run, Run(download(600)))).is_empty()
+
+  rewriters = who_may_from(before, (state, id) => {
+    state.runs.put(ann_run, Run(download(600)))
+    record_for_ann(edit state, "Ann", "Anne", ruling(id))
+  })
+
+  expect rewriters.is_empty()
+
+  unrecorded = Entry { name: "Bo", course: "long", chip: 1 }
+  expect who_may_from(before, (state, _) => state.entries.put(("cup", "ann"), unrecorded))
+    .is_empty()
 }
 
 test "a first download can't bring a choice with it" {
@@ -187,6 +229,7 @@ fn grow(edit state: State, list: Str, size: Int, id: Str) {
       state.entries.put(("cup", "{size}"), Entry { name: "Cy", course: "long", chip: size })
     "voids" => state.voids.put(("cup", 100 + size), ruling(id))
     "choices" => choose_for_ann(edit state, [ruling(id)])
+    "renames" => record_for_ann(edit state, "Ann", "Ann", ruling(id))
     else => _ = state.runs.update(ann_run, run => {
       more = download(size)
       if run.find(more.readout) is none { run.add(more) }
@@ -201,6 +244,7 @@ test "each list can reach its limit, and nobody takes it further" {
     ("voids", 1, 1_000, "jury"),
     ("downloads", 1, 20, "finish_staff"),
     ("choices", 0, 100, "jury"),
+    ("renames", 0, 20, "jury"),
   )
 
   var before = event_under_way()

@@ -1,0 +1,44 @@
+// The route by which the jury mends the name of a runner whose chip has been read.
+import error
+import json { Json }
+import server/http { Created, Reply, Request, Response, SignedIn }
+import server/verbs { Verbs }
+import ./access
+import ./rulings { Reason }
+import ./runs { Rename }
+import ./state { database, Entry, max_renames, Name }
+
+pub fn add_routes(edit router: http.Router<Text>) { router.write("POST /entries/:id/renames", add) }
+
+data NewRename is Json { name: Name, reason: Reason }
+pub data RenameView is Json { from: Text, to: Text, reason: Text, ruled_by: Text, ruled_at: Moment }
+
+pub fn view(rename: Rename) -> RenameView {
+  Rename { from, to, ruling } = rename
+  RenameView { from, to, reason: ruling.reason, ruled_by: ruling.juror_name, ruled_at: ruling.at }
+}
+
+fn add(caller: SignedIn<Text>, request: Request, id: Str, new: NewRename) -> Response {
+  database.write(request, caller, (state, tx) => {
+    juror = access.permit(state, tx.user_id, :rule)
+    entry = error.found(state.entries.get(juror.key(id)))
+    run_key = (juror.event, entry.course, id)
+    var run = state.runs.get(run_key) else fail error.conflict(
+      "This runner's chip hasn't been read. An organizer can change their name.",
+      code: "no_download",
+    )
+
+    if run.renames.size >= max_renames {
+      fail error.conflict(
+        "The jury can rename a runner {max_renames} times.",
+        code: "too_many_renames",
+      )
+    }
+
+    rename = Rename { from: entry.name, to: new.name, ruling: juror.ruling(new.reason, tx.now) }
+    run.record_rename(rename)
+    state.runs.put(run_key, run)
+    state.entries.put(juror.key(id), Entry { ..entry, name: new.name })
+    Created(view(rename)).respond()
+  })
+}
