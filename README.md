@@ -141,7 +141,7 @@ download isn't stored twice, which is checked as the data is loaded.
 - Signing in by token, that each official is let in to do their job, and that each handler passes on
   its real caller and what they sent.
 - Reading and writing JSON. The results, reasons and conflicts that are sent are compared with a
-  plain model of two events (src/model.tests), after each upload, choice, void, edit and restart.
+  plain model of two events (src/model.tests), after each upload, ruling, lock, edit and restart.
 - That a valid void, choice, rename, lock, course or entry is accepted and stored as it was sent,
   and what the lists of those, and of downloads and conflicts, show.
 - That no reply to a write gives a runner's secrets away, and that events' courses and voids are

@@ -43,6 +43,7 @@ pub data Runner {
   readings: List<Reading> = [],
   chosen: Size = 0,
   has_conflict: Bool = false,
+  earlier_names: List<Text> = [],  // those that the jury has replaced
 }
 
 pub data Event {
@@ -91,6 +92,21 @@ pub fn Event.move(edit self, runner: Size, course: Size) -> Int {
   if course != @runners[runner].course and not @runners[runner].readings.is_empty() { return 409 }
   @runners[runner].course = course
   200
+}
+
+// The name is the organizer's to change until the chip is read, and then the jury's.
+pub fn Event.edit_name(edit self, runner: Size, name: Str) -> Int {
+  if name != @runners[runner].name and not @runners[runner].readings.is_empty() { return 409 }
+  @runners[runner].name = name
+  200
+}
+
+pub fn Event.rename(edit self, runner: Size, name: Str) -> Int {
+  edit renamed = @runners[runner]
+  if renamed.readings.is_empty() or renamed.earlier_names.size == 20 { return 409 }
+  renamed.earlier_names.push(renamed.name)
+  renamed.name = name
+  201
 }
 
 // Tries every subset of the punches.

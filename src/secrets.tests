@@ -3,7 +3,7 @@
 import json
 import server/scenarios { anonymous, Reply, TestClient }
 import server/two_worlds
-import ./scenes { download_body, entry_body, Meet, new_meet, Runner, with_server }
+import ./scenes { download_body, entry_body, Meet, new_meet, rename_body, Runner, with_server }
 
 with scenarios
 
@@ -54,6 +54,24 @@ test "another runner can't tell which download the jury chose for Ann, or why" {
       outsiders: scene.outsiders,
       () => scene.choose(1, "The second read was cut short."),
       () => scene.choose(2, "She retired, and the first is someone else's."),
+    )
+  })
+}
+
+test "another runner sees only Ann's new name, and not the ruling behind it" {
+  set_time_limit(5m)
+  two_worlds.run(with_server, worlds => {
+    scene = set_up()
+    _ = scene.upload(download_body(1, [31, 32], 600))
+    (jury, path) = (scene.meet.jury, "/entries/{scene.ann.id}/renames")
+    _ = worlds.secretly_either(
+      owner: scene.ann.client,
+      outsiders: scene.outsiders,
+      () => jury.post(path, rename_body("Anne", "Misspelt on the form.")),
+      () => {
+        _ = jury.post(path, rename_body("Di", "Her sister ran."))
+        jury.post(path, rename_body("Anne", "No, she ran herself."))
+      },
     )
   })
 }
@@ -122,6 +140,9 @@ test "another event's people can't tell that Ann has run, or has a conflict" {
         scene.upload(download_body(1, [31, 32], 600))
       },
     )
+
+    // The search can't make this route work by itself, since it has the jury lock the courses.
+    expect other.organizer.delete("/courses/{other.add_course([31], "Spare")}").status() == 204
   })
 }
 

@@ -4,7 +4,7 @@ import json { Json }
 import random
 import server/scenarios { kill, start, TestClient }
 import ./model { PunchTime, Reading, Route, Small, Timing }
-import ./scenes { course_body, entry_body, Meet, new_meet, with_server }
+import ./scenes { course_body, entry_body, Meet, new_meet, rename_body, with_server }
 
 with scenarios
 
@@ -19,6 +19,8 @@ type Step =
   | lock
   | reroute(CourseIndex, Route)
   | move(RunnerIndex, CourseIndex)
+  | edit_name(RunnerIndex, Small)
+  | rename(RunnerIndex, Small)
   | restart
 
 type Steps = List<(EventIndex, Step)> where it.size <= 30
@@ -60,6 +62,19 @@ fn sent(runner: RunnerIndex, reading: Reading) -> Text {
   })
 }
 
+// Returns the reply's status. Whatever the model says, the edit mustn't change a byte of the result
+// of anyone whose chip has been read.
+fn Pair.organizer_puts(self, path: Str, body: Str) -> Int {
+  results = @runners.map(runner => runner.get("/me/result"))
+  status = @meet.organizer.put(path, body).status()
+  for i, earlier in results {
+    if earlier.text_at("status") == "no_download" { continue }
+    expect @runners[i].get("/me/result").body == earlier.body
+  }
+
+  status
+}
+
 fn Pair.take_step(edit self, step: Step) {
   match step {
     :upload(runner, reading) => {
@@ -78,13 +93,23 @@ fn Pair.take_step(edit self, step: Step) {
     :lock => expect @meet.jury.post("/lock", "").status() == @model.lock()
     :reroute(course, route) => {
       body = course_body(@model.courses[course].name, codes(route))
-      reply = @meet.organizer.put("/courses/{@model.courses[course].id}", body)
-      expect reply.status() == @model.reroute(course, route)
+      status = @organizer_puts("/courses/{@model.courses[course].id}", body)
+      expect status == @model.reroute(course, route)
     }
     :move(runner, course) => {
       body = entry_body(@model.runners[runner].name, @model.courses[course].id, runner + 1)
-      reply = @meet.organizer.put("/entries/{@model.runners[runner].id}", body)
-      expect reply.status() == @model.move(runner, course)
+      status = @organizer_puts("/entries/{@model.runners[runner].id}", body)
+      expect status == @model.move(runner, course)
+    }
+    :edit_name(runner, n) => {
+      body = entry_body("name {n}", @model.courses[@model.runners[runner].course].id, runner + 1)
+      status = @organizer_puts("/entries/{@model.runners[runner].id}", body)
+      expect status == @model.edit_name(runner, "name {n}")
+    }
+    :rename(runner, n) => {
+      reply =
+        @meet.jury.post("/entries/{@model.runners[runner].id}/renames", rename_body("name {n}"))
+      expect reply.status() == @model.rename(runner, "name {n}")
     }
     :restart => {
       kill()
@@ -132,6 +157,8 @@ fn Pair.compare_runner(self, index: Size) {
   record = @runners[index].get("/entries/{runner.id}/downloads")
   expect record.int_at("downloads.size") == runner.readings.size
   if not runner.readings.is_empty() { expect record.int_at("counted") == runner.chosen + 1 }
+  expect record.int_at("renames.size") == runner.earlier_names.size
+  for i, name in runner.earlier_names { expect record.text_at("renames.{i}.from") == name }
 }
 
 // Calls `notice` with the model of each event after each step.
@@ -162,6 +189,8 @@ test "they agree on a punch at each edge of each kind of run" {
 fn busy_step(edit rng: random.Rng) -> Step {
   runner = rng.below(4)
   if rng.below(20) == 0 { return :void(rng.below(3) + 1) }
+  if rng.below(20) == 0 { return :edit_name(runner, rng.below(3) + 1) }
+  if rng.below(20) == 0 { return :rename(runner, rng.below(3) + 1) }
   if rng.below(3) == 0 { return :choose(runner, rng.below(3) + 1) }
 
   // Random punches seldom make a valid run, so half of the chips show a clean one, apart from the
@@ -183,7 +212,7 @@ fn busy_step(edit rng: random.Rng) -> Step {
 test "they also agree on busy days, which have every reason, a tie and a conflict" {
   set_time_limit(5m)
   var rng = random.new(1), seen = Set<Text>()
-  for _ in 0..8 {
+  for _ in 0..16 {
     var steps = List<(EventIndex, Step)>()
     for _ in 0..30 { steps.push((rng.below(2), busy_step(edit rng))) }
     play([[1, 2, 1], [2, 3]], steps, event => {
