@@ -1,5 +1,5 @@
 import server/scenarios { wait }
-import ./scenes { admin, new_meet, with_server }
+import ./scenes { admin, new_meet, new_race, Race, with_server }
 
 with scenarios
 
@@ -87,5 +87,17 @@ test "the jury can choose 100 times for a runner" {
     _ = meet.upload(1, [31], 600)
     for _ in 0..100 { expect meet.jury.post(path, choice(1)).status() == 201 }
     expect meet.jury.post(path, choice(1)).text_at("error") == "too_many_choices"
+  })
+}
+
+test "a choice doesn't settle a download that came after the juror looked" {
+  with_server(() => {
+    Race { meet, ann, .. } = new_race()
+    for seconds in [2_400, 2_460] { _ = meet.upload(1, [31, 32, 33], seconds) }
+    expect meet.jury.get("/entries/{ann.id}/downloads").int_at("downloads.size") == 2
+
+    _ = meet.upload(1, [31, 32, 33], 2_520)
+    _ = meet.jury.post("/entries/{ann.id}/choices", choice(2))
+    expect meet.jury.get("/conflicts").int_at("conflicts.size") == 1
   })
 }
