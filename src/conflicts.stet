@@ -34,7 +34,7 @@ fn conflict_at(state: State, key: (Text, Text, Text)) -> Conflict? {
   Conflict { entry: id, name: entry.name, course }
 }
 
-data NewChoice is Json { download: Int, reason: Reason }
+data NewChoice is Json { download: Int, out_of: Int, reason: Reason }
 
 pub data ChoiceView is Json {
   download: Int,
@@ -68,7 +68,7 @@ fn choose(caller: SignedIn<Text>, request: Request, id: Str, new: NewChoice) -> 
       )
     }
 
-    choice = run.choose(new.download - 1, juror.ruling(new.reason, tx.now))
+    choice = run.choose(new.download - 1, new.out_of, juror.ruling(new.reason, tx.now))
     state.runs.put(key, run)
     Created(view(choice)).respond()
   })

@@ -3,8 +3,12 @@ import ./scenes { admin, new_meet, new_race, Race, with_server }
 
 with scenarios
 
-fn choice(download: Int) -> Text {
-  json.object().put("download", download).put("reason", "The first read was cut short.").finish()
+fn choice(download: Int, out_of: Int) -> Text {
+  json.object()
+    .put("download", download)
+    .put("out_of", out_of)
+    .put("reason", "The first read was cut short.")
+    .finish()
 }
 
 test "the first download counts until the jury chooses another" {
@@ -21,7 +25,7 @@ test "the first download counts until the jury chooses another" {
     expect ann.client.get("/me/result").json_at("has_conflict") == "true"
     expect meet.jury.get("/conflicts").text_at("conflicts.0.entry") == ann.id
 
-    expect meet.jury.post("/entries/{ann.id}/choices", choice(2)).status() == 201
+    expect meet.jury.post("/entries/{ann.id}/choices", choice(2, out_of: 2)).status() == 201
     expect meet.results(course) == "1 Ann"
     record = ann.client.get("/entries/{ann.id}/downloads")
     expect record.int_at("counted") == 2 and record.int_at("downloads.size") == 2
@@ -34,7 +38,7 @@ test "the first download counts until the jury chooses another" {
     expect meet.jury.get("/conflicts").int_at("conflicts.size") == 1
     expect meet.results(course) == "1 Ann"
 
-    expect meet.jury.post("/entries/{ann.id}/choices", choice(1)).int_at("out_of") == 3
+    expect meet.jury.post("/entries/{ann.id}/choices", choice(1, out_of: 3)).int_at("out_of") == 3
     expect meet.results(course) == "not_ranked Ann"
     expect ann.client.get("/entries/{ann.id}/downloads").int_at("choices.size") == 2
   })
@@ -45,17 +49,17 @@ test "only the event's jury chooses, and only a download that exists" {
     (meet, other) = (new_meet(), new_meet("autumn"))
     ann = meet.enter("Ann", meet.add_course([31]), 1)
     path = "/entries/{ann.id}/choices"
-    expect meet.jury.post(path, choice(1)).text_at("error") == "unknown_download"
+    expect meet.jury.post(path, choice(1, out_of: 1)).text_at("error") == "unknown_download"
 
     for seconds in [600, 500] { _ = meet.upload(1, [31], seconds) }
     for client in [admin(), meet.organizer, meet.staff, ann.client] {
-      expect client.post(path, choice(2)).status() == 403
+      expect client.post(path, choice(2, out_of: 2)).status() == 403
     }
 
-    expect other.jury.post(path, choice(2)).status() == 404
+    expect other.jury.post(path, choice(2, out_of: 2)).status() == 404
     expect ann.client.get("/conflicts").status() == 403
     for number in [Int.min_value(), 0, 3] {
-      expect meet.jury.post(path, choice(number)).text_at("error") == "unknown_download"
+      expect meet.jury.post(path, choice(number, out_of: 2)).text_at("error") == "unknown_download"
     }
 
     expect ann.client.get("/me/result").int_at("seconds") == 600
@@ -71,7 +75,7 @@ test "a conflict names its runner and course, and a choice its juror and time" {
     expect meet.jury.get("/conflicts").json_at("conflicts.0")
       == json.object().put("entry", ann.id).put("name", "Ann").put("course", course).finish()
 
-    _ = meet.jury.post("/entries/{ann.id}/choices", choice(2))
+    _ = meet.jury.post("/entries/{ann.id}/choices", choice(2, out_of: 2))
     wait(1h)
     record = ann.client.get("/entries/{ann.id}/downloads")
     expect record.int_at("choices.0.download") == 2
@@ -85,8 +89,11 @@ test "the jury can choose 100 times for a runner" {
     meet = new_meet()
     path = "/entries/{meet.enter("Ann", meet.add_course([31]), 1).id}/choices"
     _ = meet.upload(1, [31], 600)
-    for _ in 0..100 { expect meet.jury.post(path, choice(1)).status() == 201 }
-    expect meet.jury.post(path, choice(1)).text_at("error") == "too_many_choices"
+    for _ in 0..100 {
+      expect meet.jury.post(path, choice(1, out_of: 1)).status() == 201
+    }
+
+    expect meet.jury.post(path, choice(1, out_of: 1)).text_at("error") == "too_many_choices"
   })
 }
 
@@ -97,7 +104,7 @@ test "a choice doesn't settle a download that came after the juror looked" {
     expect meet.jury.get("/entries/{ann.id}/downloads").int_at("downloads.size") == 2
 
     _ = meet.upload(1, [31, 32, 33], 2_520)
-    _ = meet.jury.post("/entries/{ann.id}/choices", choice(2))
+    _ = meet.jury.post("/entries/{ann.id}/choices", choice(2, out_of: 2))
     expect meet.jury.get("/conflicts").int_at("conflicts.size") == 1
   })
 }

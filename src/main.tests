@@ -93,7 +93,7 @@ fn set_up_event(name: Str) -> Customer {
   for seconds in [600, 500] { _ = meet.upload(1, [31], seconds) }
   _ = meet.jury.post(
     "/entries/{runner.id}/choices",
-    json.object().put("download", 1).put("reason", "{name} choice").finish(),
+    json.object().put("download", 1).put("out_of", 2).put("reason", "{name} choice").finish(),
   )
   _ = meet.jury.post("/entries/{runner.id}/renames", rename_body("{name} winner", "{name} slip"))
   _ = meet.upload(1, [31, 33], 400)

@@ -63,11 +63,16 @@ pub fn Run.add(edit self, take download: Download) {
   @downloads.push(download)
 }
 
-pub fn Run.choose(edit self, index: Size, take ruling: Ruling) -> Choice {
+// `seen` is how many downloads the juror said they saw.
+pub fn Run.choose(edit self, index: Size, seen: Int, take ruling: Ruling) -> Choice {
   require index < @downloads.size
-  claim @counted() == (old @downloads)[index] and not @has_conflict()
 
-  choice = Choice { index, out_of: @downloads.size, ruling }
+  // A choice settles all of the downloads, so the juror has to have seen them all.
+  proved require seen == @downloads.size
+  claim @counted() == (old @downloads)[index] and not @has_conflict()
+  claim @choices == old @choices + [result] and result.out_of == seen
+
+  choice = Choice { index, out_of: seen, ruling }
   @choices.push(choice)
   choice
 }

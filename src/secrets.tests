@@ -20,8 +20,9 @@ fn set_up() -> Scene {
 
 fn Scene.upload(self, body: Str) -> Reply { @meet.staff.post("/downloads", body) }
 
+// Chooses one of Ann's two downloads.
 fn Scene.choose(self, download: Int, reason: Str) -> Reply {
-  body = json.object().put("download", download).put("reason", reason).finish()
+  body = json.object().put("download", download).put("out_of", 2).put("reason", reason).finish()
   @meet.jury.post("/entries/{@ann.id}/choices", body)
 }
 

@@ -82,7 +82,9 @@ fn Pair.take_step(edit self, step: Step) {
       expect reply.status() == @model.upload(runner, reading)
     }
     :choose(runner, number) => {
-      body = json.object().put("download", number).put("reason", "Better").finish()
+      out_of = @model.runners[runner].readings.size
+      body =
+        json.object().put("download", number).put("out_of", out_of).put("reason", "Better").finish()
       reply = @meet.jury.post("/entries/{@model.runners[runner].id}/choices", body)
       expect reply.status() == @model.choose(runner, number)
     }

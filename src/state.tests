@@ -23,7 +23,7 @@ fn lock(juror_id: Str) -> Lock { Lock { juror_id, juror_name: juror_id, at: Mome
 // Chooses Ann's first download once for each ruling.
 fn choose_for_ann(edit state: State, rulings: [Ruling]) {
   _ = state.runs.update(ann_run, run => {
-    for made in rulings { _ = run.choose(0, made) }
+    for made in rulings { _ = run.choose(0, run.downloads.size, made) }
   })
 }
 
@@ -159,7 +159,7 @@ test "nobody rewrites or removes a rename, or passes it off as the record of ano
 
 test "a first download can't bring a choice with it" {
   var run = Run(download(500))
-  _ = run.choose(0, ruling("jury"))
+  _ = run.choose(0, run.downloads.size, ruling("jury"))
   expect who_may((state, _) => state.runs.put(("cup", "short", "bo"), run)).is_empty()
 }
 
