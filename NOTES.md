@@ -1,10 +1,6 @@
 # Notes
 
 ## Open questions
-- **Does a choice settle a download that the juror hasn't seen?** Here it settles all that have
-  arrived. So one that comes while the juror is deciding leaves `GET /conflicts` unseen, and only the
-  reply's `out_of` shows it. The alternative is for the juror to send how many they saw, and be
-  refused if there are more.
 - **Should a dismissed organizer's runner tokens end too?** Here they don't, or every runner would
   be locked out. But an organizer who kept them can still read those runners' downloads and reasons,
   until someone issues new ones.
@@ -40,6 +36,7 @@
 7. Other runners can't see why my run didn't count, and other events' people see nothing of mine.
 8. Nobody can make my event's records too long to read: each of its lists has a limit.
 9. Once the courses are locked, only a jury's void changes which controls a course requires.
+10. No choice settles more downloads than the juror said they saw.
 
 ## Other rules
 - The order of punches is the order in which the chip recorded them, even if their times disagree.
@@ -56,3 +53,4 @@
 - The server doesn't know when the first start is, so the jury can lock at any time, even after a
   download. `courses_locked` comes ahead of any other 409.
 - A rename to the name that the runner already has is recorded, and counts toward their 20.
+- A choice is checked for `unknown_download`, then `downloads_changed`, then `too_many_choices`.

@@ -65,7 +65,7 @@ A token is shown once, when it's issued. *Officials* are organizers, finish staf
 | `POST /downloads` | finish staff | `chip`, `punches`, and any `start` and `finish`. 201 if it's new, 200 if not |
 | `POST /lock` | jury | No body. It shows `locked_by` and `locked_at`, and a second gets 409 `already_locked` |
 | `POST /voids` | jury | `control`, `reason` |
-| `POST /entries/:id/choices` | jury | `download` (its number, from 1), `reason` |
+| `POST /entries/:id/choices` | jury | `download` (its number, from 1), `out_of` (how many the juror saw), `reason`. 409 `downloads_changed` if the runner has any other number |
 | `POST /entries/:id/renames` | jury | `name`, `reason`. 409 `no_download` until the chip is read |
 | `GET /entries`, `GET /conflicts` | officials | All entries, or those that await a choice |
 | `GET /entries/:id/result` | officials, that runner | The result and its reason. Runners also have `GET /me/result` |
@@ -126,7 +126,8 @@ download.
   removed, and nor is its reason.
 - Nobody but the admin appoints a juror.
 - No download is altered, removed or stored twice for a runner, and no runner gets a second run.
-  Only the jury's choice changes which download counts.
+  Only the jury's choice changes which download counts. A choice is recorded only if the number of
+  downloads that it's said to be out of is the number that the runner has.
 - Once a runner has a download, their course, their chip and that course's controls don't change.
   Their name changes only with a rename on record, which has the true old and new names.
 - Nobody but an event's jury locks its courses, in their own name, and a lock is never changed or

@@ -61,6 +61,13 @@ fn choose(caller: SignedIn<Text>, request: Request, id: Str, new: NewChoice) -> 
     key = (juror.event, error.found(state.entries.get(juror.key(id))).course, id)
     var run = state.runs.get(key) else fail no_such_download()
     if not (1 <= new.download <= run.downloads.size) { fail no_such_download() }
+    if new.out_of != run.downloads.size {
+      fail error.conflict(
+        "This runner has a different number of downloads. Look at them again.",
+        code: "downloads_changed",
+      )
+    }
+
     if run.choices.size >= max_choices {
       fail error.conflict(
         "The jury can choose {max_choices} times for a runner.",

@@ -1,5 +1,5 @@
 import server/scenarios { wait }
-import ./scenes { admin, new_meet, new_race, Race, with_server }
+import ./scenes { admin, new_meet, new_race, Race, refusal, with_server }
 
 with scenarios
 
@@ -94,6 +94,7 @@ test "the jury can choose 100 times for a runner" {
     }
 
     expect meet.jury.post(path, choice(1, out_of: 1)).text_at("error") == "too_many_choices"
+    expect meet.jury.post(path, choice(1, out_of: 2)).text_at("error") == "downloads_changed"
   })
 }
 
@@ -104,7 +105,19 @@ test "a choice doesn't settle a download that came after the juror looked" {
     expect meet.jury.get("/entries/{ann.id}/downloads").int_at("downloads.size") == 2
 
     _ = meet.upload(1, [31, 32, 33], 2_520)
-    _ = meet.jury.post("/entries/{ann.id}/choices", choice(2, out_of: 2))
+    path = "/entries/{ann.id}/choices"
+    expect meet.jury.post(path, `{"download":2,"reason":"It's the full one."}`).status() == 400
+    for out_of in [2, 4, 1, 0, Int.min_value()] {
+      expect refusal(meet.jury.post(path, choice(2, out_of))) == "409 downloads_changed"
+    }
+
+    expect refusal(meet.jury.post(path, choice(4, out_of: 4))) == "409 unknown_download"
+    expect ann.client.get("/me/result").int_at("seconds") == 2_400
+    expect ann.client.get("/entries/{ann.id}/downloads").json_at("choices") == "[]"
     expect meet.jury.get("/conflicts").int_at("conflicts.size") == 1
+
+    expect meet.jury.post(path, choice(2, out_of: 3)).status() == 201
+    expect ann.client.get("/me/result").int_at("seconds") == 2_460
+    expect meet.jury.get("/conflicts").int_at("conflicts.size") == 0
   })
 }

@@ -62,7 +62,8 @@ pub fn Event.upload(edit self, runner: Size, reading: Reading) -> Int {
   201
 }
 
-pub fn Event.choose(edit self, runner: Size, number: Small) -> Int {
+pub fn Event.choose(edit self, runner: Size, number: Small, out_of: Int) -> Int {
+  if out_of != @runners[runner].readings.size { return 409 }
   if number > @runners[runner].readings.size { return 409 }
   @runners[runner].chosen = number - 1
   @runners[runner].has_conflict = false

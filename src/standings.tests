@@ -12,9 +12,12 @@ type EventIndex = Int where 0 <= it < 2
 type CourseIndex = Int where 0 <= it < 2
 type RunnerIndex = Int where 0 <= it < 4
 
+// How many more downloads a juror says they saw than there are.
+type Miscount = Int where -1 <= it <= 1
+
 type Step =
   | upload(RunnerIndex, Reading)
-  | choose(RunnerIndex, Small)
+  | choose(RunnerIndex, Small, Miscount)
   | void(Small)
   | lock
   | reroute(CourseIndex, Route)
@@ -81,12 +84,12 @@ fn Pair.take_step(edit self, step: Step) {
       reply = @meet.staff.post("/downloads", sent(runner, reading))
       expect reply.status() == @model.upload(runner, reading)
     }
-    :choose(runner, number) => {
-      out_of = @model.runners[runner].readings.size
+    :choose(runner, number, miscount) => {
+      out_of = @model.runners[runner].readings.size + miscount
       body =
         json.object().put("download", number).put("out_of", out_of).put("reason", "Better").finish()
       reply = @meet.jury.post("/entries/{@model.runners[runner].id}/choices", body)
-      expect reply.status() == @model.choose(runner, number)
+      expect reply.status() == @model.choose(runner, number, out_of)
     }
     :void(control) => {
       body = json.object().put("control", control).put("reason", "Flat").finish()
@@ -193,7 +196,8 @@ fn busy_step(edit rng: random.Rng) -> Step {
   if rng.below(20) == 0 { return :void(rng.below(3) + 1) }
   if rng.below(20) == 0 { return :edit_name(runner, rng.below(3) + 1) }
   if rng.below(20) == 0 { return :rename(runner, rng.below(3) + 1) }
-  if rng.below(3) == 0 { return :choose(runner, rng.below(3) + 1) }
+  if rng.below(20) == 0 { return :choose(runner, 1, rng.below(3) - 1) }
+  if rng.below(3) == 0 { return :choose(runner, rng.below(3) + 1, 0) }
 
   // Random punches seldom make a valid run, so half of the chips show a clean one, apart from the
   // time of one punch.
@@ -214,8 +218,17 @@ fn busy_step(edit rng: random.Rng) -> Step {
 test "they also agree on busy days, which have every reason, a tie and a conflict" {
   set_time_limit(5m)
   var rng = random.new(1), seen = Set<Text>()
-  for _ in 0..16 {
+  for day in 0..16 {
     var steps = List<(EventIndex, Step)>()
+
+    // Chance seldom ranks all three runners on a course, so half of the days begin that way.
+    if day % 2 == 0 {
+      for runner in 0..3 {
+        punches: List<(Small, PunchTime)> = [(1, :early), (2, :middle), (1, :late)]
+        steps.push((0, :upload(runner, Reading { timing: Timing.all[rng.below(6)], punches })))
+      }
+    }
+
     for _ in 0..30 { steps.push((rng.below(2), busy_step(edit rng))) }
     play([[1, 2, 1], [2, 3]], steps, event => {
       for runner in event.runners { seen.add(event.outcome(runner).reason) }
