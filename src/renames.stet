@@ -22,6 +22,8 @@ fn add(caller: SignedIn<Text>, request: Request, id: Str, new: NewRename) -> Res
   database.write(request, caller, (state, tx) => {
     juror = access.permit(state, tx.user_id, :rule)
     entry = error.found(state.entries.get(juror.key(id)))
+    if not state.courses.has(juror.key(entry.course)) { panic("every entry has a course") }
+
     run_key = (juror.event, entry.course, id)
     var run = state.runs.get(run_key) else fail error.conflict(
       "This runner's chip hasn't been read. An organizer can change their name.",
