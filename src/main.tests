@@ -96,7 +96,8 @@ fn set_up_event(name: Str) -> Customer {
     json.object().put("download", 1).put("out_of", 2).put("reason", "{name} choice").finish(),
   )
   _ = meet.jury.post("/entries/{runner.id}/renames", rename_body("{name} winner", "{name} slip"))
-  _ = meet.upload(1, [31, 33], 400)
+  _ = meet.enter("{name} rival", course, 3)
+  for seconds in [400, 300] { _ = meet.upload(3, [31, 33], seconds) }
   _ = meet.jury.post(
     "/voids",
     json.object().put("control", 32).put("reason", "{name} fault").finish(),
