@@ -1,5 +1,5 @@
 import server/scenarios
-import ./scenes { new_meet, with_server }
+import ./scenes { new_meet, new_race, Race, with_server }
 
 with scenarios
 
@@ -58,5 +58,37 @@ test "each way of failing has its reason" {
     ann = meet.enter("Ann", meet.add_course([31]), 1)
     _ = meet.staff.post("/downloads", `{"chip":1,"punches":[]` + times + "}")
     expect ann.client.get("/me/result").text_at("reason") == reason
+  })
+}
+
+data TimedPunch is Json { control: Int, time: Text }
+
+// A run from 10:00 to 10:40.
+fn timed_run(chip: Int, punches: [(Int, Str)]) -> Text {
+  timed = punches.map(((control, time)) => TimedPunch { control, time: "2027-03-01T{time}:00Z" })
+  json.object()
+    .put("chip", chip)
+    .put("start", "2027-03-01T10:00:00Z")
+    .put("finish", "2027-03-01T10:40:00Z")
+    .put("punches", timed)
+    .finish()
+}
+
+test "a runner is told when the missing control's punch is on their chip, but outside the run" {
+  with_server(() => {
+    Race { meet, ann, bob, cy, .. } = new_race()
+    _ = meet.staff.post("/downloads", timed_run(1, [(31, "11:10"), (32, "10:20"), (33, "10:30")]))
+    _ = meet.staff.post("/downloads", timed_run(2, [(31, "10:10"), (33, "10:30")]))
+    _ = meet.staff.post("/downloads", timed_run(3, [(31, "10:10"), (32, "09:20"), (33, "10:30")]))
+
+    missed = "Control 32 (number 2 of 3 required) wasn't punched between control 31 and the finish."
+    expect bob.client.get("/me/result").text_at("explanation") == missed
+    expect cy.client.get("/me/result").text_at("explanation")
+      == "{missed} The chip has a punch at control 32 timed before the start, which doesn't count."
+    expect ann.client.get("/me/result").text_at("explanation")
+      == "Control 31 (number 1 of 3 required) wasn't punched between the start and the finish. The chip has a punch at control 31 timed after the finish, which doesn't count."
+    for runner in [ann, bob, cy] {
+      expect runner.client.get("/me/result").text_at("reason") == "mispunch"
+    }
   })
 }
