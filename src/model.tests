@@ -128,8 +128,8 @@ pub fn Event.required(self, course: Size) -> List<Small> {
   @courses[course].route.filter(control => not @voided.has(control))
 }
 
-// `missed` is the position of the first required control that wasn't punched.
-pub data Outcome { reason: Text, seconds: Int? = none, missed: Size? = none }
+// Only a mispunch has an `explanation` here, since the others never vary.
+pub data Outcome { reason: Text, seconds: Int? = none, explanation: Text? = none }
 
 pub fn Event.outcome(self, runner: Runner) -> Outcome {
   reading = runner.readings.get(runner.chosen) else return Outcome { reason: "no_download" }
@@ -137,16 +137,26 @@ pub fn Event.outcome(self, runner: Runner) -> Outcome {
   finish = reading.timing.finish else return Outcome { reason: "no_finish" }
   if start >= finish { return Outcome { reason: "finish_not_after_start" } }
 
-  var punched = List<Small>()
+  var punched = List<Small>(), outside = List<(Small, Text)>()
   for (control, time) in reading.punches {
     if time.ms >= start and time.ms <= finish { punched.push(control) }
+    if time.ms < start { outside.push((control, "before the start")) }
+    if time.ms > finish { outside.push((control, "after the finish")) }
   }
 
   required = @required(runner.course)
   for missed in 0..required.size {
-    if not has_in_order(punched, required[..missed + 1]) {
-      return Outcome { reason: "mispunch", missed }
+    if has_in_order(punched, required[..missed + 1]) { continue }
+
+    control = required[missed]
+    previous = if missed == 0 { "the start" } else { "control {required[missed - 1]}" }
+    var explanation = "Control {control} (number {missed + 1} of {required.size} required)"
+    explanation += " wasn't punched between {previous} and the finish."
+    if outside.first_where(punch => punch.0 == control) is some((_, when)) {
+      explanation += " The chip has a punch at control {control} timed {when}, which doesn't count."
     }
+
+    return Outcome { reason: "mispunch", explanation }
   }
 
   Outcome { reason: "valid", seconds: (finish - start) / 1_000 }

@@ -152,10 +152,7 @@ fn Pair.compare_runner(self, index: Size) {
   expect own.text_at("course") == @model.courses[runner.course].id
   expect own.json_at("required_controls") == json.encode(required)
   expect own.text_at("reason") == outcome.reason
-  if outcome.missed is some(missed) {
-    expect own.text_at("explanation")
-      .starts_with("Control {required[missed]} (number {missed + 1} of {required.size} required)")
-  }
+  if outcome.explanation is some(explanation) { expect own.text_at("explanation") == explanation }
 
   expect @meet.jury.get("/entries/{runner.id}/result").body == own.body
 
@@ -188,6 +185,13 @@ test "results agree with a plain model after every step" (routes: [Route; 2], st
 test "they agree on a punch at each edge of each kind of run" {
   reading = Reading { timing: each(Timing.all), punches: [(1, each(PunchTime.all))] }
   play([[1], [1]], [(0, :upload(0, reading))], _ => {})
+}
+
+test "they agree on which punch a mispunch's explanation mentions" {
+  // The second visit to control 1 is missed unless both punches are there, and within the run.
+  times: [PunchTime] = [:before_zero, :at_zero, :at_a_minute, :after_a_minute]
+  punches: List<(Small, PunchTime)> = [(each(1, 2), each(times)), (1, each(times))]
+  play([[1, 1], [1]], [(0, :upload(0, Reading { timing: :minute, punches }))], _ => {})
 }
 
 // Generated steps are few, and seldom fill a course. These are mostly uploads and choices.
