@@ -6,9 +6,6 @@
   until someone issues new ones.
 - **Are 1,000 punches enough?** The spec allows any number of extra ones. Here a download with more
   is refused whole, as is one with a punch that has no time, or a code outside 1 to 65,535.
-- **Does a punch count if it's timed before the start or after the finish?** Here it doesn't, or a
-  runner could stop the clock and then go back for a control. The price is that a control whose
-  clock is far out fails everyone who visits it, until the jury voids it.
 - **Which courses does a void affect?** Here, every course of the event that visits the control,
   at each visit.
 - **Can the jury take a void back?** The spec doesn't provide for it, so a void is final.
@@ -40,6 +37,9 @@
 
 ## Other rules
 - The order of punches is the order in which the chip recorded them, even if their times disagree.
+- A punch that's timed before the start or after the finish doesn't count. If the counted download
+  has such a punch at the first control that's missing, the explanation says so, and whether the
+  first of them on the chip was early or late.
 - A chip belongs to one entry in an event, and a course with entries can't be removed.
 - A runner has one token. Issuing another, or removing the entry, ends the old one.
 - Two downloads are the same if their start, finish and punches are. Times are kept in UTC, to the

@@ -98,7 +98,7 @@ panics.
   entries' ids, which the library issues in ascending order.
 - A runner and their event's officials get that runner's own result, and nobody else does. It has
   the same status, place and seconds as the course's results. Its `reason` is the first thing that's
-  wrong with the run, and is `valid` exactly when they're ranked. The sentence in `explanation` is
+  wrong with the run, and is `valid` exactly when they're ranked. The wording of `explanation` is
   only tested.
 - A control that's visited twice needs two punches. Neither an extra punch nor a void spoils a run
   that counts, or changes its time.

@@ -7,6 +7,7 @@ import server/verbs { Verbs }
 import ./access
 import ./judging { Control, counts, judge, Readout, took, Verdict }
 import ./ranking { Placing }
+import ./runs { Run }
 import ./standings { is_entered, required_controls, standings, without_voids }
 import ./state { database, State }
 
@@ -240,8 +241,7 @@ pub fn explained(state: State, user_id: Str, id: Str) -> Explained {
   placings = standings(state, viewer.event, entry.course)
   placing =
     placings.first_where(each => each.competitor.entry == id) else panic("every entry is placed")
-  (reason, explanation) =
-    explain(required, run.map(found => judge(required, found.counted().readout)))
+  (reason, explanation) = explain(required, run)
   Explained {
     result: format.Flat(line(state, viewer.event, placing)),
     course: entry.course,
@@ -251,9 +251,10 @@ pub fn explained(state: State, user_id: Str, id: Str) -> Explained {
   }
 }
 
-fn explain(required: [Control], verdict: Verdict?) -> (Reason, Text) {
-  judged = verdict else return (:no_download, "The chip hasn't been read yet.")
-  match judged {
+fn explain(required: [Control], run: Run?) -> (Reason, Text) {
+  stored = run else return (:no_download, "The chip hasn't been read yet.")
+  readout = stored.counted().readout
+  match judge(required, readout) {
     :valid(_) => (:valid, "Every required control was punched in order.")
     :no_start => (:no_start, "The chip has no start time.")
     :no_finish => (:no_finish, "The chip has no finish time.")
@@ -263,8 +264,20 @@ fn explain(required: [Control], verdict: Verdict?) -> (Reason, Text) {
       previous = if found == 0 { "the start" } else { "control {required[found - 1]}" }
       (
         :mispunch,
-        "Control {required[found]} (number {found + 1} of {required.size} required) wasn't punched between {previous} and the finish.",
+        "Control {required[found]} (number {found + 1} of {required.size} required) wasn't punched between {previous} and the finish."
+          + note_on_timing(readout, required[found]),
       )
     }
   }
+}
+
+// A sentence to add about the first punch at this control that's timed outside the run, if any.
+fn note_on_timing(readout: Readout, control: Control) -> Text {
+  (some(start), some(finish)) =
+    (readout.start, readout.finish) else panic("a mispunch has both times")
+  outside = readout.punches.first_where(
+    punch => punch.control == control and not (start <= punch.time <= finish)
+  ) else return ""
+  when = if outside.time < start { "before the start" } else { "after the finish" }
+  " The chip has a punch at control {control} timed {when}, which doesn't count."
 }
