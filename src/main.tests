@@ -3,9 +3,10 @@ import json
 import tasks
 import server/access_test { Customer }
 import server/request_search
-import server/scenarios
+import server/scenarios { TestClient }
 import ./scenes {
-  admin, appoint, course_body, entry_body, new_meet, rename_body, with_server, with_token,
+  admin, appoint, course_body, entry_body, new_meet, new_race, Race, rename_body, with_server,
+  with_token,
 }
 
 with scenarios
@@ -78,6 +79,40 @@ test "whatever fails, what was acknowledged is kept, and a retry doesn't save it
     expect ann.client.get(downloads).int_at("downloads.size") == 1
     expect ann.client.get("/voids").int_at("voids.size") == 1
     expect meet.results(course) == "1 Ann"
+  })
+}
+
+test "an invisible name or reason gets the same refusal as a blank one" {
+  invisible = each("\u{200B}", "\u{200C}", "\u{200D}", "\u{FEFF} \u{2060}")
+  with_server(() => {
+    Race { meet, long, ann, cy, .. } = new_race()
+    _ = meet.upload(1, [31, 32, 33], 2_400)
+
+    // The text goes in place of the question mark.
+    requests: List<(TestClient, Text, Text, Text)> = [
+      (meet.jury, "POST", "/voids", `{"control":32,"reason":"?"}`),
+      (meet.jury, "POST", "/entries/{ann.id}/choices", `{"download":1,"out_of":1,"reason":"?"}`),
+      (meet.jury, "POST", "/entries/{ann.id}/renames", rename_body("?")),
+      (meet.jury, "POST", "/entries/{ann.id}/renames", rename_body("Anne", "?")),
+      (meet.organizer, "POST", "/courses", course_body("?", [31])),
+      (meet.organizer, "PUT", "/courses/{long}", course_body("?", [31])),
+      (meet.organizer, "POST", "/entries", entry_body("?", long, 4)),
+      (meet.organizer, "PUT", "/entries/{ann.id}", entry_body("?", long, 1)),
+      (meet.organizer, "PUT", "/entries/{cy.id}", entry_body("?", long, 3)),
+      (admin(), "POST", "/events", `{"name":"?"}`),
+      (admin(), "POST", "/events/{meet.id}/officials", `{"name":"?","role":"jury"}`),
+    ]
+
+    for (client, method, path, body) in requests {
+      reply = client.call(method, path, body.replace("?", invisible))
+      expect reply.status() == 400
+      expect reply.body == client.call(method, path, body.replace("?", " ")).body
+    }
+
+    expect meet.jury.get("/voids").json_at("voids") == "[]"
+    entered = meet.organizer.post("/entries", entry_body("A{invisible}B", long, 4))
+    expect entered.status() == 201
+    expect meet.jury.get("/entries").text_at("entries.3.name") == "A{invisible}B"
   })
 }
 
