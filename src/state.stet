@@ -229,6 +229,23 @@ pub State is saved_state.Stored {
     )
     proved require kept_chosen_by_jury
 
+    // A runner's row in `people` only copies their entry's name, which may be an old one.
+    names_show = events.all_new_values(
+      before.events,
+      event => event.name,
+      name => not name.is_blank(),
+    )
+      and courses.all_new_values(before.courses, course => course.name, name => not name.is_blank())
+      and entries.all_new_values(before.entries, entry => entry.name, name => not name.is_blank())
+      and people.all_new_values(
+        before.people,
+        person => (person.role, person.name),
+        ((role, name)) => role is :runner or not name.is_blank(),
+      )
+
+    kept_names_show = tx.keeps_rule("no new name is invisible", names_show)
+    proved require kept_names_show
+
     within_limits = courses.all_changes(before.courses, ((event, _), old_course, _) => {
       old_course is not none or courses.count_under(event) <= max_courses
     })
@@ -255,8 +272,10 @@ fn State.has_role(self, id: Str, role: Role, event: Str) -> Bool {
   @people.get(id) is some(person) and person.role == role and person.event == event
 }
 
+// Whether a new ruling is truly signed, and has a reason that can be seen.
 fn State.may_record(self, tx: Tx, event: Str, ruling: Ruling) -> Bool {
   @may_sign(tx, event, ruling.juror_id, ruling.juror_name, ruling.at)
+    and not ruling.reason.is_blank()
 }
 
 // Whether the change is made by one of the event's jurors, and these say truly who and when.

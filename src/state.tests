@@ -221,6 +221,24 @@ test "a lock leaves only the names of its event's courses to change" {
     == ["other organizer"]
 }
 
+test "nobody saves a new name or reason that's invisible" {
+  name: Text = "\u{200B}"
+  expect who_may((state, _) => state.events.put("new", Event { name })).is_empty()
+  expect who_may((state, _) => state.people.put("jo", person(name, :jury))).is_empty()
+  expect who_may((state, _) => state.courses.put(("cup", "short"), Course { name, controls: [31] }))
+    .is_empty()
+  expect who_may((state, _) => state.entries.put(("cup", "bo"), Entry {
+    name,
+    course: "short",
+    chip: 2,
+  })).is_empty()
+
+  unexplained = Ruling { ..ruling("jury"), reason: "\u{200B}" }
+  expect who_may((state, _) => state.voids.put(("cup", 32), unexplained)).is_empty()
+  expect who_may((state, _) => choose_for_ann(edit state, [unexplained])).is_empty()
+  expect who_may((state, _) => rename_ann(edit state, unexplained)).is_empty()
+}
+
 // Has the person with this id add one more to a list, which then has `size`.
 fn grow(edit state: State, list: Str, size: Int, id: Str) {
   match list {
