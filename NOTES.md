@@ -54,3 +54,5 @@
   download. `courses_locked` comes ahead of any other 409.
 - A rename to the name that the runner already has is recorded, and counts toward their 20.
 - A choice is checked for `unknown_download`, then `downloads_changed`, then `too_many_choices`.
+- A name or a reason that was saved invisible stays so. An edit that sends such a name back
+  unchanged is accepted, since it isn't a new one.

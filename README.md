@@ -81,6 +81,10 @@ An event can have 500 courses of 200 controls, 1,000 voids, and 20,000 entries, 
 different downloads of 1,000 punches, 100 choices and 20 renames. Control codes go up to 65,535, and
 chips to 4,294,967,295.
 
+A name can have 200 characters, and a reason 2,000. A new one gets 400 if it's made only of white
+space and U+200B, U+200C, U+200D, U+2060 or U+FEFF. That list is the limit: other characters that
+don't show, such as a soft hyphen, are accepted.
+
 ## What's proved
 
 The proofs take the library's store and its sign-in on trust, and say nothing of a request that
@@ -132,6 +136,7 @@ download.
   Their name changes only with a rename on record, which has the true old and new names.
 - Nobody but an event's jury locks its courses, in their own name, and a lock is never changed or
   removed. After it, no course is added or removed, and none has its controls changed.
+- No new name or reason is made only of white space and the five characters listed above.
 - No course, entry, void, download, choice or rename is added past the limit on their number.
 
 The rules for every route are also checked at run time, before each change is saved, except that a

@@ -6,7 +6,9 @@ import server/verbs { Verbs }
 import ./access
 import ./judging { Control }
 import ./locks { LockView }
-import ./state { Controls, Course, database, max_courses, Name, State }
+import ./state {
+  check_edited_name, Controls, Course, database, max_courses, Name, SavedName, State,
+}
 
 pub fn add_routes(edit router: http.Router<Text>) {
   router.write("POST /courses", add)
@@ -15,7 +17,8 @@ pub fn add_routes(edit router: http.Router<Text>) {
   router.write("DELETE /courses/:id", remove)
 }
 
-data CourseForm is Json { name: Name, controls: Controls }
+data NewCourse is Json { name: Name, controls: Controls }
+data EditedCourse is Json { name: SavedName, controls: Controls }
 pub data CourseView is Json { id: Text, name: Text, controls: List<Control> }
 pub data CourseList { courses: List<CourseView>, lock: LockView? }
 CourseList is Json { writes_null = true }
@@ -24,7 +27,7 @@ fn view(id: Str, course: Course) -> CourseView {
   CourseView { id, name: course.name, controls: course.controls }
 }
 
-fn add(caller: SignedIn<Text>, request: Request, form: CourseForm) -> Response {
+fn add(caller: SignedIn<Text>, request: Request, form: NewCourse) -> Response {
   database.write(request, caller, (state, tx) => {
     organizer = access.permit(state, tx.user_id, :set_up)
     check_not_locked(state, organizer.event)
@@ -50,10 +53,12 @@ pub fn course_list(state: State, user_id: Str) -> CourseList {
   }
 }
 
-fn change(caller: SignedIn<Text>, request: Request, id: Str, form: CourseForm) -> Response {
+fn change(caller: SignedIn<Text>, request: Request, id: Str, form: EditedCourse) -> Response {
   database.write(request, caller, (state, tx) => {
     key = access.permit(state, tx.user_id, :set_up).key(id)
-    if error.found(state.courses.get(key)).controls != form.controls {
+    stored = error.found(state.courses.get(key))
+    check_edited_name(form.name, stored.name)
+    if stored.controls != form.controls {
       check_not_locked(state, key.0)
       check_not_run(state, key)
     }

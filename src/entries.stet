@@ -7,7 +7,9 @@ import server/http { Created, Reply, Request, Response, SignedIn }
 import server/verbs { Verbs }
 import ./access
 import ./listing { entry_rows }
-import ./state { Chip, database, Entry, max_entries, Name, Person, State }
+import ./state {
+  check_edited_name, Chip, database, Entry, max_entries, Name, Person, SavedName, State,
+}
 
 pub fn add_routes(edit router: http.Router<Text>) {
   router.write("POST /entries", add)
@@ -17,32 +19,28 @@ pub fn add_routes(edit router: http.Router<Text>) {
   router.write("POST /entries/:id/token", issue_token)
 }
 
-data EntryForm is Json { name: Name, course: Text, chip: Chip }
+data NewEntry is Json { name: Name, course: Text, chip: Chip }
+data EditedEntry is Json { name: SavedName, course: Text, chip: Chip }
 pub data EntryView is Json { id: Text, name: Text, course: Text, chip: Chip }
 pub data EntryList is Json { entries: List<EntryView> }
-
-fn EntryForm.entry(self) -> Entry { Entry { name: @name, course: @course, chip: @chip } }
 
 fn view(id: Str, entry: Entry) -> EntryView {
   EntryView { id, name: entry.name, course: entry.course, chip: entry.chip }
 }
 
-// Returns the entry that the form asks for, if it can be stored under this key.
-fn checked(state: State, key: (Text, Text), form: EntryForm) -> Entry {
+// Fails unless the entry can be stored under this key.
+fn check_fits(state: State, key: (Text, Text), entry: Entry) {
   _ = error.check_field(
     "course",
-    state.courses.get((key.0, form.course)),
+    state.courses.get((key.0, entry.course)),
     "must be the id of one of the event's courses",
   )
-  entry = form.entry()
   if state.entries.has_conflict(key, entry) {
     fail error.conflict("Another runner has this chip.", code: "chip_taken")
   }
-
-  entry
 }
 
-fn add(caller: SignedIn<Text>, request: Request, form: EntryForm) -> Response {
+fn add(caller: SignedIn<Text>, request: Request, form: NewEntry) -> Response {
   database.write(request, caller, (state, tx) => {
     organizer = access.permit(state, tx.user_id, :set_up)
     if state.entries.count_under(organizer.event) >= max_entries {
@@ -50,7 +48,8 @@ fn add(caller: SignedIn<Text>, request: Request, form: EntryForm) -> Response {
     }
 
     id = tx.new_id()
-    entry = checked(state, organizer.key(id), form)
+    entry = Entry { name: form.name, course: form.course, chip: form.chip }
+    check_fits(state, organizer.key(id), entry)
     state.entries.insert(organizer.key(id), entry)
     Created(view(id, entry)).respond()
   })
@@ -65,13 +64,15 @@ pub fn entry_list(state: State, user_id: Str) -> EntryList {
   EntryList { entries: rows.map((((_, id), entry)) => view(id, entry)) }
 }
 
-fn change(caller: SignedIn<Text>, request: Request, id: Str, form: EntryForm) -> Response {
+fn change(caller: SignedIn<Text>, request: Request, id: Str, form: EditedEntry) -> Response {
   database.write(request, caller, (state, tx) => {
     key = access.permit(state, tx.user_id, :set_up).key(id)
     stored = error.found(state.entries.get(key))
-    if form.entry() != stored { check_not_run(state, key, stored) }
+    check_edited_name(form.name, stored.name)
+    entry = Entry { name: form.name, course: form.course, chip: form.chip }
+    if entry != stored { check_not_run(state, key, stored) }
 
-    entry = checked(state, key, form)
+    check_fits(state, key, entry)
     state.entries.put(key, entry)
     http.json_of(200, view(id, entry))
   })

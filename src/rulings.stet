@@ -1,12 +1,17 @@
 // What's recorded of each decision that the jury makes.
 import unicode
 
-pub type Reason = Text
+// Older data may hold a reason that's invisible.
+pub type SavedReason = Text
   where it.char_count() <= 2_000 and not unicode.trim(it).is_empty(),
     "must have 1 to 2,000 characters, and not be blank"
 
+// A new reason. `is_blank` counts the zero-width characters too.
+pub type Reason = SavedReason
+  where not it.is_blank(), "must have 1 to 2,000 characters, and not be blank"
+
 // The juror's name is copied, since they may be dismissed later.
-pub data Ruling { reason: Reason, juror_id: Text, juror_name: Text, at: Moment }
+pub data Ruling { reason: SavedReason, juror_id: Text, juror_name: Text, at: Moment }
 
 // Who locked an event's courses, and when. That needs no reason.
 pub data Lock { juror_id: Text, juror_name: Text, at: Moment }

@@ -19,18 +19,28 @@ pub const max_downloads = 20    // for a run
 pub const max_choices = 100     // for a run
 pub const max_renames = 20      // for a run
 
-pub type Name = Text
+// Older data may hold a name that's invisible.
+pub type SavedName = Text
   where it.char_count() <= 200 and not unicode.trim(it).is_empty(),
     "must have 1 to 200 characters, and not be blank"
 
-pub data Event { name: Name }
+// A new name. `is_blank` counts the zero-width characters too.
+pub type Name = SavedName where not it.is_blank(), "must have 1 to 200 characters, and not be blank"
+
+// An edit may send back the name that's saved. Any other is new, and so has to be a `Name`.
+pub fn check_edited_name(sent: SavedName, saved: SavedName) {
+  if sent == saved { return }
+  _ = error.check_field("name", Name.of(sent), "must have 1 to 200 characters, and not be blank")
+}
+
+pub data Event { name: SavedName }
 
 pub type Role = organizer | finish_staff | jury | runner
 pub Role is json.Json
 
 // Someone who holds a token, which gives them one role at one event. A runner's id is their
 // entry's.
-pub data Person { event: Text, name: Name, role: Role, token_hash: Text }
+pub data Person { event: Text, name: SavedName, role: Role, token_hash: Text }
 pub data PersonIndexes { token_hash: store.Index<Text>, event: store.Index<Text> }
 
 pub PersonIndexes is store.Indexes<Text, Person> {
@@ -41,10 +51,10 @@ pub PersonIndexes is store.Indexes<Text, Person> {
 }
 
 pub type Controls = List<Control> where 1 <= it.size <= 200, "must have 1 to 200 controls"
-pub data Course { name: Name, controls: Controls }
+pub data Course { name: SavedName, controls: Controls }
 
 pub type Chip = Int where 1 <= it <= 4_294_967_295
-pub data Entry { name: Name, course: Text, chip: Chip }
+pub data Entry { name: SavedName, course: Text, chip: Chip }
 pub data EntryIndexes { chip: store.Index<(Text, Int)>, course: store.Index<(Text, Text)> }
 
 pub EntryIndexes is store.Indexes<(Text, Text), Entry> {
