@@ -6,8 +6,11 @@ import ./main
 
 const admin_token = "the-admin-token-for-tests"
 
-pub fn with_server(scene: fn()) {
-  scenarios.run(main.main, settings: ["ADMIN_TOKEN={admin_token}"], scene)
+pub fn with_server(scene: fn()) { with_server_on([], scene) }
+
+// The server starts with these files on its disk.
+pub fn with_server_on(files: [(Str, [u8])], scene: fn()) {
+  scenarios.run(main.main, settings: ["ADMIN_TOKEN={admin_token}"], files: files, scene)
 }
 
 pub fn with_token(name: Str, token: Str) -> TestClient {
