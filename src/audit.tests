@@ -1,5 +1,7 @@
-import server/scenarios { checkpoint }
-import ./scenes { admin, appoint, new_race, Race, with_server }
+import server/scenarios { anonymous, checkpoint, served_routes, wait }
+import ./scenes {
+  admin, admin_token, appoint, course_body, entry_body, new_race, Race, rename_body, with_server,
+}
 
 with scenarios
 
@@ -15,5 +17,71 @@ test "a token that's pasted in place of an id isn't logged, and a removed entry'
     expect meet.organizer.delete("/entries/{cy.id}").status() == 204
     expect since.was_logged(cy.id)
     expect not since.was_logged(jo_token) and not since.was_logged(ann_token)
+  })
+}
+
+// A body that the route can read, so that a request gets as far as its handler.
+fn body_for(method: Str, route: Str, course: Str) -> Text {
+  match "{method} {route}" {
+    "PUT /courses/:id" => course_body("Longer", [31, 32, 33])
+    "PUT /entries/:id" => entry_body("Ann", course, 1)
+    "POST /entries/:id/choices" => `{"download":1,"out_of":1,"reason":"It's the only one."}`
+    "POST /entries/:id/renames" => rename_body("Anne")
+    "POST /events/:event/officials" => `{"name":"Jan","role":"jury"}`
+    else => ""
+  }
+}
+
+test "no token is logged, whoever sends it, in any part of any route's path" {
+  set_time_limit(2m)
+  with_server(() => {
+    Race { meet, long, ann, bob, .. } = new_race()
+    tokens: List<Text> = [
+      admin_token,
+      appoint(meet.id, "Jan", "jury").text_at("token"),
+      meet.organizer.post("/entries/{bob.id}/token", "").text_at("token"),
+    ]
+
+    (token, since) = (tokens[each(0..3)], checkpoint())
+    for (method, route) in served_routes() {
+      parts =
+        route.replace(":event", meet.id).replace(":id", ann.id).split('/').map(part => "{part}")
+      for at in 1..=parts.size {
+        path = (parts[..at] + [token] + parts[min(at + 1, parts.size)..]).join("/")
+        for client in [admin(), meet.organizer, meet.staff, meet.jury, ann.client, anonymous()] {
+          _ = client.call(method, path, body_for(method, route, long))
+        }
+      }
+    }
+
+    wait(2m)  // Refusals are logged in batches.
+    expect since.was_logged("no_route") and since.places_reached(token) == []
+  })
+}
+
+test "every change that has an id in its path logs it" {
+  with_server(() => {
+    for (method, route) in served_routes() {
+      if method == "GET" or not route.contains(":id") { continue }
+
+      Race { meet, long, ann, cy, .. } = new_race()
+      _ = meet.upload(1, [31, 32, 33], 2_400)
+      id = if route.starts_with("/events") {
+        meet.staff.get("/me").text_at("id")
+      } else if route.starts_with("/courses") {
+        meet.add_course([31], "Spare")
+      } else if method == "DELETE" {
+        cy.id
+      } else {
+        ann.id
+      }
+
+      (path, since) = (route.replace(":event", meet.id).replace(":id", id), checkpoint())
+      statuses = [admin(), meet.organizer, meet.jury].map(
+        client => client.call(method, path, body_for(method, route, long)).status()
+      )
+      expect statuses.count(status => status < 300) == 1
+      expect since.was_logged(id)
+    }
   })
 }

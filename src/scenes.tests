@@ -4,7 +4,7 @@ import time
 import server/scenarios { Reply, TestClient, as_user }
 import ./main
 
-const admin_token = "the-admin-token-for-tests"
+pub const admin_token = "the-admin-token-for-tests"
 
 pub fn with_server(scene: fn()) { with_server_on([], scene) }
 
