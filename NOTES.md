@@ -34,6 +34,7 @@
 8. Nobody can make my event's records too long to read: each of its lists has a limit.
 9. Once the courses are locked, only a jury's void changes which controls a course requires.
 10. No choice settles more downloads than the juror said they saw.
+11. No token that's sent in a path is logged.
 
 ## Other rules
 - The order of punches is the order in which the chip recorded them, even if their times disagree.

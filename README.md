@@ -49,6 +49,10 @@ It listens on `HOST` (127.0.0.1) and `PORT` (8080), and keeps its data in the fo
     post $jury /voids '{"control":32,"reason":"Its battery was flat."}'
     get $ann /courses/$course/results
 
+The log, on standard error, shows each write's route but never its real path. Once a change with an
+`:id` is saved, an `audit: done` line gives that id, under the number of its `audit: attempt` line.
+A crash just after the save can lose that line.
+
 ## Routes
 
 Every token but the admin's gives one role at one event, so the other paths don't name the event.
@@ -152,6 +156,8 @@ download isn't stored twice, which is checked as the data is loaded.
   and what the lists of those, and of downloads and conflicts, show.
 - That no reply to a write gives a runner's secrets away, and that events' courses and voids are
   kept from each other's readers. src/secrets.tests and src/main.tests try every route for those.
+- That no token in a path is logged, and that a change logs its `:id`, on every route.
+- That data from before locks and renames still opens, with its invisible names and reasons.
 - Races, crashes and disk failures, in a simulation.
 - Size: test/largest.stet runs a course of 20,000 runners with one download of 1,000 punches each,
   and reads back 1,000 voids with the longest reasons. That course's results take about a quarter of

@@ -4,6 +4,7 @@ import json { Json }
 import server/http { Created, Reply, Request, Response, SignedIn }
 import server/verbs { Verbs }
 import ./access
+import ./audit
 import ./listing { run_keys }
 import ./rulings { Reason }
 import ./runs { Choice }
@@ -77,6 +78,7 @@ fn choose(caller: SignedIn<Text>, request: Request, id: Str, new: NewChoice) -> 
 
     choice = run.choose(new.download - 1, new.out_of, juror.ruling(new.reason, tx.now))
     state.runs.put(key, run)
+    audit.log_change(edit tx, request, id)
     Created(view(choice)).respond()
   })
 }

@@ -4,6 +4,7 @@ import json { Json }
 import server/http { Created, Reply, Request, Response, SignedIn }
 import server/verbs { Verbs }
 import ./access
+import ./audit
 import ./judging { Control }
 import ./locks { LockView }
 import ./state {
@@ -65,6 +66,7 @@ fn change(caller: SignedIn<Text>, request: Request, id: Str, form: EditedCourse)
 
     course = Course { name: form.name, controls: form.controls }
     state.courses.put(key, course)
+    audit.log_change(edit tx, request, id)
     http.json_of(200, view(id, course))
   })
 }
@@ -80,6 +82,7 @@ fn remove(caller: SignedIn<Text>, request: Request, id: Str) -> Response {
     }
 
     state.courses.remove(key)
+    audit.log_change(edit tx, request, id)
     http.empty(204)
   })
 }

@@ -6,6 +6,7 @@ import server/auth
 import server/http { Created, Reply, Request, Response, SignedIn }
 import server/verbs { Verbs }
 import ./access
+import ./audit
 import ./listing { entry_rows }
 import ./state {
   check_edited_name, Chip, database, Entry, max_entries, Name, Person, SavedName, State,
@@ -74,6 +75,7 @@ fn change(caller: SignedIn<Text>, request: Request, id: Str, form: EditedEntry) 
 
     check_fits(state, key, entry)
     state.entries.put(key, entry)
+    audit.log_change(edit tx, request, id)
     http.json_of(200, view(id, entry))
   })
 }
@@ -84,6 +86,7 @@ fn remove(caller: SignedIn<Text>, request: Request, id: Str) -> Response {
     check_not_run(state, key, error.found(state.entries.get(key)))
     state.entries.remove(key)
     revoke_token(edit state, key)
+    audit.log_change(edit tx, request, id)
     http.empty(204)
   })
 }
@@ -110,6 +113,7 @@ fn issue_token(caller: SignedIn<Text>, request: Request, id: Str) -> Response {
       token_hash: codec.hex(token.hash),
     })
 
+    audit.log_change(edit tx, request, id)
     Created(view(id, entry)).respond().with_token("token", token)
   })
 }

@@ -6,6 +6,7 @@ import server/auth
 import server/http { Created, Reply, Request, Response, SignedIn, Staff }
 import server/verbs { Verbs }
 import ./access
+import ./audit
 import ./state { database, Event, Name, Person, Role, State }
 
 pub fn add_routes(edit router: http.Router<Text>) {
@@ -84,6 +85,7 @@ fn dismiss(admin: Staff<Text>, request: Request, event: Str, id: Str) -> Respons
     person = error.found(state.people.get(id))
     if person.event != event or person.role is :runner { fail error.not_found() }
     state.people.remove(id)
+    audit.log_change(edit tx, request, id)
     http.empty(204)
   })
 }

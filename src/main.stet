@@ -48,7 +48,7 @@ fn main() {
     fail settings.invalid("ADMIN_TOKEN", "must have at least 16 bytes")
   }
 
-  http_config = http.Config { max_body: 65_536, staff_role: admin_role, logged_params: ["id"] }
+  http_config = http.Config { max_body: 65_536, staff_role: admin_role }
 
   // Check the settings first, since opening the data may upgrade it, and that can't be undone.
   http_config.validate(host)

@@ -4,6 +4,7 @@ import json { Json }
 import server/http { Created, Reply, Request, Response, SignedIn }
 import server/verbs { Verbs }
 import ./access
+import ./audit
 import ./rulings { Reason }
 import ./runs { Rename }
 import ./state { database, Entry, max_renames, Name }
@@ -41,6 +42,7 @@ fn add(caller: SignedIn<Text>, request: Request, id: Str, new: NewRename) -> Res
     run.record_rename(rename)
     state.runs.put(run_key, run)
     state.entries.put(juror.key(id), Entry { ..entry, name: new.name })
+    audit.log_change(edit tx, request, id)
     Created(view(rename)).respond()
   })
 }
