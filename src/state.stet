@@ -274,7 +274,53 @@ pub State is saved_state.Stored {
 
     kept_limits = tx.keeps_rule("no list of an event's grows past its limit", within_limits)
     proved require kept_limits
+
+    // These are proved of every route, and never run.
+    if not tx.skips_proof {
+      proved require keeps_locked_courses(before, after, tx.user_id)
+      proved require keeps_results(before, after, tx.user_id)
+    }
   }
+}
+
+// Whether each course of a locked event requires the controls that it did, less any that this user
+// has voided as one of its jurors.
+spec fn keeps_locked_courses(before: State, after: State, user_id: Str) -> Bool {
+  every event: Text, course: Text, control: Control {
+    if before.locks.row(event) is not none
+        and before.requires(event, course, control) != after.requires(event, course, control) {
+      before.is_juror(user_id, event) and after.voids.row((event, control))?.juror_id == user_id
+    }
+  }
+}
+
+spec fn State.requires(self, event: Str, course: Str, control: Control) -> Bool {
+  @courses.row((event, course)) is some(stored)
+    and stored.controls.has(control)
+    and @voids.row((event, control)) is none
+}
+
+// Whether everyone whose chip has been read keeps their name, and all that their run is judged on,
+// unless this user is one of their jurors.
+spec fn keeps_results(before: State, after: State, user_id: Str) -> Bool {
+  every event: Text, id: Text {
+    if before.entries.row((event, id)) is some(entry)
+        and before.courses.row((event, entry.course)) is some(course)
+        and before.runs.row((event, entry.course, id)) is some(run)
+        and not before.is_juror(user_id, event) {
+      after.entries.row((event, id)) == entry
+        and after.courses.row((event, entry.course))?.controls == course.controls
+        and after.runs.row((event, entry.course, id)) is some(later)
+        and later.counted() == run.counted()
+        and every control: Control {
+          after.voids.row((event, control)) == before.voids.row((event, control))
+        }
+    }
+  }
+}
+
+spec fn State.is_juror(self, id: Str, event: Str) -> Bool {
+  @people.row(id) is some(person) and person.role is :jury and person.event == event
 }
 
 // Whether the person with this id has the role at this event.
