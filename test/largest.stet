@@ -1,5 +1,6 @@
 // Takes the built server through a course with as many runners and punches as its limits allow,
-// with a kill partway, and then through an event with as many voids.
+// with a kill partway, and then through an event with as many voids, and one with as many courses
+// and the longest record that a runner can have.
 import exec
 import json { Json }
 import settings
@@ -20,6 +21,11 @@ data Punch is Json { control: Int, time: Moment }
 data Download is Json { chip: Int, start: Moment, finish: Moment, punches: List<Punch> }
 data Line is Json { name: Text, place: Int?, seconds: Int? }
 data Results is Json { results: List<Line> }
+data Ruled is Json { reason: Text }
+data Record is Json { downloads: List<Receipt>, choices: List<Ruled>, renames: List<Ruled> }
+data Lock is Json { locked_by: Text }
+data Courses is Json { courses: List<Made>, lock: Lock? }
+data Explained is Json { name: Text, explanation: Text }
 
 // Starts the server, and waits until it says that it's ready.
 fn start() -> exec.Child {
@@ -117,6 +123,51 @@ fn check_most_voids(url: Url) {
   if accepted.size < 1_000 { panic("a void was refused too soon") }
 }
 
+// Locks 500 courses, and then gives a runner on one of them every download, choice and rename that
+// they can have.
+fn check_longest_record(url: Url) {
+  event = new_event(url)
+  organizer = official(url, event, "organizer")
+  (staff, jury) = (official(url, event, "finish_staff"), official(url, event, "jury"))
+  (name, reason) = ("🧭".repeat(200), "🧭".repeat(2_000))
+  controls = List.filled_by(control_count, i => i + 1)
+  course = json.object().put("name", name).put("controls", controls).finish()
+  for _ in 0..500 { _ = organizer.post_json<Made>("/courses", course) }
+
+  lock = jury.request("/lock", web.Request { method: "POST" }).parse_json<Lock>()
+  listed = staff.get_json<Courses>("/courses")
+  if listed.courses.size != 500 or listed.lock != lock { panic("the locked courses aren't listed") }
+
+  entry = json.object().put("name", "Ann").put("course", listed.courses[0].id).put("chip", 2)
+  id = organizer.post_json<Made>("/entries", entry.finish()).id
+  run = download(2)
+  for i in 1..=20 {
+    _ = staff.post_json<Receipt>("/downloads", json.encode(Download {
+      ..run,
+      finish: run.start + 1s * (970 + i),
+    }))
+
+    _ = jury.post_json<Ruled>(
+      "/entries/{id}/renames",
+      json.object().put("name", name).put("reason", reason).finish(),
+    )
+  }
+
+  choice = json.object().put("download", 20).put("out_of", 20).put("reason", reason).finish()
+  for _ in 0..100 { _ = jury.post_json<Ruled>("/entries/{id}/choices", choice) }
+
+  record =
+    jury.request("/entries/{id}/downloads", web.Request { max_body: 1 << 30 }).parse_json<Record>()
+  if (record.downloads.size, record.choices.size, record.renames.size) != (20, 100, 20) {
+    panic("part of a runner's record is missing")
+  }
+
+  own = jury.get_json<Explained>("/entries/{id}/result")
+  if own.name != name or not own.explanation.contains("control 200 timed after the finish") {
+    panic("a runner's result is wrong")
+  }
+}
+
 fn main() {
   url = settings.url("URL") else panic("URL isn't set")
   var server = start()
@@ -146,5 +197,6 @@ fn main() {
   server = start()
   check_results(staff, course, step: 1)
   check_most_voids(url)
+  check_longest_record(url)
   if exec.stop(server, :term, 10s) is not :exited(0) { panic("the server didn't stop cleanly") }
 }
