@@ -1,23 +1,10 @@
 # Notes
 
 ## Open questions
-- **Should a dismissed organizer's runner tokens end too?** Here they don't, or every runner would
-  be locked out. But an organizer who kept them can still read those runners' downloads and reasons,
-  until someone issues new ones.
-- **Are 1,000 punches enough?** The spec allows any number of extra ones. Here a download with more
-  is refused whole, as is one with a punch that has no time, or a code outside 1 to 65,535.
-- **Which courses does a void affect?** Here, every course of the event that visits the control,
-  at each visit.
-- **Can the jury take a void back?** The spec doesn't provide for it, so a void is final.
-- **Who appoints the jury?** Here the server's admin does. An organizer who could issue a jury
-  token could void controls.
-- **Can a runner be moved to another course, or given another chip, after their download?** Here
-  not, since a move to a course without the faulty control would be a void without the jury. So a
-  clerical slip that's only noticed after the download can't be put right.
-- **May other runners work out a reason from how the results change?** Here they can, in two ways.
-  If I become ranked as a control is voided, they can tell that I'd missed it, and if I don't, that
-  something else was wrong. They also see `has_conflict`, and so that the jury chose a download for
-  me. Hiding either would mean holding the results back until the jury has finished.
+- **May an organizer swap two courses' names after they've been run?** Here they can, since a
+  course's name may change whether or not it's locked. Everyone keeps their place, time and rivals,
+  but the winner of Long is then shown under the heading Short, with no record. The alternative is
+  to leave that to the jury, as with a runner's name.
 
 ## Rules that must always hold
 1. My run counts exactly when I started, punched my course's required controls in order, and
@@ -31,6 +18,8 @@
 5. My download is never altered or lost.
 6. I have one result, however often my chip is read.
 7. Other runners can't see why my run didn't count, and other events' people see nothing of mine.
+   Results aren't held back for the jury, though. So other runners do see whether a void gets me
+   ranked, and whether I await a choice, and may draw what conclusions they can.
 8. Nobody can make my event's records too long to read: each of its lists has a limit.
 9. Once the courses are locked, only a jury's void changes which controls a course requires.
 10. No choice settles more downloads than the juror said they saw.
@@ -42,15 +31,20 @@
   has such a punch at the first control that's missing, the explanation says so, and whether the
   first of them on the chip was early or late.
 - A chip belongs to one entry in an event, and a course with entries can't be removed.
-- A runner has one token. Issuing another, or removing the entry, ends the old one.
+- A runner has one token. Issuing another, or removing the entry, ends the old one. Dismissing the
+  organizer who issued it doesn't.
+- Only the server's admin appoints officials, including the jury.
+- A download is refused whole if it has over 1,000 punches, a punch with no time, or a code outside
+  1 to 65,535.
 - Two downloads are the same if their start, finish and punches are. Times are kept in UTC, to the
   microsecond.
 - A download for a chip that nobody is entered with is refused. Correct the entry and upload again.
 - Once a runner's chip has been read, their entry and their course can't be removed, and all that
-  an organizer can change of those is the course's name.
+  an organizer can change of those is the course's name. Not even the jury can move them to another
+  course, or give them another chip.
 - Runners who tie, and those who aren't ranked, are listed in the order that they were entered.
-- A control can be voided only while some course visits it. The void also covers later downloads,
-  and courses that are added later.
+- A control can be voided only while some course visits it. The void is final, and covers every
+  visit on every course of the event, including later downloads and courses that are added later.
 - The server doesn't know when the first start is, so the jury can lock at any time, even after a
   download. `courses_locked` comes ahead of any other 409.
 - A rename to the name that the runner already has is recorded, and counts toward their 20.

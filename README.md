@@ -17,7 +17,7 @@ download, even while the runners are out. That works as a void, with no jury and
 record. A lock doesn't cover courses' names, or entries: until a runner's chip is read, an organizer
 can still move them to another of the locked courses.
 
-NOTES.md has the finer rules and the open questions.
+NOTES.md has the finer rules and an open question.
 
 ## Running it
 
@@ -57,6 +57,9 @@ A crash just after the save can lose that line.
 
 Every token but the admin's gives one role at one event, so the other paths don't name the event.
 A token is shown once, when it's issued. *Officials* are organizers, finish staff and the jury.
+
+**After dismissing an organizer, reissue the runners' tokens,** by `POST /entries/:id/token`. Those
+that the organizer issued go on working until then, and show each runner's downloads and reasons.
 
 | Route | Who | Body, or what it shows |
 |-|-|-|
@@ -134,8 +137,9 @@ download.
   removed, and nor is its reason.
 - Nobody but the admin appoints a juror.
 - No download is altered, removed or stored twice for a runner, and no runner gets a second run.
-  Only the jury's choice changes which download counts. A choice is recorded only if the number of
-  downloads that it's said to be out of is the number that the runner has.
+  Only the jury's choice changes which download counts.
+- A choice is recorded only if its `out_of` is the number of downloads that the runner has. That the
+  handler passes on the number which the juror sent is only tested.
 - Once a runner has a download, their course, their chip and that course's controls don't change.
   Their name changes only with a rename on record, which has the true old and new names.
 - Nobody but an event's jury locks its courses, in their own name, and a lock is never changed or
@@ -143,8 +147,8 @@ download.
 - No new name or reason is made only of white space and the five characters listed above.
 - No course, entry, void, download, choice or rename is added past the limit on their number.
 
-The rules for every route are also checked at run time, before each change is saved, except that a
-download isn't stored twice, which is checked as the data is loaded.
+The rules for every route are also checked at run time, before each change is saved, except for two.
+That a download isn't stored twice is checked as the data is loaded, and `out_of` by its route.
 
 ## What's only tested
 
