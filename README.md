@@ -117,8 +117,8 @@ panics.
 **Privacy** (src/privacy.stet), for today's GET routes other than the admin's, refusals included:
 - All that a runner can learn of another's run is whether it has been read, whether it counts, its
   whole seconds if it does, and whether it awaits a choice. No reply depends on its punches, its
-  times, what's wrong with it, which download the jury chose, their earlier names or the jury's
-  reasons in any other way.
+  times, what's wrong with it, which download the jury chose, the runner's earlier names, or the
+  reasons for those rulings, in any other way.
 - No reply depends on another event's runs, entries or people.
 
 These are about one reply at a time, and not about how long it takes. Someone who watches the
@@ -164,7 +164,8 @@ That a download isn't stored twice is checked as the data is loaded, and `out_of
 - That data from before locks and renames still opens, with its invisible names and reasons.
 - Races, crashes and disk failures, in a simulation.
 - Size: test/largest.stet runs a course of 20,000 runners with one download of 1,000 punches each,
-  and reads back 1,000 voids with the longest reasons. That course's results take about a quarter of
+  and reads back 1,000 voids with the longest reasons, 500 locked courses, and a runner with all the
+  downloads, choices and renames that they can have. The course's results take about a quarter of
   a second, and the server about 400 MB. One runner's result takes as long, since it ranks the whole
   course, so if hundreds of them ask at once, some get 503 or 504. Twenty such downloads each would
   take about 8 GB, which isn't tested. All events share the server's memory.
