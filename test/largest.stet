@@ -140,8 +140,8 @@ fn check_longest_record(url: Url) {
 
   entry = json.object().put("name", "Ann").put("course", listed.courses[0].id).put("chip", 2)
   id = organizer.post_json<Made>("/entries", entry.finish()).id
-  run = download(2)
   for i in 1..=20 {
+    run = download(2)
     _ = staff.post_json<Receipt>("/downloads", json.encode(Download {
       ..run,
       finish: run.start + 1s * (970 + i),
