@@ -1,19 +1,18 @@
 # Notes
 
 ## Open questions
-- **May an organizer swap two courses' names after they've been run?** Here they can, since a
-  course's name may change whether or not it's locked. Everyone keeps their place, time and rivals,
-  but the winner of Long is then shown under the heading Short, with no record. The alternative is
-  to leave that to the jury, as with a runner's name.
+None.
 
 ## Rules that must always hold
-1. My run counts exactly when I started, punched my course's required controls in order, and
-   finished. Extra punches never cost me, and a control that's visited twice needs two punches.
-2. Nobody slower is placed ahead of me, and nobody whose run doesn't count is placed at all.
-3. Only my event's jury can void a control or choose among my downloads. Their reason stays on
-   record, with who ruled and when. Nobody can get the same effect by editing a course or an entry
-   once it has been run: once my chip has been read, no edit of a course or an entry changes my
-   result or whose name is on it, except the jury's, on record.
+1. My run counts exactly when I have a start to be timed from, then punched my course's required
+   controls in order, and finished within any time limit. Extra punches never cost me, and a control
+   that's visited twice needs two punches.
+2. Nobody slower, from the start that they're timed from, is placed ahead of me, and nobody whose run
+   doesn't count is placed at all.
+3. Only my event's jury can void a control, choose among my downloads or rule on my start. Their
+   reason stays on record, with who ruled and when. Nobody can get the same effect by editing a
+   course or an entry once it has been run: once my chip has been read, no edit of a course or an
+   entry changes my result or whose name is on it, except the jury's, on record.
 4. A void applies to everyone on my course alike, and never costs me a run that counted.
 5. My download is never altered or lost.
 6. I have one result, however often my chip is read.
@@ -24,6 +23,12 @@
 9. Once the courses are locked, only a jury's void changes which controls a course requires.
 10. No choice settles more downloads than the juror said they saw.
 11. No token that's sent in a path is logged.
+12. I'm never timed from later than the start on my counted download, unless my event's jury rules
+    so, on record.
+13. Once my chip has been read, only the jury can change the start that I'm timed from, and nobody
+    can change my time limit.
+14. Other runners can't see my chip's start, the jury's rulings on it, or that I was over time. As in
+    rule 7, they do see my result change when a ruling changes it.
 
 ## Other rules
 - The order of punches is the order in which the chip recorded them, even if their times disagree.
@@ -42,12 +47,18 @@
 - Once a runner's chip has been read, their entry and their course can't be removed, and all that
   an organizer can change of those is the course's name. Not even the jury can move them to another
   course, or give them another chip.
+- A course's name can change at any time, with no record. So an organizer may swap two courses'
+  names after they've been run or locked. Everyone keeps their place, time and rivals.
 - Runners who tie, and those who aren't ranked, are listed in the order that they were entered.
 - A control can be voided only while some course visits it. The void is final, and covers every
   visit on every course of the event, including later downloads and courses that are added later.
 - The server doesn't know when the first start is, so the jury can lock at any time, even after a
   download. `courses_locked` comes ahead of any other 409.
 - A rename to the name that the runner already has is recorded, and counts toward their 20.
+- The jury may rule any time as a start, even one after the finish. A ruling that repeats the start
+  in force is recorded, and counts toward the 20. None can be withdrawn, only followed by another.
+- An allotted start can be on any date. `timing` can't be null, and nor can a ruling's `start`.
+- In `GET /entries/:id/downloads`, the `start` beside `chip` is the allotted one.
 - A choice is checked for `unknown_download`, then `downloads_changed`, then `too_many_choices`.
 - A name or a reason that was saved invisible stays so. An edit that sends such a name back
   unchanged is accepted, since it isn't a new one.
