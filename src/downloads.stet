@@ -112,6 +112,7 @@ DownloadView is Json { writes_null = true }
 
 pub data DownloadList {
   chip: Chip,
+  start: Moment?,  // the allotted one
   counted: Int? = none,
   downloads: List<DownloadView> = [],
   choices: List<ChoiceView> = [],
@@ -131,9 +132,10 @@ fn list(caller: SignedIn<Text>, request: Request, id: Str) -> DownloadList {
 
 pub fn download_list(state: State, user_id: Str, id: Str) -> DownloadList {
   (entry, found) = access.record(state, access.viewer(state, user_id), id)
-  run = found else return DownloadList { chip: entry.chip }
+  run = found else return DownloadList { chip: entry.chip, start: entry.start }
   DownloadList {
     chip: entry.chip,
+    start: entry.start,
     counted: run.counted_index() + 1,
     downloads: List.filled_by(run.downloads.size, at => view(at + 1, run.downloads[at])),
     choices: run.choices.map(conflicts.view),

@@ -7,6 +7,7 @@ import server/http { Created, Reply, Request, Response, SignedIn }
 import server/verbs { Verbs }
 import ./access
 import ./audit
+import ./judging { ChipTime }
 import ./listing { entry_rows }
 import ./state {
   check_edited_name, Chip, database, Entry, max_entries, Name, Person, SavedName, State,
@@ -20,13 +21,17 @@ pub fn add_routes(edit router: http.Router<Text>) {
   router.write("POST /entries/:id/token", issue_token)
 }
 
-data NewEntry is Json { name: Name, course: Text, chip: Chip }
-data EditedEntry is Json { name: SavedName, course: Text, chip: Chip }
-pub data EntryView is Json { id: Text, name: Text, course: Text, chip: Chip }
+data NewEntry is Json { name: Name, course: Text, chip: Chip, start: ChipTime? }
+
+// A `start` that's left out is kept, and a null clears it.
+data EditedEntry is Json { name: SavedName, course: Text, chip: Chip, start: ChipTime?? }
+
+pub data EntryView { id: Text, name: Text, course: Text, chip: Chip, start: Moment? }
+EntryView is Json { writes_null = true }
 pub data EntryList is Json { entries: List<EntryView> }
 
 fn view(id: Str, entry: Entry) -> EntryView {
-  EntryView { id, name: entry.name, course: entry.course, chip: entry.chip }
+  EntryView { id, name: entry.name, course: entry.course, chip: entry.chip, start: entry.start }
 }
 
 // Fails unless the entry can be stored under this key.
@@ -49,7 +54,7 @@ fn add(caller: SignedIn<Text>, request: Request, form: NewEntry) -> Response {
     }
 
     id = tx.new_id()
-    entry = Entry { name: form.name, course: form.course, chip: form.chip }
+    entry = Entry { name: form.name, course: form.course, chip: form.chip, start: form.start }
     check_fits(state, organizer.key(id), entry)
     state.entries.insert(organizer.key(id), entry)
     Created(view(id, entry)).respond()
@@ -70,7 +75,8 @@ fn change(caller: SignedIn<Text>, request: Request, id: Str, form: EditedEntry) 
     key = access.permit(state, tx.user_id, :set_up).key(id)
     stored = error.found(state.entries.get(key))
     check_edited_name(form.name, stored.name)
-    entry = Entry { name: form.name, course: form.course, chip: form.chip }
+    start = form.start else stored.start
+    entry = Entry { name: form.name, course: form.course, chip: form.chip, start }
     if entry != stored { check_not_run(state, key, stored) }
 
     check_fits(state, key, entry)

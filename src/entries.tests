@@ -1,5 +1,7 @@
 import server/scenarios
-import ./scenes { entry_body, new_meet, new_race, Race, refusal, with_server, with_token }
+import ./scenes {
+  entry_body, new_meet, new_race, Race, refusal, time_json, time_of, with_server, with_token,
+}
 
 with scenarios
 
@@ -25,6 +27,7 @@ test "an entry needs one of the event's courses, and a chip of its own" {
         .put("name", "Bo")
         .put("course", course)
         .put("chip", 2)
+        .raw("start", "null")
         .finish()
     expect meet.organizer.delete("/courses/{course}").text_at("error") == "course_has_entries"
   })
@@ -79,5 +82,60 @@ test "an organizer can change a runner's name only until their chip is read" {
     expect meet.organizer.put("/entries/{ann.id}", entry_body("Ann", long, 1)).status() == 200
     expect meet.organizer.put("/entries/{cy.id}", entry_body("Cyd", long, 3)).status() == 200
     expect meet.results(long) == "1 Ann, no_download Bob, no_download Cyd"
+  })
+}
+
+test "an allotted start shows wherever the entry's chip does, even when it's null" {
+  start = time_json(each(some("10:00"), none))
+  with_server(() => {
+    race = new_race()
+    (organizer, entered) = (race.meet.organizer, race.enter_di(start))
+    id = entered.text_at("id")
+    expect entered.json_at("start") == start
+    expect organizer.get("/entries").json_at("entries.0.start") == "null"
+    expect organizer.get("/entries").json_at("entries.3.start") == start
+    expect organizer.put("/entries/{id}", entry_body("Dee", race.long, 4)).json_at("start") == start
+    expect organizer.post("/entries/{id}/token", "").json_at("start") == start
+    expect organizer.get("/entries/{id}/downloads").json_at("start") == start
+
+    _ = race.meet.upload(4, [31, 32, 33], 2_400)
+    expect organizer.get("/entries/{id}/downloads").json_at("start") == start
+  })
+}
+
+test "an allotted start has to be a time in a download's form" {
+  with_server(() => {
+    race = new_race()
+    for start in [`"10:00"`, `""`, "600", `"2027-05-01T10:00:00"`, `"9999-12-31T23:59:59-23:00"`] {
+      expect race.enter_di(start).status() == 400
+      expect race.put_start(1, start).status() == 400
+    }
+  })
+}
+
+test "an organizer can change an allotted start until the chip is read, even after a lock" {
+  with_server(() => {
+    race = new_race()
+    Race { meet, long, ann, .. } = race
+    for chip in [1, 2] { race.allot(chip, "10:00") }
+    for chip in [1, 3] { _ = meet.upload(chip, [31, 32, 33], 2_400) }
+    expect refusal(race.put_start(1, time_json("10:05"))) == "409 already_run"
+    expect refusal(race.put_start(1, "null")) == "409 already_run"
+    expect refusal(race.put_start(3, time_json("10:05"))) == "409 already_run"
+
+    unchanged = [
+      meet.organizer.put("/entries/{ann.id}", entry_body("Ann", long, 1)),
+      race.put_start(1, `"2027-05-01T12:00:00+02:00"`),
+    ]
+
+    for reply in unchanged {
+      expect reply.status() == 200 and reply.text_at("start") == time_of("10:00")
+    }
+
+    expect meet.jury.post("/lock", "").status() == 201
+    for start in [time_json("10:06"), time_json(none)] {
+      expect race.put_start(2, start).status() == 200
+      expect meet.staff.get("/entries").json_at("entries.1.start") == start
+    }
   })
 }

@@ -116,3 +116,29 @@ pub fn new_race() -> Race {
     (meet.enter("Ann", long, 1), meet.enter("Bob", long, 2), meet.enter("Cy", long, 3))
   Race { meet, long, ann, bob, cy }
 }
+
+// A time such as "10:05" on the day of the race, written as the server writes it.
+pub fn time_of(clock: Str) -> Text { "2027-05-01T{clock}:00.000Z" }
+
+// The same as JSON, where none is null.
+pub fn time_json(clock: Str?) -> Text { json.quote(time_of(clock else return "null")) }
+
+// Adds a field to a body. The value is JSON.
+pub fn with_field(body: Str, name: Str, value: Str) -> Text {
+  body.trim_suffix("}") + ",{json.quote(name)}:{value}" + "}"
+}
+
+// Edits the entry of Ann, Bob or Cy, to give it this JSON as its start.
+pub fn Race.put_start(self, chip: Int, start: Str) -> Reply {
+  (id, name) = ([@ann.id, @bob.id, @cy.id][chip - 1], ["Ann", "Bob", "Cy"][chip - 1])
+  @meet.organizer.put("/entries/{id}", with_field(entry_body(name, @long, chip), "start", start))
+}
+
+pub fn Race.allot(self, chip: Int, clock: Str) {
+  expect @put_start(chip, time_json(clock)).status() == 200
+}
+
+// Enters Di with chip 4, and this JSON as her start.
+pub fn Race.enter_di(self, start: Str) -> Reply {
+  @meet.organizer.post("/entries", with_field(entry_body("Di", @long, 4), "start", start))
+}

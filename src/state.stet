@@ -4,7 +4,7 @@ import json
 import unicode
 import server/saved_state { Tx }
 import server/store
-import ./judging { Control }
+import ./judging { ChipTime, Control }
 import ./rulings { Lock, Ruling }
 import ./runs { Run }
 
@@ -54,7 +54,9 @@ pub type Controls = List<Control> where 1 <= it.size <= 200, "must have 1 to 200
 pub data Course { name: SavedName, controls: Controls }
 
 pub type Chip = Int where 1 <= it <= 4_294_967_295
-pub data Entry { name: SavedName, course: Text, chip: Chip }
+
+// `start` is the one that the runner is allotted.
+pub data Entry { name: SavedName, course: Text, chip: Chip, start: ChipTime? = none }
 pub data EntryIndexes { chip: store.Index<(Text, Int)>, course: store.Index<(Text, Text)> }
 
 pub EntryIndexes is store.Indexes<(Text, Text), Entry> {

@@ -90,6 +90,7 @@ test "only organizers change courses and entries, until they've been run" {
     Entry { name: "Bo", course: "long", chip: 1 },
     Entry { name: "Ann", course: "short", chip: 1 },
     Entry { name: "Ann", course: "long", chip: 3 },
+    Entry { name: "Ann", course: "long", chip: 1, start: Moment.epoch() },
   )
   expect who_may((state, _) => state.entries.put(("cup", "ann"), edited)).is_empty()
 }
