@@ -13,6 +13,7 @@ import ./events
 import ./courses
 import ./locks
 import ./entries
+import ./start_list
 import ./downloads
 import ./results
 import ./voids
@@ -31,6 +32,7 @@ fn add_routes(edit router: http.Router<Text>) {
   courses.add_routes(edit router)
   locks.add_routes(edit router)
   entries.add_routes(edit router)
+  start_list.add_routes(edit router)
   downloads.add_routes(edit router)
   results.add_routes(edit router)
   voids.add_routes(edit router)

@@ -12,6 +12,7 @@ import ./listing { entry_keys_on, entry_rows, run_keys }
 import ./results
 import ./runs { Run }
 import ./standings { standings, without_voids }
+import ./start_list
 import ./state { State }
 import ./voids
 
@@ -19,6 +20,7 @@ import ./voids
 // List a new one only once it has a proof.
 pub spec fn covers(route: Str) -> Bool {
   route == "GET /courses/:id/results"  // course_results_keeps_secrets
+    or route == "GET /courses/:id/starts"     // course_starts_keeps_secrets
     or route == "GET /entries/:id/result"     // explained_keeps_secrets
     or route == "GET /me/result"              // explained_keeps_secrets
     or route == "GET /entries/:id/downloads"  // download_list_keeps_secrets
@@ -98,6 +100,18 @@ pub fn course_results_keeps_secrets(
 
   proof secrets_change_no_standings(one, other, user_id)
   keeps_secrets(one, other, user_id, state => results.course_results(state, user_id, course))
+}
+
+pub fn course_starts_keeps_secrets(
+  one: State,
+  other: State,
+  user_id: Str,
+  course: Str,
+) -> ProofOnly<Bool> fails nothing {
+  claim result
+
+  proof secrets_change_no_entry_keys(one, other, user_id, course)
+  keeps_secrets(one, other, user_id, state => start_list.course_starts(state, user_id, course))
 }
 
 pub fn explained_keeps_secrets(
@@ -209,6 +223,20 @@ proof fn secrets_change_no_run_keys(one: State, other: State, user_id: Str) {
   user = one.people.row(user_id) else return
   if not differ_only_in_secrets(one, other, user_id) { return }
   same_members_sorted(run_keys(one, user.event), run_keys(other, user.event), (a, b) => a < b)
+}
+
+proof fn secrets_change_no_entry_keys(one: State, other: State, user_id: Str, course: Str) {
+  claim if differ_only_in_secrets(one, other, user_id) and one.people.row(user_id) is some(user) {
+    identical(entry_keys_on(one, user.event, course), entry_keys_on(other, user.event, course))
+  }
+
+  user = one.people.row(user_id) else return
+  if not differ_only_in_secrets(one, other, user_id) { return }
+  same_members_sorted(
+    entry_keys_on(one, user.event, course),
+    entry_keys_on(other, user.event, course),
+    (a, b) => a < b,
+  )
 }
 
 proof fn secrets_change_no_entries(one: State, other: State, user_id: Str) {

@@ -142,3 +142,26 @@ pub fn Race.allot(self, chip: Int, clock: Str) {
 pub fn Race.enter_di(self, start: Str) -> Reply {
   @meet.organizer.post("/entries", with_field(entry_body("Di", @long, 4), "start", start))
 }
+
+// Uploads a run on the day of the race, with 31 punched at 10:10, 32 at 10:20 and 33 at 10:30.
+pub fn Race.read_chip(
+  self,
+  chip: Int,
+  start: Str?,
+  finish: Str = "10:40:00",
+  controls: [Int] = [31, 32, 33],
+) -> Reply {
+  punches = controls.map(control => {
+    SentPunch {
+      control,
+      time: time.parse(time_of("10:{control - 30}0")) else panic("that's a time"),
+    }
+  })
+
+  body = json.object()
+    .put("chip", chip)
+    .raw("start", time_json(start))
+    .put("finish", "2027-05-01T{finish}Z")
+    .put("punches", punches)
+  @meet.staff.post("/downloads", body.finish())
+}
