@@ -5,10 +5,10 @@ import server/http { Created, Reply, Request, Response, SignedIn }
 import server/verbs { Verbs }
 import ./access
 import ./audit
-import ./judging { Control }
+import ./judging { Control, TimeLimit }
 import ./locks { LockView }
 import ./state {
-  check_edited_name, Controls, Course, database, max_courses, Name, SavedName, State,
+  check_edited_name, Controls, Course, database, max_courses, Name, SavedName, State, Timing,
 }
 
 pub fn add_routes(edit router: http.Router<Text>) {
@@ -18,14 +18,33 @@ pub fn add_routes(edit router: http.Router<Text>) {
   router.write("DELETE /courses/:id", remove)
 }
 
-data NewCourse is Json { name: Name, controls: Controls }
-data EditedCourse is Json { name: SavedName, controls: Controls }
-pub data CourseView is Json { id: Text, name: Text, controls: List<Control> }
+data NewCourse is Json {
+  name: Name,
+  controls: Controls,
+  timing: Timing = :chip,
+  time_limit: TimeLimit?,
+}
+
+// A `timing` or a `time_limit` that's left out is kept. Only the limit may be null, to clear it.
+data EditedCourse { name: SavedName, controls: Controls, timing: Timing?, time_limit: TimeLimit?? }
+EditedCourse is Json { null_is_none = false }
+
+pub data CourseView {
+  id: Text,
+  name: Text,
+  controls: List<Control>,
+  timing: Timing,
+  time_limit: TimeLimit?,
+}
+
+CourseView is Json { writes_null = true }
+
 pub data CourseList { courses: List<CourseView>, lock: LockView? }
 CourseList is Json { writes_null = true }
 
 fn view(id: Str, course: Course) -> CourseView {
-  CourseView { id, name: course.name, controls: course.controls }
+  Course { name, controls, timing, time_limit } = course
+  CourseView { id, name, controls, timing, time_limit }
 }
 
 fn add(caller: SignedIn<Text>, request: Request, form: NewCourse) -> Response {
@@ -36,7 +55,8 @@ fn add(caller: SignedIn<Text>, request: Request, form: NewCourse) -> Response {
       fail error.conflict("An event can have {max_courses} courses.", code: "too_many_courses")
     }
 
-    (id, course) = (tx.new_id(), Course { name: form.name, controls: form.controls })
+    NewCourse { name, controls, timing, time_limit } = form
+    (id, course) = (tx.new_id(), Course { name, controls, timing, time_limit })
     state.courses.insert(organizer.key(id), course)
     Created(view(id, course)).respond()
   })
@@ -59,12 +79,18 @@ fn change(caller: SignedIn<Text>, request: Request, id: Str, form: EditedCourse)
     key = access.permit(state, tx.user_id, :set_up).key(id)
     stored = error.found(state.courses.get(key))
     check_edited_name(form.name, stored.name)
-    if stored.controls != form.controls {
+    course = Course {
+      name: form.name,
+      controls: form.controls,
+      timing: form.timing else stored.timing,
+      time_limit: form.time_limit else stored.time_limit,
+    }
+
+    if not course.judges_like(stored) {
       check_not_locked(state, key.0)
       check_not_run(state, key)
     }
 
-    course = Course { name: form.name, controls: form.controls }
     state.courses.put(key, course)
     audit.log_change(edit tx, request, id)
     http.json_of(200, view(id, course))

@@ -8,6 +8,8 @@ pub type ChipTime = Moment
   where Moment.from_seconds(-62_167_219_200) <= it < Moment.from_seconds(253_402_300_800),
     "must be in the years 0 to 9999"
 
+pub type TimeLimit = Int where 1 <= it <= 604_800  // in seconds
+
 pub data Punch is Json { control: Control, time: ChipTime }
 
 // What a chip held when it was read. The punches are in the order that it recorded them.

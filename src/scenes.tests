@@ -138,6 +138,12 @@ pub fn Race.allot(self, chip: Int, clock: Str) {
   expect @put_start(chip, time_json(clock)).status() == 200
 }
 
+// Edits Long, to give it this JSON as its `timing` or its `time_limit`.
+pub fn Race.put_long(self, field: Str, value: Str) -> Reply {
+  body = with_field(course_body("Long", [31, 32, 33]), field, value)
+  @meet.organizer.put("/courses/{@long}", body)
+}
+
 // Enters Di with chip 4, and this JSON as her start.
 pub fn Race.enter_di(self, start: Str) -> Reply {
   @meet.organizer.post("/entries", with_field(entry_body("Di", @long, 4), "start", start))

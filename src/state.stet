@@ -4,7 +4,7 @@ import json
 import unicode
 import server/saved_state { Tx }
 import server/store
-import ./judging { ChipTime, Control }
+import ./judging { ChipTime, Control, TimeLimit }
 import ./rulings { Lock, Ruling }
 import ./runs { Run }
 
@@ -51,7 +51,20 @@ pub PersonIndexes is store.Indexes<Text, Person> {
 }
 
 pub type Controls = List<Control> where 1 <= it.size <= 200, "must have 1 to 200 controls"
-pub data Course { name: SavedName, controls: Controls }
+
+// Which start a runner is timed from, if they have both an allotted one and one on their chip.
+pub type Timing = chip | allotted
+pub Timing is json.Json
+
+pub data Course {
+  name: SavedName,
+  controls: Controls,
+  timing: Timing = :chip,
+  time_limit: TimeLimit? = none,
+}
+
+// Runs are judged by all of a course but its name.
+pub fn Course.judges_like(self, other: Course) -> Bool { Course { ..other, name: @name } == self }
 
 pub type Chip = Int where 1 <= it <= 4_294_967_295
 
@@ -186,21 +199,17 @@ pub State is saved_state.Stored {
     proved require kept_renamed_by_jury
 
     course_is_fixed = courses.all_changes(before.courses, (key, old_course, new_course) => {
-      old_course is none
-        or runs.count_under(key) == 0
-        or old_course?.controls == new_course?.controls
+      old_course is none or runs.count_under(key) == 0 or is_only_renamed(old_course, new_course)
     })
 
-    kept_course = tx.keeps_rule("a course that has been run keeps its controls", course_is_fixed)
+    kept_course = tx.keeps_rule("a course that has been run changes only its name", course_is_fixed)
     proved require kept_course
 
-    // A course that's added or removed has controls on one side only.
     lock_holds = courses.all_changes(before.courses, ((event, _), old_course, new_course) => {
-      not locks.has(event) or old_course?.controls == new_course?.controls
+      not locks.has(event) or is_only_renamed(old_course, new_course)
     })
 
-    kept_lock_holds =
-      tx.keeps_rule("a locked event keeps its courses and their controls", lock_holds)
+    kept_lock_holds = tx.keeps_rule("a locked event's courses change only their names", lock_holds)
     proved require kept_lock_holds
 
     by_jury = voids.all_changes(before.voids, ((event, _), _, new) => {
@@ -285,6 +294,11 @@ pub State is saved_state.Stored {
   }
 }
 
+// This is false of a course that's added or removed.
+fn is_only_renamed(old_course: Course?, new_course: Course?) -> Bool {
+  old_course is some(earlier) and new_course is some(later) and later.judges_like(earlier)
+}
+
 // Whether each course of a locked event requires the controls that it did, less any that this user
 // has voided as one of its jurors.
 spec fn keeps_locked_courses(before: State, after: State, user_id: Str) -> Bool {
@@ -311,7 +325,10 @@ spec fn keeps_results(before: State, after: State, user_id: Str) -> Bool {
         and before.runs.row((event, entry.course, id)) is some(run)
         and not before.is_juror(user_id, event) {
       after.entries.row((event, id)) == entry
-        and after.courses.row((event, entry.course))?.controls == course.controls
+        and after.courses.row((event, entry.course)) is some(later_course)
+        and later_course.controls == course.controls
+        and later_course.timing == course.timing
+        and later_course.time_limit == course.time_limit
         and after.runs.row((event, entry.course, id)) is some(later)
         and later.counted() == run.counted()
         and every control: Control {

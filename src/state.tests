@@ -95,6 +95,17 @@ test "only organizers change courses and entries, until they've been run" {
   expect who_may((state, _) => state.entries.put(("cup", "ann"), edited)).is_empty()
 }
 
+test "nobody changes a course's timing or limit once it has been run, or is locked" {
+  plain = Course { name: "Any", controls: [31, 32] }
+  edited = each(Course { ..plain, timing: :allotted }, Course { ..plain, time_limit: 60 })
+  expect who_may((state, _) => state.courses.put(("cup", "short"), edited)) == ["organizer"]
+  expect who_may((state, _) => state.courses.put(("cup", "long"), edited)).is_empty()
+
+  var locked = event_under_way()
+  locked.locks.put("cup", lock("jury"))
+  expect who_may_from(locked, (state, _) => state.courses.put(("cup", "short"), edited)).is_empty()
+}
+
 test "every entry has a course" {
   lost = Entry { name: "Cy", course: "none", chip: 3 }
   expect who_may((state, _) => state.entries.put(("cup", "cy"), lost)).is_empty()
