@@ -15,6 +15,9 @@ pub data Punch is Json { control: Control, time: ChipTime }
 // What a chip held when it was read. The punches are in the order that it recorded them.
 pub data Readout { start: ChipTime?, finish: ChipTime?, punches: List<Punch> }
 
+// A run as it's judged. Its start is the one that it's timed from, which needn't be the chip's.
+pub data Attempt { start: ChipTime?, finish: ChipTime?, punches: [Punch] }
+
 pub type Verdict =
   | valid(seconds: Int)
   | no_start
@@ -36,42 +39,42 @@ pub spec fn punched_between(punches: [Punch], start: Moment, finish: Moment) -> 
   punches.filter(punch => start <= punch.time <= finish).map(punch => punch.control)
 }
 
-pub spec fn counts(required: [Control], readout: Readout) -> Bool {
-  readout.start is some(start)
-    and readout.finish is some(finish)
+pub spec fn counts(required: [Control], attempt: Attempt) -> Bool {
+  attempt.start is some(start)
+    and attempt.finish is some(finish)
     and start < finish
-    and appear_in_order(required, punched_between(readout.punches, start, finish))
+    and appear_in_order(required, punched_between(attempt.punches, start, finish))
 }
 
 // Whether this is the time from start to finish, less any fraction of a second.
-pub spec fn took(readout: Readout, seconds: Int) -> Bool {
-  readout.start is some(start)
-    and readout.finish is some(finish)
+pub spec fn took(attempt: Attempt, seconds: Int) -> Bool {
+  attempt.start is some(start)
+    and attempt.finish is some(finish)
     and 0 <= (finish - start).micros() - seconds * 1_000_000 < 1_000_000
 }
 
-pub fn judge(required: [Control], readout: Readout) -> Verdict {
-  claim (result is :valid(_)) == counts(required, readout)
-  claim (result is :no_start) == (readout.start is none)
-  claim (result is :no_finish) == (readout.start is not none and readout.finish is none)
-  claim if readout.start is some(start) and readout.finish is some(finish) {
+pub fn judge(required: [Control], attempt: Attempt) -> Verdict {
+  claim (result is :valid(_)) == counts(required, attempt)
+  claim (result is :no_start) == (attempt.start is none)
+  claim (result is :no_finish) == (attempt.start is not none and attempt.finish is none)
+  claim if attempt.start is some(start) and attempt.finish is some(finish) {
     (result is :finish_not_after_start) == (finish <= start)
   }
 
-  claim if result is :valid(seconds) { took(readout, seconds) }
+  claim if result is :valid(seconds) { took(attempt, seconds) }
 
   // A mispunch names the first control that can't be accounted for.
   claim if result is :mispunch(found) {
     found < required.size
-      and counts(required[..found], readout)
-      and not counts(required[..found + 1], readout)
+      and counts(required[..found], attempt)
+      and not counts(required[..found + 1], attempt)
   }
 
-  start = readout.start else return :no_start
-  finish = readout.finish else return :no_finish
+  start = attempt.start else return :no_start
+  finish = attempt.finish else return :no_finish
   if finish <= start { return :finish_not_after_start }
 
-  during_run = readout.punches.filter(punch => start <= punch.time <= finish)
+  during_run = attempt.punches.filter(punch => start <= punch.time <= finish)
   found = count_found(required, during_run.map(punch => punch.control))
   if found == required.size { :valid((finish - start).seconds()) } else { :mispunch(found) }
 }
@@ -110,24 +113,24 @@ pub proof fn each_visit_needs_a_punch(wanted: [Control], punched: [Control], con
 // changes its time.
 pub proof fn an_extra_punch_keeps_the_verdict(
   required: [Control],
-  readout: Readout,
-  longer: Readout,
+  attempt: Attempt,
+  longer: Attempt,
   at: Size,
 ) {
-  require longer.start == readout.start, longer.finish == readout.finish
+  require longer.start == attempt.start, longer.finish == attempt.finish
   require at < longer.punches.size,
-    readout.punches == longer.punches[..at] + longer.punches[at + 1..]
+    attempt.punches == longer.punches[..at] + longer.punches[at + 1..]
 
-  claim if judge(required, readout) is :valid(seconds) {
+  claim if judge(required, attempt) is :valid(seconds) {
     judge(required, longer) == :valid(seconds)
   }
 
-  start = readout.start else return
-  finish = readout.finish else return
+  start = attempt.start else return
+  finish = attempt.finish else return
   earlier = punched_between(longer.punches[..at], start, finish)
   later = punched_between(longer.punches[at + 1..], start, finish)
   extra = longer.punches[at]
-  prove punched_between(readout.punches, start, finish) == earlier + later
+  prove punched_between(attempt.punches, start, finish) == earlier + later
   prove punched_between(longer.punches, start, finish)
     == earlier + punched_between([extra], start, finish) + later
   an_extra_punch_is_harmless(required, earlier, extra.control, later)

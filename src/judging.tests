@@ -6,26 +6,31 @@ fn run(controls: [Control]) -> Readout {
   Readout { start: at(0), finish: at(600), punches }
 }
 
+fn judge_chip(required: [Control], readout: Readout) -> Verdict {
+  Readout { start, finish, punches } = readout
+  judge(required, Attempt { start, finish, punches })
+}
+
 test "the required controls have to appear in order, whatever lies between" {
-  expect judge([31, 32, 33], run([31, 32, 33])) == :valid(600)
-  expect judge([31, 32, 33], run([99, 31, 31, 33, 32, 31, 33, 99])) == :valid(600)
-  expect judge([31, 32, 33], run([31, 33, 32])) == :mispunch(2)
-  expect judge([31, 32, 33], run([31, 33])) == :mispunch(1)
-  expect judge([31], run([])) == :mispunch(0)
-  expect judge([], run([])) == :valid(600)
+  expect judge_chip([31, 32, 33], run([31, 32, 33])) == :valid(600)
+  expect judge_chip([31, 32, 33], run([99, 31, 31, 33, 32, 31, 33, 99])) == :valid(600)
+  expect judge_chip([31, 32, 33], run([31, 33, 32])) == :mispunch(2)
+  expect judge_chip([31, 32, 33], run([31, 33])) == :mispunch(1)
+  expect judge_chip([31], run([])) == :mispunch(0)
+  expect judge_chip([], run([])) == :valid(600)
 }
 
 test "a control that's visited twice needs two punches, each in its place" {
-  expect judge([31, 32, 31], run([31, 32, 31])) == :valid(600)
-  expect judge([31, 32, 31], run([31, 32])) == :mispunch(2)
-  expect judge([31, 32, 31], run([31, 31, 32])) == :mispunch(2)
-  expect judge([31, 31], run([31])) == :mispunch(1)
+  expect judge_chip([31, 32, 31], run([31, 32, 31])) == :valid(600)
+  expect judge_chip([31, 32, 31], run([31, 32])) == :mispunch(2)
+  expect judge_chip([31, 32, 31], run([31, 31, 32])) == :mispunch(2)
+  expect judge_chip([31, 31], run([31])) == :mispunch(1)
 }
 
 test "a run needs a start and a later finish" {
-  expect judge([31], Readout { ..run([31]), start: none }) == :no_start
-  expect judge([31], Readout { ..run([31]), finish: none }) == :no_finish
-  expect judge([], Readout { ..run([]), finish: at(each(0, -5)) }) == :finish_not_after_start
+  expect judge_chip([31], Readout { ..run([31]), start: none }) == :no_start
+  expect judge_chip([31], Readout { ..run([31]), finish: none }) == :no_finish
+  expect judge_chip([], Readout { ..run([]), finish: at(each(0, -5)) }) == :finish_not_after_start
 }
 
 test "a punch before the start or after the finish doesn't count" {
@@ -36,16 +41,16 @@ test "a punch before the start or after the finish doesn't count" {
     (601, Verdict.mispunch(0)),
   )
 
-  expect judge([31], Readout { ..run([]), punches: [Punch { control: 31, time: at(second) }] })
+  expect judge_chip([31], Readout { ..run([]), punches: [Punch { control: 31, time: at(second) }] })
     == verdict
 }
 
 test "the chip's order decides, even if the controls' clocks disagree" {
   punches = [Punch { control: 31, time: at(90) }, Punch { control: 32, time: at(80) }]
-  expect judge([31, 32], Readout { ..run([]), punches }) == :valid(600)
-  expect judge([32, 31], Readout { ..run([]), punches }) == :mispunch(1)
+  expect judge_chip([31, 32], Readout { ..run([]), punches }) == :valid(600)
+  expect judge_chip([32, 31], Readout { ..run([]), punches }) == :mispunch(1)
 }
 
 test "a fraction of a second is dropped" {
-  expect judge([], Readout { ..run([]), finish: at(600) + 999ms }) == :valid(600)
+  expect judge_chip([], Readout { ..run([]), finish: at(600) + 999ms }) == :valid(600)
 }

@@ -31,15 +31,24 @@ pub table PunchTime | ms: Int {
   after_a_minute    | 60_001
 }
 
+pub table StartTime  | ms: Int {
+  a_second_early     | -1_000
+  at_zero            | 0
+  half_a_second_late | 500
+  among_the_punches  | 20_000
+  at_a_minute        | 60_000
+}
+
 pub type Punches = List<(Small, PunchTime)> where it.size <= 5
 pub data Reading { timing: Timing, punches: Punches }
 
-pub data Course { id: Text, name: Text, route: Route }
+pub data Course { id: Text, name: Text, route: Route, is_allotted: Bool = false }
 
 pub data Runner {
   id: Text,
   name: Text,
   course: Size,
+  allotted: StartTime? = none,
   readings: List<Reading> = [],
   chosen: Size = 0,
   has_conflict: Bool = false,
@@ -82,10 +91,25 @@ pub fn Event.lock(edit self) -> Int {
   201
 }
 
+fn Event.is_fixed(self, course: Size) -> Bool {
+  @is_locked or @runners.any(runner => runner.course == course and not runner.readings.is_empty())
+}
+
 pub fn Event.reroute(edit self, course: Size, route: Route) -> Int {
-  has_been_run = @runners.any(runner => runner.course == course and not runner.readings.is_empty())
-  if (@is_locked or has_been_run) and route != @courses[course].route { return 409 }
+  if @is_fixed(course) and route != @courses[course].route { return 409 }
   @courses[course].route = route
+  200
+}
+
+pub fn Event.set_timing(edit self, course: Size, is_allotted: Bool) -> Int {
+  if @is_fixed(course) and is_allotted != @courses[course].is_allotted { return 409 }
+  @courses[course].is_allotted = is_allotted
+  200
+}
+
+pub fn Event.allot(edit self, runner: Size, start: StartTime?) -> Int {
+  if start != @runners[runner].allotted and not @runners[runner].readings.is_empty() { return 409 }
+  @runners[runner].allotted = start
   200
 }
 
@@ -128,12 +152,31 @@ pub fn Event.required(self, course: Size) -> List<Small> {
   @courses[course].route.filter(control => not @voided.has(control))
 }
 
+// Lists the starts that a runner has, and takes the best: its time and its source.
+pub fn Event.start(self, runner: Runner) -> (Int, Text)? {
+  reading = try runner.readings.get(runner.chosen)
+  var starts = List<(Int, Text)>()
+  if reading.timing.start is some(ms) { starts.push((ms, "chip")) }
+  if runner.allotted is some(time) { starts.push((time.ms, "allotted")) }
+
+  // Of two equal times, "allotted" sorts first.
+  if @courses[runner.course].is_allotted { starts.sort() }
+  starts.first()
+}
+
+// Lets each start time go by, and lists whoever leaves then.
+pub fn Event.start_list(self, course: Size) -> List<Runner> {
+  entered = @runners.filter(runner => runner.course == course)
+  StartTime.all.flat_map(time => entered.filter(runner => runner.allotted == time))
+    + entered.filter(runner => runner.allotted is none)
+}
+
 // Only a mispunch has an `explanation` here, since the others never vary.
 pub data Outcome { reason: Text, seconds: Int? = none, explanation: Text? = none }
 
 pub fn Event.outcome(self, runner: Runner) -> Outcome {
   reading = runner.readings.get(runner.chosen) else return Outcome { reason: "no_download" }
-  start = reading.timing.start else return Outcome { reason: "no_start" }
+  (start, _) = @start(runner) else return Outcome { reason: "no_start" }
   finish = reading.timing.finish else return Outcome { reason: "no_finish" }
   if start >= finish { return Outcome { reason: "finish_not_after_start" } }
 
@@ -189,7 +232,7 @@ pub fn Event.lines(self, course: Size) -> List<Line> {
   entered = @runners.filter(runner => runner.course == course)
   outcomes = entered.map(runner => @outcome(runner))
   var lines = List<Line>()
-  for seconds in 0..=180 {
+  for seconds in 0..=181 {
     place = lines.size + 1
     for i, runner in entered {
       if outcomes[i].seconds == seconds { lines.push(line(runner, "ranked", place, seconds)) }

@@ -13,6 +13,7 @@ import ./results
 import ./runs { Run }
 import ./standings { standings, without_voids }
 import ./start_list
+import ./starts { true_attempt }
 import ./state { State }
 import ./voids
 
@@ -34,16 +35,25 @@ pub spec fn covers(route: Str) -> Bool {
 
 // The results show whether a run counts, its whole seconds if it does, and whether it awaits a
 // choice. Two runs that agree on those may differ in everything else.
-spec fn have_same_result(state: State, event: Str, course: Str, one: Run?, other: Run?) -> Bool {
+spec fn have_same_result(
+  state: State,
+  event: Str,
+  course: Str,
+  entry: Str,
+  one: Run?,
+  other: Run?,
+) -> Bool {
   run = one else return other is none
   other_run = other else return false
   stored = state.courses.row((event, course)) else return true
+  entered = state.entries.row((event, entry)) else return true
   required = without_voids(state, event, stored.controls)
-  (readout, other_readout) = (run.counted().readout, other_run.counted().readout)
+  (attempt, other_attempt) =
+    (true_attempt(stored, entered, run), true_attempt(stored, entered, other_run))
   run.has_conflict() == other_run.has_conflict()
-    and counts(required, readout) == counts(required, other_readout)
-    and if counts(required, readout) {
-      any seconds: Int { took(readout, seconds) and took(other_readout, seconds) }
+    and counts(required, attempt) == counts(required, other_attempt)
+    and if counts(required, attempt) {
+      any seconds: Int { took(attempt, seconds) and took(other_attempt, seconds) }
     } else {
       true
     }
@@ -59,7 +69,7 @@ spec fn differ_only_in_secrets(one: State, other: State, user_id: Str) -> Bool {
     (run, other_run) =
       (one.runs.row((user.event, course, entry)), other.runs.row((user.event, course, entry)))
     if user.role is :runner and entry != user_id {
-      have_same_result(one, user.event, course, run, other_run)
+      have_same_result(one, user.event, course, entry, run, other_run)
     } else {
       identical(run, other_run)
     }
@@ -201,6 +211,7 @@ proof fn same_results_rank_alike(one: State, other: State, event: Str, course: S
         one,
         event,
         course,
+        entry,
         one.runs.row((event, course, entry)),
         other.runs.row((event, course, entry)),
       )

@@ -5,11 +5,12 @@ import json { Json }
 import server/http { Request, SignedIn }
 import server/verbs { Verbs }
 import ./access
-import ./judging { Control, counts, judge, Readout, took, Verdict }
+import ./judging { Attempt, Control, counts, judge, took, Verdict }
 import ./ranking { Placing }
 import ./runs { Run }
-import ./standings { is_entered, required_controls, standings, without_voids }
-import ./state { database, State }
+import ./standings { is_entered, required_controls, standings, stored_attempt, without_voids }
+import ./starts { attempt_of, Source, start_of, true_attempt, true_source, true_start }
+import ./state { Course, database, Entry, State }
 
 pub fn add_routes(edit router: http.Router<Text>) {
   router.read("GET /courses/:id/results", list)
@@ -46,11 +47,10 @@ spec fn is_true_line(state: State, event: Str, course: Str, line: Line) -> Bool 
 
   run = state.runs.row((event, course, line.entry))
     else return line.status is :no_download and line.seconds is none and not line.has_conflict
+  attempt = true_attempt(stored, entry, run)
   line.has_conflict == run.has_conflict()
-    and if counts(without_voids(state, event, stored.controls), run.counted().readout) {
-      line.status is :ranked
-        and line.seconds is some(seconds)
-        and took(run.counted().readout, seconds)
+    and if counts(without_voids(state, event, stored.controls), attempt) {
+      line.status is :ranked and line.seconds is some(seconds) and took(attempt, seconds)
     } else {
       line.status is :not_ranked and line.seconds is none
     }
@@ -61,7 +61,7 @@ spec fn is_faster(one: Line, other: Line) -> Bool {
     and if other.seconds is some(other_time) { time < other_time } else { true }
 }
 
-// By the chips' own times, with nothing rounded.
+// From the starts that they're timed from, with nothing rounded.
 spec fn was_quicker(state: State, event: Str, course: Str, one: Str, other: Str) -> Bool {
   micros_taken(state, event, course, one) is some(time)
     and micros_taken(state, event, course, other) is some(other_time)
@@ -69,8 +69,8 @@ spec fn was_quicker(state: State, event: Str, course: Str, one: Str, other: Str)
 }
 
 spec fn micros_taken(state: State, event: Str, course: Str, entry: Str) -> Int? {
-  readout = (try state.runs.row((event, course, entry))).counted().readout
-  (try readout.finish).micros() - (try readout.start).micros()
+  attempt = try stored_attempt(state, event, course, entry)
+  (try attempt.finish).micros() - (try attempt.start).micros()
 }
 
 fn line(state: State, event: Str, placing: Placing) -> Line {
@@ -181,6 +181,8 @@ pub data Explained {
   result: format.Flat<Line>,
   course: Text,
   required_controls: List<Control>,
+  start: Moment?,  // the one that they're timed from
+  start_source: Source?,
   reason: Reason,
   explanation: Text,
 }
@@ -195,12 +197,12 @@ fn show_own(caller: SignedIn<Text>, request: Request) -> Explained {
   show(caller, request, caller.id)
 }
 
-// Whether this is the first thing that's wrong with the readout, or nothing is and it's `valid`.
-spec fn is_true_reason(reason: Reason, required: [Control], readout: Readout) -> Bool {
-  start = readout.start else return reason is :no_start
-  finish = readout.finish else return reason is :no_finish
+// Whether this is the first thing that's wrong with the attempt, or nothing is and it's `valid`.
+spec fn is_true_reason(reason: Reason, required: [Control], attempt: Attempt) -> Bool {
+  start = attempt.start else return reason is :no_start
+  finish = attempt.finish else return reason is :no_finish
   if finish <= start { return reason is :finish_not_after_start }
-  if counts(required, readout) { reason is :valid } else { reason is :mispunch }
+  if counts(required, attempt) { reason is :valid } else { reason is :mispunch }
 }
 
 // The run is judged again here, so that what the course's results are made from never holds a
@@ -228,10 +230,20 @@ pub fn explained(state: State, user_id: Str, id: Str) -> Explained {
       and result.required_controls == without_voids(state, user.event, course.controls)
   }
 
-  claim if succeeds
-      and state.people.row(user_id) is some(user)
-      and state.runs.row((user.event, result.course, id)) is some(run) {
-    is_true_reason(result.reason, result.required_controls, run.counted().readout)
+  claim if succeeds and state.people.row(user_id) is some(user) {
+    if state.runs.row((user.event, result.course, id)) is some(run) {
+      state.courses.row((user.event, result.course)) is some(course)
+        and state.entries.row((user.event, id)) is some(entry)
+        and is_true_reason(
+          result.reason,
+          result.required_controls,
+          true_attempt(course, entry, run),
+        )
+        and result.start == true_start(course.timing, entry.start, run)
+        and result.start_source == true_source(course.timing, entry.start, run)
+    } else {
+      result.start is none and result.start_source is none
+    }
   }
 
   viewer = access.viewer(state, user_id)
@@ -241,20 +253,23 @@ pub fn explained(state: State, user_id: Str, id: Str) -> Explained {
   placings = standings(state, viewer.event, entry.course)
   placing =
     placings.first_where(each => each.competitor.entry == id) else panic("every entry is placed")
-  (reason, explanation) = explain(required, run)
+  (reason, explanation) = explain(required, course, entry, run)
+  start = if run is some(stored) { start_of(course.timing, entry.start, stored) } else { none }
   Explained {
     result: format.Flat(line(state, viewer.event, placing)),
     course: entry.course,
     required_controls: required,
+    start: start?.time,
+    start_source: start?.source,
     reason,
     explanation,
   }
 }
 
-fn explain(required: [Control], run: Run?) -> (Reason, Text) {
+fn explain(required: [Control], course: Course, entry: Entry, run: Run?) -> (Reason, Text) {
   stored = run else return (:no_download, "The chip hasn't been read yet.")
-  readout = stored.counted().readout
-  match judge(required, readout) {
+  attempt = attempt_of(course.timing, entry.start, stored)
+  match judge(required, attempt) {
     :valid(_) => (:valid, "Every required control was punched in order.")
     :no_start => (:no_start, "The chip has no start time.")
     :no_finish => (:no_finish, "The chip has no finish time.")
@@ -265,17 +280,17 @@ fn explain(required: [Control], run: Run?) -> (Reason, Text) {
       (
         :mispunch,
         "Control {required[found]} (number {found + 1} of {required.size} required) wasn't punched between {previous} and the finish."
-          + note_on_timing(readout, required[found]),
+          + note_on_timing(attempt, required[found]),
       )
     }
   }
 }
 
 // A sentence to add about the first punch at this control that's timed outside the run, if any.
-fn note_on_timing(readout: Readout, control: Control) -> Text {
+fn note_on_timing(attempt: Attempt, control: Control) -> Text {
   (some(start), some(finish)) =
-    (readout.start, readout.finish) else panic("a mispunch has both times")
-  outside = readout.punches.first_where(
+    (attempt.start, attempt.finish) else panic("a mispunch has both times")
+  outside = attempt.punches.first_where(
     punch => punch.control == control and not (start <= punch.time <= finish)
   ) else return ""
   when = if outside.time < start { "before the start" } else { "after the finish" }

@@ -171,3 +171,11 @@ pub fn Race.read_chip(
     .put("punches", punches)
   @meet.staff.post("/downloads", body.finish())
 }
+
+// A runner's own result on one line, as in "valid 2400 from 10:00 by chip".
+pub fn Race.outcome(self, entry: Str) -> Text {
+  own = @meet.jury.get("/entries/{entry}/result")
+  start = own.json_at("start").trim_prefix(`"2027-05-01T`).trim_suffix(`:00.000Z"`)
+  source = own.json_at("start_source").replace(`"`, "")
+  "{own.text_at("reason")} {own.json_at("seconds")} from {start} by {source}"
+}

@@ -1,9 +1,10 @@
 // Works out results from the stored courses, downloads and voids. No result is saved, so none can
 // be stale.
-import ./judging { appear_in_order, Control, counts, judge, punched_between, Readout, took }
+import ./judging { appear_in_order, Attempt, Control, counts, judge, punched_between, took }
 import ./listing { entry_keys_on }
 import ./ranking { beats, Competitor, in_entry_order, is_listed_above, Placing, rank }
-import ./state { State }
+import ./starts { attempt_of, true_attempt }
+import ./state { Course, State }
 
 pub spec fn without_voids(state: State, event: Str, controls: [Control]) -> [Control] {
   controls.filter(control => state.voids.row((event, control)) is none)
@@ -13,6 +14,15 @@ pub spec fn is_entered(state: State, event: Str, course: Str, entry: Str) -> Boo
   state.entries.row((event, entry)) is some(stored) and stored.course == course
 }
 
+// What the stored rows say that this runner is judged on, if their chip has been read.
+pub spec fn stored_attempt(state: State, event: Str, course: Str, entry: Str) -> Attempt? {
+  true_attempt(
+    try state.courses.row((event, course)),
+    try state.entries.row((event, entry)),
+    try state.runs.row((event, course, entry)),
+  )
+}
+
 pub fn required_controls(state: State, event: Str, controls: [Control]) -> List<Control> {
   claim result == without_voids(state, event, controls)
 
@@ -20,16 +30,28 @@ pub fn required_controls(state: State, event: Str, controls: [Control]) -> List<
 }
 
 // All that the ranking learns of a run is its time, if it counts.
-fn timed(state: State, event: Str, course: Str, required: [Control], entry: Str) -> Competitor {
+fn timed(
+  state: State,
+  event: Str,
+  course: Str,
+  stored: Course,
+  required: [Control],
+  entry: Str,
+) -> Competitor {
   claim result.entry == entry
   claim if state.runs.row((event, course, entry)) is some(run)
-      and counts(required, run.counted().readout) {
-    result.seconds is some(seconds) and took(run.counted().readout, seconds)
+      and state.entries.row((event, entry)) is some(entered)
+      and counts(required, true_attempt(stored, entered, run)) {
+    result.seconds is some(seconds) and took(true_attempt(stored, entered, run), seconds)
   } else {
     result.seconds is none
   }
 
-  verdict = state.runs.read((event, course, entry), run => judge(required, run.counted().readout))
+  entered = state.entries.get((event, entry)) else panic("only entries are timed")
+  verdict = state.runs.read((event, course, entry), run => {
+    judge(required, attempt_of(stored.timing, entered.start, run))
+  })
+
   Competitor { entry, seconds: if verdict is some(:valid(seconds)) { seconds } else { none } }
 }
 
@@ -44,7 +66,7 @@ fn competitors_on(state: State, event: Str, course: Str) -> List<Competitor> {
   stored = state.courses.get((event, course)) else panic("callers have found the course")
   required = required_controls(state, event, stored.controls)
   keys = entry_keys_on(state, event, course)
-  competitors = keys.map(((_, entry)) => timed(state, event, course, required, entry))
+  competitors = keys.map(((_, entry)) => timed(state, event, course, stored, required, entry))
   prove every key in keys { key.0 == event }
   competitors
 }
@@ -62,11 +84,11 @@ pub fn standings(state: State, event: Str, course: Str) -> List<Placing> {
   // A runner has a time and a place exactly when their run counts, without the voided controls.
   claim every placing in result {
     if state.courses.row((event, course)) is some(stored)
-        and state.runs.row((event, course, placing.competitor.entry)) is some(run)
-        and counts(without_voids(state, event, stored.controls), run.counted().readout) {
+        and stored_attempt(state, event, course, placing.competitor.entry) is some(attempt)
+        and counts(without_voids(state, event, stored.controls), attempt) {
       placing.place is not none
         and placing.competitor.seconds is some(seconds)
-        and took(run.counted().readout, seconds)
+        and took(attempt, seconds)
     } else {
       placing.place is none and placing.competitor.seconds is none
     }
@@ -112,7 +134,7 @@ pub proof fn voids_keep_the_verdict(
   after: State,
   event: Str,
   controls: [Control],
-  readout: Readout,
+  attempt: Attempt,
 ) {
   require every control in controls {
     if before.voids.row((event, control)) is not none {
@@ -120,18 +142,18 @@ pub proof fn voids_keep_the_verdict(
     }
   }
 
-  claim if judge(required_controls(before, event, controls), readout) is :valid(seconds) {
-    judge(required_controls(after, event, controls), readout) == :valid(seconds)
+  claim if judge(required_controls(before, event, controls), attempt) is :valid(seconds) {
+    judge(required_controls(after, event, controls), attempt) == :valid(seconds)
   }
 
-  start = readout.start else return
-  finish = readout.finish else return
+  start = attempt.start else return
+  finish = attempt.finish else return
   voids_spoil_no_run(
     before,
     after,
     event,
     controls,
-    punched_between(readout.punches, start, finish),
+    punched_between(attempt.punches, start, finish),
   )
 }
 

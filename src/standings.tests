@@ -3,8 +3,8 @@
 import json { Json }
 import random
 import server/scenarios { kill, start, TestClient }
-import ./model { PunchTime, Reading, Route, Small, Timing }
-import ./scenes { course_body, entry_body, Meet, new_meet, rename_body, with_server }
+import ./model { PunchTime, Reading, Route, Small, StartTime, Timing }
+import ./scenes { course_body, entry_body, Meet, new_meet, rename_body, with_field, with_server }
 
 with scenarios
 
@@ -21,6 +21,8 @@ type Step =
   | void(Small)
   | lock
   | reroute(CourseIndex, Route)
+  | set_timing(CourseIndex, is_allotted: Bool)
+  | allot(RunnerIndex, StartTime?)
   | move(RunnerIndex, CourseIndex)
   | edit_name(RunnerIndex, Small)
   | rename(RunnerIndex, Small)
@@ -56,6 +58,8 @@ data Sent is Json { chip: Int, start: Moment?, finish: Moment?, punches: List<Se
 
 fn at(ms: Int) -> Moment { Moment.from_seconds(1_800_000_000) + 1ms * ms }
 
+fn ms_json(ms: Int?) -> Text { json.encode(at(ms else return "null")) }
+
 fn sent(runner: RunnerIndex, reading: Reading) -> Text {
   json.encode(Sent {
     chip: runner + 1,
@@ -76,6 +80,13 @@ fn Pair.organizer_puts(self, path: Str, body: Str) -> Int {
   }
 
   status
+}
+
+// Sets one field of a course to this JSON, and returns the reply's status.
+fn Pair.put_course(self, index: Size, field: Str, value: Str) -> Int {
+  course = @model.courses[index]
+  body = with_field(course_body(course.name, codes(course.route)), field, value)
+  @organizer_puts("/courses/{course.id}", body)
 }
 
 fn Pair.take_step(edit self, step: Step) {
@@ -100,6 +111,17 @@ fn Pair.take_step(edit self, step: Step) {
       body = course_body(@model.courses[course].name, codes(route))
       status = @organizer_puts("/courses/{@model.courses[course].id}", body)
       expect status == @model.reroute(course, route)
+    }
+    :set_timing(course, is_allotted) => {
+      status = @put_course(course, "timing", if is_allotted { `"allotted"` } else { `"chip"` })
+      expect status == @model.set_timing(course, is_allotted)
+    }
+    :allot(runner, time) => {
+      entered = @model.runners[runner]
+      body = entry_body(entered.name, @model.courses[entered.course].id, runner + 1)
+      status =
+        @organizer_puts("/entries/{entered.id}", with_field(body, "start", ms_json(time?.ms)))
+      expect status == @model.allot(runner, time)
     }
     :move(runner, course) => {
       body = entry_body(@model.runners[runner].name, @model.courses[course].id, runner + 1)
@@ -134,6 +156,13 @@ fn Pair.compare(self) {
     }
 
     expect reply.json_at("voided_controls") == json.encode(voided)
+
+    (listed, starters) = (@runners[0].get("/courses/{course.id}/starts"), @model.start_list(i))
+    expect listed.int_at("starts.size") == starters.size
+    for n, starter in starters {
+      expect listed.text_at("starts.{n}.entry") == starter.id
+      expect listed.json_at("starts.{n}.start") == ms_json(starter.allotted?.ms)
+    }
   }
 
   for i in 0..@runners.size { @compare_runner(i) }
@@ -152,6 +181,10 @@ fn Pair.compare_runner(self, index: Size) {
   expect own.text_at("course") == @model.courses[runner.course].id
   expect own.json_at("required_controls") == json.encode(required)
   expect own.text_at("reason") == outcome.reason
+  timed_from = @model.start(runner)
+  expect own.json_at("start") == ms_json(timed_from.map(((ms, _)) => ms))
+  expect own.json_at("start_source")
+    == (timed_from.map(((_, source)) => json.quote(source)) else "null")
   if outcome.explanation is some(explanation) { expect own.text_at("explanation") == explanation }
 
   expect @meet.jury.get("/entries/{runner.id}/result").body == own.body
@@ -192,6 +225,17 @@ test "they agree on which punch a mispunch's explanation mentions" {
   times: [PunchTime] = [:before_zero, :at_zero, :at_a_minute, :after_a_minute]
   punches: List<(Small, PunchTime)> = [(each(1, 2), each(times)), (1, each(times))]
   play([[1, 1], [1]], [(0, :upload(0, Reading { timing: :minute, punches }))], _ => {})
+}
+
+test "they agree on each allotted start, with each kind of run and of timing" {
+  reading = Reading { timing: each(Timing.all), punches: [(1, :early)] }
+  steps: List<(EventIndex, Step)> = [
+    (0, :set_timing(0, each(false, true))),
+    (0, :allot(0, each(StartTime.all))),
+    (0, :upload(0, reading)),
+  ]
+
+  play([[1], [1]], steps, _ => {})
 }
 
 // Generated steps are few, and seldom fill a course. These are mostly uploads and choices.

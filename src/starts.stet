@@ -1,0 +1,54 @@
+// Decides which start a run is timed from.
+import ./judging { Attempt, ChipTime }
+import ./runs { Run }
+import ./state { Course, Entry, Timing }
+
+pub type Source = allotted | chip
+pub data Start { time: ChipTime, source: Source }
+
+// These three state the rule for claims. The code mustn't call them, or one slip would change both.
+pub spec fn true_start(timing: Timing, allotted: ChipTime?, run: Run) -> ChipTime? {
+  on_chip = run.counted().readout.start else return allotted
+  if timing is :allotted and allotted is some(time) and time < on_chip { time } else { on_chip }
+}
+
+pub spec fn true_source(timing: Timing, allotted: ChipTime?, run: Run) -> Source? {
+  start = try true_start(timing, allotted, run)
+  match timing {
+    :chip => if run.counted().readout.start == start { :chip } else { :allotted }
+    :allotted => if allotted == start { :allotted } else { :chip }
+  }
+}
+
+pub spec fn true_attempt(course: Course, entry: Entry, run: Run) -> Attempt {
+  Attempt {
+    start: true_start(course.timing, entry.start, run),
+    finish: run.counted().readout.finish,
+    punches: run.counted().readout.punches,
+  }
+}
+
+pub fn start_of(timing: Timing, allotted: ChipTime?, run: Run) -> Start? {
+  claim result?.time == true_start(timing, allotted, run)
+  claim result?.source == true_source(timing, allotted, run)
+
+  from_list = allotted.map(time => Start { time, source: :allotted })
+  from_chip = run.counted().readout.start.map(time => Start { time, source: :chip })
+  (some(listed), some(punched)) = (from_list, from_chip) else return from_list else from_chip
+  match timing {
+    :chip => punched
+
+    // A late starter loses the time, and an early one gains nothing.
+    :allotted => if listed.time <= punched.time { listed } else { punched }
+  }
+}
+
+// The counted download, with the start that it's timed from in place of the chip's.
+pub fn attempt_of(timing: Timing, allotted: ChipTime?, run: Run) -> Attempt {
+  readout = run.counted().readout
+  Attempt {
+    start: start_of(timing, allotted, run)?.time,
+    finish: readout.finish,
+    punches: readout.punches,
+  }
+}
