@@ -1,6 +1,7 @@
 import server/scenarios { anonymous, checkpoint, served_routes, wait }
 import ./scenes {
-  admin, admin_token, appoint, course_body, entry_body, new_race, Race, rename_body, with_server,
+  admin, admin_token, appoint, course_body, entry_body, new_race, Race, rename_body,
+  start_ruling_body, with_server,
 }
 
 with scenarios
@@ -27,6 +28,7 @@ fn body_for(method: Str, route: Str, course: Str) -> Text {
     "PUT /entries/:id" => entry_body("Ann", course, 1)
     "POST /entries/:id/choices" => `{"download":1,"out_of":1,"reason":"It's the only one."}`
     "POST /entries/:id/renames" => rename_body("Anne")
+    "POST /entries/:id/start-rulings" => start_ruling_body("10:00")
     "POST /events/:event/officials" => `{"name":"Jan","role":"jury"}`
     else => ""
   }

@@ -8,6 +8,7 @@ import ./conflicts { ChoiceView }
 import ./judging { ChipTime, Punch, Readout }
 import ./renames { RenameView }
 import ./runs { Download, Run }
+import ./start_rulings { StartRulingView }
 import ./state { Chip, database, Entry, max_downloads, State }
 
 pub fn add_routes(edit router: http.Router<Text>) {
@@ -117,6 +118,7 @@ pub data DownloadList {
   downloads: List<DownloadView> = [],
   choices: List<ChoiceView> = [],
   renames: List<RenameView> = [],
+  start_rulings: List<StartRulingView> = [],
 }
 
 DownloadList is Json { writes_null = true }
@@ -140,5 +142,6 @@ pub fn download_list(state: State, user_id: Str, id: Str) -> DownloadList {
     downloads: List.filled_by(run.downloads.size, at => view(at + 1, run.downloads[at])),
     choices: run.choices.map(conflicts.view),
     renames: run.renames.map(renames.view),
+    start_rulings: run.start_rulings.map(start_rulings.view),
   }
 }

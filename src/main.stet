@@ -19,6 +19,7 @@ import ./results
 import ./voids
 import ./conflicts
 import ./renames
+import ./start_rulings
 import ./privacy
 import ./state { admin_role, database }
 
@@ -38,6 +39,7 @@ fn add_routes(edit router: http.Router<Text>) {
   voids.add_routes(edit router)
   conflicts.add_routes(edit router)
   renames.add_routes(edit router)
+  start_rulings.add_routes(edit router)
   router.health("/healthz", () => true)
 }
 

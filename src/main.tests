@@ -5,8 +5,8 @@ import server/access_test { Customer }
 import server/request_search
 import server/scenarios { TestClient }
 import ./scenes {
-  admin, appoint, course_body, entry_body, new_meet, new_race, Race, rename_body, with_server,
-  with_token,
+  admin, appoint, course_body, entry_body, new_meet, new_race, Race, rename_body, start_ruling_body,
+  with_server, with_token,
 }
 
 with scenarios
@@ -94,6 +94,7 @@ test "an invisible name or reason gets the same refusal as a blank one" {
       (meet.jury, "POST", "/entries/{ann.id}/choices", `{"download":1,"out_of":1,"reason":"?"}`),
       (meet.jury, "POST", "/entries/{ann.id}/renames", rename_body("?")),
       (meet.jury, "POST", "/entries/{ann.id}/renames", rename_body("Anne", "?")),
+      (meet.jury, "POST", "/entries/{ann.id}/start-rulings", start_ruling_body("10:00", "?")),
       (meet.organizer, "POST", "/courses", course_body("?", [31])),
       (meet.organizer, "PUT", "/courses/{long}", course_body("?", [31])),
       (meet.organizer, "POST", "/entries", entry_body("?", long, 4)),
@@ -131,6 +132,10 @@ fn set_up_event(name: Str) -> Customer {
     json.object().put("download", 1).put("out_of", 2).put("reason", "{name} choice").finish(),
   )
   _ = meet.jury.post("/entries/{runner.id}/renames", rename_body("{name} winner", "{name} slip"))
+  _ = meet.jury.post(
+    "/entries/{runner.id}/start-rulings",
+    start_ruling_body("10:00", "{name} delay"),
+  )
   _ = meet.enter("{name} rival", course, 3)
   for seconds in [400, 300] { _ = meet.upload(3, [31, 33], seconds) }
   _ = meet.jury.post(
@@ -150,7 +155,7 @@ fn set_up_event(name: Str) -> Customer {
       (meet.staff, "POST PUT DELETE /* except /downloads"),
       (
         meet.jury,
-        "POST PUT DELETE /* except /lock /voids /entries/:id/choices /entries/:id/renames",
+        "POST PUT DELETE /* except /lock /voids /entries/:id/choices /entries/:id/renames /entries/:id/start-rulings",
       ),
       (runner.client, "POST PUT DELETE /*"),
     ],

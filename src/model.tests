@@ -49,6 +49,7 @@ pub data Runner {
   name: Text,
   course: Size,
   allotted: StartTime? = none,
+  ruled_starts: List<StartTime> = [],
   readings: List<Reading> = [],
   chosen: Size = 0,
   has_conflict: Bool = false,
@@ -134,6 +135,13 @@ pub fn Event.rename(edit self, runner: Size, name: Str) -> Int {
   201
 }
 
+pub fn Event.rule_start(edit self, runner: Size, start: StartTime) -> Int {
+  edit ruled = @runners[runner]
+  if ruled.readings.is_empty() or ruled.ruled_starts.size == 20 { return 409 }
+  ruled.ruled_starts.push(start)
+  201
+}
+
 // Tries every subset of the punches.
 fn has_in_order(punched: [Small], required: [Small]) -> Bool {
   for subset in 0..(1 << punched.size) {
@@ -161,6 +169,7 @@ pub fn Event.start(self, runner: Runner) -> (Int, Text)? {
 
   // Of two equal times, "allotted" sorts first.
   if @courses[runner.course].is_allotted { starts.sort() }
+  for time in runner.ruled_starts { starts.insert(0, (time.ms, "jury")) }
   starts.first()
 }
 

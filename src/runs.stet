@@ -1,6 +1,6 @@
 // All that has been read from one runner's chip, and the jury's rulings on it.
 import server/store
-import ./judging { Readout }
+import ./judging { ChipTime, Readout }
 import ./rulings { Ruling }
 
 pub data Download { readout: Readout, uploaded_by: Text, uploaded_at: Moment }
@@ -11,10 +11,14 @@ pub data Choice { index: Size, out_of: Size, ruling: Ruling }
 // The jury changed the name on the runner's entry.
 pub data Rename { from: Text, to: Text, ruling: Ruling }
 
+// The jury ruled that the runner is timed from `start`.
+pub data StartRuling { start: ChipTime, ruling: Ruling }
+
 pub type Run {
   pub readonly downloads: List<Download>,
   pub readonly choices: List<Choice> = [],
   pub readonly renames: List<Rename> = [],
+  pub readonly start_rulings: List<StartRuling> = [],
 }
   claim @downloads.size >= 1
   claim every choice in @choices { choice.index < choice.out_of <= @downloads.size }
@@ -79,12 +83,15 @@ pub fn Run.choose(edit self, index: Size, seen: Int, take ruling: Ruling) -> Cho
 
 pub fn Run.record_rename(edit self, take rename: Rename) { @renames.push(rename) }
 
+pub fn Run.record_start_ruling(edit self, take ruled: StartRuling) { @start_rulings.push(ruled) }
+
 // Whether this has all that `earlier` had, in the same places.
 pub fn Run.extends(self, earlier: Run) -> Bool {
   claim if result {
     every i, download in earlier.downloads { @downloads.get(i) == download }
       and every i, choice in earlier.choices { @choices.get(i) == choice }
       and every i, rename in earlier.renames { @renames.get(i) == rename }
+      and every i, ruled in earlier.start_rulings { @start_rulings.get(i) == ruled }
   }
 
   // So only a new choice, which is the jury's alone, can change which download counts.
@@ -93,4 +100,5 @@ pub fn Run.extends(self, earlier: Run) -> Bool {
   @downloads.first_items(earlier.downloads.size) == earlier.downloads
     and @choices.first_items(earlier.choices.size) == earlier.choices
     and @renames.first_items(earlier.renames.size) == earlier.renames
+    and @start_rulings.first_items(earlier.start_rulings.size) == earlier.start_rulings
 }

@@ -172,6 +172,14 @@ pub fn Race.read_chip(
   @meet.staff.post("/downloads", body.finish())
 }
 
+pub fn start_ruling_body(clock: Str, reason: Str = "The start was held up.") -> Text {
+  json.object().put("start", time_of(clock)).put("reason", reason).finish()
+}
+
+pub fn Race.rule_start(self, entry: Str, clock: Str) -> Reply {
+  @meet.jury.post("/entries/{entry}/start-rulings", start_ruling_body(clock))
+}
+
 // A runner's own result on one line, as in "valid 2400 from 10:00 by chip".
 pub fn Race.outcome(self, entry: Str) -> Text {
   own = @meet.jury.get("/entries/{entry}/result")

@@ -26,6 +26,7 @@ type Step =
   | move(RunnerIndex, CourseIndex)
   | edit_name(RunnerIndex, Small)
   | rename(RunnerIndex, Small)
+  | rule_start(RunnerIndex, StartTime)
   | restart
 
 type Steps = List<(EventIndex, Step)> where it.size <= 30
@@ -138,6 +139,11 @@ fn Pair.take_step(edit self, step: Step) {
         @meet.jury.post("/entries/{@model.runners[runner].id}/renames", rename_body("name {n}"))
       expect reply.status() == @model.rename(runner, "name {n}")
     }
+    :rule_start(runner, time) => {
+      body = json.object().put("start", at(time.ms)).put("reason", "Held up").finish()
+      reply = @meet.jury.post("/entries/{@model.runners[runner].id}/start-rulings", body)
+      expect reply.status() == @model.rule_start(runner, time)
+    }
     :restart => {
       kill()
       start([])
@@ -194,6 +200,10 @@ fn Pair.compare_runner(self, index: Size) {
   if not runner.readings.is_empty() { expect record.int_at("counted") == runner.chosen + 1 }
   expect record.int_at("renames.size") == runner.earlier_names.size
   for i, name in runner.earlier_names { expect record.text_at("renames.{i}.from") == name }
+  expect record.int_at("start_rulings.size") == runner.ruled_starts.size
+  for i, time in runner.ruled_starts {
+    expect record.json_at("start_rulings.{i}.start") == ms_json(time.ms)
+  }
 }
 
 // Calls `notice` with the model of each event after each step.

@@ -3,16 +3,18 @@ import ./judging { Attempt, ChipTime }
 import ./runs { Run }
 import ./state { Course, Entry, Timing }
 
-pub type Source = allotted | chip
+pub type Source = jury | allotted | chip
 pub data Start { time: ChipTime, source: Source }
 
 // These three state the rule for claims. The code mustn't call them, or one slip would change both.
 pub spec fn true_start(timing: Timing, allotted: ChipTime?, run: Run) -> ChipTime? {
+  if run.start_rulings.size > 0 { return run.start_rulings[run.start_rulings.size - 1].start }
   on_chip = run.counted().readout.start else return allotted
   if timing is :allotted and allotted is some(time) and time < on_chip { time } else { on_chip }
 }
 
 pub spec fn true_source(timing: Timing, allotted: ChipTime?, run: Run) -> Source? {
+  if run.start_rulings.size > 0 { return :jury }
   start = try true_start(timing, allotted, run)
   match timing {
     :chip => if run.counted().readout.start == start { :chip } else { :allotted }
@@ -31,6 +33,8 @@ pub spec fn true_attempt(course: Course, entry: Entry, run: Run) -> Attempt {
 pub fn start_of(timing: Timing, allotted: ChipTime?, run: Run) -> Start? {
   claim result?.time == true_start(timing, allotted, run)
   claim result?.source == true_source(timing, allotted, run)
+
+  if run.start_rulings.last() is some(ruled) { return Start { time: ruled.start, source: :jury } }
 
   from_list = allotted.map(time => Start { time, source: :allotted })
   from_chip = run.counted().readout.start.map(time => Start { time, source: :chip })

@@ -12,12 +12,13 @@ import ./runs { Run }
 pub const admin_role = 1
 
 // Each list is sent whole, so it needs a limit that keeps it within what one request may use.
-pub const max_courses = 500     // for an event
-pub const max_entries = 20_000  // for an event
-pub const max_voids = 1_000     // for an event
-pub const max_downloads = 20    // for a run
-pub const max_choices = 100     // for a run
-pub const max_renames = 20      // for a run
+pub const max_courses = 500       // for an event
+pub const max_entries = 20_000    // for an event
+pub const max_voids = 1_000       // for an event
+pub const max_downloads = 20      // for a run
+pub const max_choices = 100       // for a run
+pub const max_renames = 20        // for a run
+pub const max_start_rulings = 20  // for a run
 
 // Older data may hold a name that's invisible.
 pub type SavedName = Text
@@ -159,7 +160,7 @@ pub State is saved_state.Stored {
     })
 
     kept_history =
-      tx.keeps_rule("no download, choice or rename is altered or removed", history_only_grows)
+      tx.keeps_rule("no download or ruling on a run is altered or removed", history_only_grows)
     proved require kept_history
 
     // With the next rule, this leaves an entry only one key that its run can have.
@@ -250,6 +251,19 @@ pub State is saved_state.Stored {
     )
     proved require kept_chosen_by_jury
 
+    started_by_jury = runs.all_changes(before.runs, ((event, _, _), old_run, new_run) => {
+      run = new_run else return true
+      every i in (old_run?.start_rulings.size else 0)..run.start_rulings.size {
+        before.may_record(tx, event, run.start_rulings[i].ruling)
+      }
+    })
+
+    kept_started_by_jury = tx.keeps_rule(
+      "only an event's jurors rule on a start, each in their own name",
+      started_by_jury,
+    )
+    proved require kept_started_by_jury
+
     // A runner's row in `people` only copies their entry's name, which may be an old one.
     names_show = events.all_new_values(
       before.events,
@@ -281,6 +295,7 @@ pub State is saved_state.Stored {
         run.downloads.size <= max(old_run?.downloads.size else 0, max_downloads)
           and run.choices.size <= max(old_run?.choices.size else 0, max_choices)
           and run.renames.size <= max(old_run?.renames.size else 0, max_renames)
+          and run.start_rulings.size <= max(old_run?.start_rulings.size else 0, max_start_rulings)
       })
 
     kept_limits = tx.keeps_rule("no list of an event's grows past its limit", within_limits)
@@ -331,6 +346,7 @@ spec fn keeps_results(before: State, after: State, user_id: Str) -> Bool {
         and later_course.time_limit == course.time_limit
         and after.runs.row((event, entry.course, id)) is some(later)
         and later.counted() == run.counted()
+        and later.start_rulings == run.start_rulings
         and every control: Control {
           after.voids.row((event, control)) == before.voids.row((event, control))
         }

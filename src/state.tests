@@ -1,7 +1,7 @@
 // These tests break each rule in `State.rules` on purpose. The routes never do, so nothing else
 // would notice if a rule were weakened or removed.
 import ./judging { Readout }
-import ./runs { Download, Rename }
+import ./runs { Download, Rename, StartRuling }
 
 const ann_run: (Text, Text, Text) = ("cup", "long", "ann")
 
@@ -35,6 +35,11 @@ fn record_for_ann(edit state: State, from: Str, to: Str, made: Ruling) {
 fn rename_ann(edit state: State, made: Ruling, from: Str = "Ann", to: Str = "Anne") {
   _ = state.entries.update(("cup", "ann"), entry => { entry.name = "Anne" })
   record_for_ann(edit state, from, to, made)
+}
+
+fn rule_on_anns_start(edit state: State, made: Ruling) {
+  ruled = StartRuling { start: Moment.epoch(), ruling: made }
+  _ = state.runs.update(ann_run, run => run.record_start_ruling(ruled))
 }
 
 // Each role's name is also the id of someone who has it. Ann has run, and Bo hasn't.
@@ -124,7 +129,7 @@ test "only the jury chooses a download" {
   expect who_may((state, id) => choose_for_ann(edit state, [ruling(id)])) == ["jury"]
 }
 
-test "nobody makes a void, a choice or a rename under another's id or name, or backdates it" {
+test "nobody makes a ruling under another's id or name, or backdates it" {
   honest = ruling("jury")
   forged = each(
     Ruling { ..honest, juror_id: "someone else" },
@@ -136,6 +141,7 @@ test "nobody makes a void, a choice or a rename under another's id or name, or b
   expect who_may((state, _) => choose_for_ann(edit state, [forged])).is_empty()
   expect who_may((state, _) => choose_for_ann(edit state, [forged, honest])).is_empty()
   expect who_may((state, _) => rename_ann(edit state, forged)).is_empty()
+  expect who_may((state, _) => rule_on_anns_start(edit state, forged)).is_empty()
 }
 
 test "only the jury renames a runner who has run, with a true record, and changes nothing else" {
@@ -184,6 +190,20 @@ test "a juror may choose again after a colleague, but nobody rewrites or removes
   rewriters = who_may_from(before, (state, id) => {
     state.runs.put(ann_run, Run(download(600)))
     choose_for_ann(edit state, [ruling(id)])
+  })
+
+  expect rewriters.is_empty()
+}
+
+test "only the jury rules on a start, and nobody rewrites or removes a ruling" {
+  var before = event_under_way()
+  rule_on_anns_start(edit before, ruling("a colleague"))
+  expect who_may_from(before, (state, id) => rule_on_anns_start(edit state, ruling(id))) == ["jury"]
+  expect who_may_from(before, (state, _) => state.runs.put(ann_run, Run(download(600)))).is_empty()
+
+  rewriters = who_may_from(before, (state, id) => {
+    state.runs.put(ann_run, Run(download(600)))
+    rule_on_anns_start(edit state, ruling(id))
   })
 
   expect rewriters.is_empty()
@@ -249,6 +269,7 @@ test "nobody saves a new name or reason that's invisible" {
   expect who_may((state, _) => state.voids.put(("cup", 32), unexplained)).is_empty()
   expect who_may((state, _) => choose_for_ann(edit state, [unexplained])).is_empty()
   expect who_may((state, _) => rename_ann(edit state, unexplained)).is_empty()
+  expect who_may((state, _) => rule_on_anns_start(edit state, unexplained)).is_empty()
 }
 
 // Has the person with this id add one more to a list, which then has `size`.
@@ -260,6 +281,7 @@ fn grow(edit state: State, list: Str, size: Int, id: Str) {
     "voids" => state.voids.put(("cup", 100 + size), ruling(id))
     "choices" => choose_for_ann(edit state, [ruling(id)])
     "renames" => record_for_ann(edit state, "Ann", "Ann", ruling(id))
+    "start rulings" => rule_on_anns_start(edit state, ruling(id))
     else => _ = state.runs.update(ann_run, run => {
       more = download(size)
       if run.find(more.readout) is none { run.add(more) }
@@ -275,6 +297,7 @@ test "each list can reach its limit, and nobody takes it further" {
     ("downloads", 1, 20, "finish_staff"),
     ("choices", 0, 100, "jury"),
     ("renames", 0, 20, "jury"),
+    ("start rulings", 0, 20, "jury"),
   )
 
   var before = event_under_way()
