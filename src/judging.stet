@@ -24,6 +24,7 @@ pub type Verdict =
   | no_finish
   | finish_not_after_start
   | mispunch(found: Size)  // how many of the required controls came before the first missing one
+  | over_time(seconds: Int, limit: TimeLimit)
 
 // Whether `wanted` is what's left of `punched` once some punches are struck out. This tries both
 // using and striking out each punch, so it doesn't depend on how the code chooses.
@@ -39,11 +40,23 @@ pub spec fn punched_between(punches: [Punch], start: Moment, finish: Moment) -> 
   punches.filter(punch => start <= punch.time <= finish).map(punch => punch.control)
 }
 
-pub spec fn counts(required: [Control], attempt: Attempt) -> Bool {
+pub spec fn completes(required: [Control], attempt: Attempt) -> Bool {
   attempt.start is some(start)
     and attempt.finish is some(finish)
     and start < finish
     and appear_in_order(required, punched_between(attempt.punches, start, finish))
+}
+
+// A fraction of a second past the limit is still in time.
+spec fn is_over(limit: TimeLimit?, attempt: Attempt) -> Bool {
+  limit is some(seconds)
+    and attempt.start is some(start)
+    and attempt.finish is some(finish)
+    and (finish - start).micros() >= (seconds + 1) * 1_000_000
+}
+
+pub spec fn counts(required: [Control], limit: TimeLimit?, attempt: Attempt) -> Bool {
+  completes(required, attempt) and not is_over(limit, attempt)
 }
 
 // Whether this is the time from start to finish, less any fraction of a second.
@@ -53,8 +66,9 @@ pub spec fn took(attempt: Attempt, seconds: Int) -> Bool {
     and 0 <= (finish - start).micros() - seconds * 1_000_000 < 1_000_000
 }
 
-pub fn judge(required: [Control], attempt: Attempt) -> Verdict {
-  claim (result is :valid(_)) == counts(required, attempt)
+pub fn judge(required: [Control], limit: TimeLimit?, attempt: Attempt) -> Verdict {
+  claim (result is :valid(_)) == counts(required, limit, attempt)
+  claim (result is :over_time(_, _)) == (completes(required, attempt) and is_over(limit, attempt))
   claim (result is :no_start) == (attempt.start is none)
   claim (result is :no_finish) == (attempt.start is not none and attempt.finish is none)
   claim if attempt.start is some(start) and attempt.finish is some(finish) {
@@ -62,12 +76,13 @@ pub fn judge(required: [Control], attempt: Attempt) -> Verdict {
   }
 
   claim if result is :valid(seconds) { took(attempt, seconds) }
+  claim if result is :over_time(seconds, allowed) { took(attempt, seconds) and limit == allowed }
 
   // A mispunch names the first control that can't be accounted for.
   claim if result is :mispunch(found) {
     found < required.size
-      and counts(required[..found], attempt)
-      and not counts(required[..found + 1], attempt)
+      and completes(required[..found], attempt)
+      and not completes(required[..found + 1], attempt)
   }
 
   start = attempt.start else return :no_start
@@ -76,7 +91,11 @@ pub fn judge(required: [Control], attempt: Attempt) -> Verdict {
 
   during_run = attempt.punches.filter(punch => start <= punch.time <= finish)
   found = count_found(required, during_run.map(punch => punch.control))
-  if found == required.size { :valid((finish - start).seconds()) } else { :mispunch(found) }
+  if found < required.size { return :mispunch(found) }
+
+  seconds = (finish - start).seconds()
+  if limit is some(allowed) and seconds > allowed { return :over_time(seconds, allowed) }
+  :valid(seconds)
 }
 
 // Returns how many controls, from the first, were punched in order.
@@ -113,6 +132,7 @@ pub proof fn each_visit_needs_a_punch(wanted: [Control], punched: [Control], con
 // changes its time.
 pub proof fn an_extra_punch_keeps_the_verdict(
   required: [Control],
+  limit: TimeLimit?,
   attempt: Attempt,
   longer: Attempt,
   at: Size,
@@ -121,8 +141,8 @@ pub proof fn an_extra_punch_keeps_the_verdict(
   require at < longer.punches.size,
     attempt.punches == longer.punches[..at] + longer.punches[at + 1..]
 
-  claim if judge(required, attempt) is :valid(seconds) {
-    judge(required, longer) == :valid(seconds)
+  claim if judge(required, limit, attempt) is :valid(seconds) {
+    judge(required, limit, longer) == :valid(seconds)
   }
 
   start = attempt.start else return

@@ -6,9 +6,9 @@ fn run(controls: [Control]) -> Readout {
   Readout { start: at(0), finish: at(600), punches }
 }
 
-fn judge_chip(required: [Control], readout: Readout) -> Verdict {
+fn judge_chip(required: [Control], readout: Readout, limit: TimeLimit? = none) -> Verdict {
   Readout { start, finish, punches } = readout
-  judge(required, Attempt { start, finish, punches })
+  judge(required, limit, Attempt { start, finish, punches })
 }
 
 test "the required controls have to appear in order, whatever lies between" {
@@ -53,4 +53,10 @@ test "the chip's order decides, even if the controls' clocks disagree" {
 
 test "a fraction of a second is dropped" {
   expect judge_chip([], Readout { ..run([]), finish: at(600) + 999ms }) == :valid(600)
+}
+
+test "a run is over time only by a whole second, and only if it would otherwise count" {
+  expect judge_chip([], Readout { ..run([]), finish: at(601) - 1us }, limit: 600) == :valid(600)
+  expect judge_chip([], Readout { ..run([]), finish: at(601) }, limit: 600) == :over_time(601, 600)
+  expect judge_chip([31], run([]), limit: 1) == :mispunch(0)
 }

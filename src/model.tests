@@ -42,7 +42,16 @@ pub table StartTime  | ms: Int {
 pub type Punches = List<(Small, PunchTime)> where it.size <= 5
 pub data Reading { timing: Timing, punches: Punches }
 
-pub data Course { id: Text, name: Text, route: Route, is_allotted: Bool = false }
+// In seconds. Most runs take about this long.
+pub type Limit = Int where 59 <= it <= 61
+
+pub data Course {
+  id: Text,
+  name: Text,
+  route: Route,
+  is_allotted: Bool = false,
+  limit: Limit? = none,
+}
 
 pub data Runner {
   id: Text,
@@ -105,6 +114,12 @@ pub fn Event.reroute(edit self, course: Size, route: Route) -> Int {
 pub fn Event.set_timing(edit self, course: Size, is_allotted: Bool) -> Int {
   if @is_fixed(course) and is_allotted != @courses[course].is_allotted { return 409 }
   @courses[course].is_allotted = is_allotted
+  200
+}
+
+pub fn Event.set_limit(edit self, course: Size, limit: Limit?) -> Int {
+  if @is_fixed(course) and limit != @courses[course].limit { return 409 }
+  @courses[course].limit = limit
   200
 }
 
@@ -180,7 +195,7 @@ pub fn Event.start_list(self, course: Size) -> List<Runner> {
     + entered.filter(runner => runner.allotted is none)
 }
 
-// Only a mispunch has an `explanation` here, since the others never vary.
+// An `explanation` that never varies is left out.
 pub data Outcome { reason: Text, seconds: Int? = none, explanation: Text? = none }
 
 pub fn Event.outcome(self, runner: Runner) -> Outcome {
@@ -211,7 +226,13 @@ pub fn Event.outcome(self, runner: Runner) -> Outcome {
     return Outcome { reason: "mispunch", explanation }
   }
 
-  Outcome { reason: "valid", seconds: (finish - start) / 1_000 }
+  seconds = (finish - start) / 1_000
+  if @courses[runner.course].limit is some(limit) and seconds > limit {
+    explanation = "The run took {seconds} seconds, and the limit is {limit}."
+    return Outcome { reason: "over_time", explanation }
+  }
+
+  Outcome { reason: "valid", seconds }
 }
 
 pub data Line {

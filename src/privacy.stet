@@ -51,8 +51,9 @@ spec fn have_same_result(
   (attempt, other_attempt) =
     (true_attempt(stored, entered, run), true_attempt(stored, entered, other_run))
   run.has_conflict() == other_run.has_conflict()
-    and counts(required, attempt) == counts(required, other_attempt)
-    and if counts(required, attempt) {
+    and counts(required, stored.time_limit, attempt)
+      == counts(required, stored.time_limit, other_attempt)
+    and if counts(required, stored.time_limit, attempt) {
       any seconds: Int { took(attempt, seconds) and took(other_attempt, seconds) }
     } else {
       true

@@ -5,7 +5,7 @@ import json { Json }
 import server/http { Request, SignedIn }
 import server/verbs { Verbs }
 import ./access
-import ./judging { Attempt, Control, counts, judge, took, Verdict }
+import ./judging { Attempt, completes, Control, counts, judge, TimeLimit, took, Verdict }
 import ./ranking { Placing }
 import ./runs { Run }
 import ./standings { is_entered, required_controls, standings, stored_attempt, without_voids }
@@ -49,7 +49,7 @@ spec fn is_true_line(state: State, event: Str, course: Str, line: Line) -> Bool 
     else return line.status is :no_download and line.seconds is none and not line.has_conflict
   attempt = true_attempt(stored, entry, run)
   line.has_conflict == run.has_conflict()
-    and if counts(without_voids(state, event, stored.controls), attempt) {
+    and if counts(without_voids(state, event, stored.controls), stored.time_limit, attempt) {
       line.status is :ranked and line.seconds is some(seconds) and took(attempt, seconds)
     } else {
       line.status is :not_ranked and line.seconds is none
@@ -174,7 +174,14 @@ pub fn course_results(state: State, user_id: Str, course: Str) -> Results {
   }
 }
 
-pub type Reason = valid | no_download | no_start | no_finish | finish_not_after_start | mispunch
+pub type Reason =
+  | valid
+  | no_download
+  | no_start
+  | no_finish
+  | finish_not_after_start
+  | mispunch
+  | over_time
 
 // What the runner and the officials see.
 pub data Explained {
@@ -198,11 +205,17 @@ fn show_own(caller: SignedIn<Text>, request: Request) -> Explained {
 }
 
 // Whether this is the first thing that's wrong with the attempt, or nothing is and it's `valid`.
-spec fn is_true_reason(reason: Reason, required: [Control], attempt: Attempt) -> Bool {
+spec fn is_true_reason(
+  reason: Reason,
+  required: [Control],
+  limit: TimeLimit?,
+  attempt: Attempt,
+) -> Bool {
   start = attempt.start else return reason is :no_start
   finish = attempt.finish else return reason is :no_finish
   if finish <= start { return reason is :finish_not_after_start }
-  if counts(required, attempt) { reason is :valid } else { reason is :mispunch }
+  if not completes(required, attempt) { return reason is :mispunch }
+  if counts(required, limit, attempt) { reason is :valid } else { reason is :over_time }
 }
 
 // The run is judged again here, so that what the course's results are made from never holds a
@@ -237,6 +250,7 @@ pub fn explained(state: State, user_id: Str, id: Str) -> Explained {
         and is_true_reason(
           result.reason,
           result.required_controls,
+          course.time_limit,
           true_attempt(course, entry, run),
         )
         and result.start == true_start(course.timing, entry.start, run)
@@ -269,7 +283,7 @@ pub fn explained(state: State, user_id: Str, id: Str) -> Explained {
 fn explain(required: [Control], course: Course, entry: Entry, run: Run?) -> (Reason, Text) {
   stored = run else return (:no_download, "The chip hasn't been read yet.")
   attempt = attempt_of(course.timing, entry.start, stored)
-  match judge(required, attempt) {
+  match judge(required, course.time_limit, attempt) {
     :valid(_) => (:valid, "Every required control was punched in order.")
     :no_start => (:no_start, "The chip has no start time.")
     :no_finish => (:no_finish, "The chip has no finish time.")
@@ -283,6 +297,8 @@ fn explain(required: [Control], course: Course, entry: Entry, run: Run?) -> (Rea
           + note_on_timing(attempt, required[found]),
       )
     }
+    :over_time(seconds, limit) =>
+      (:over_time, "The run took {seconds} seconds, and the limit is {limit}.")
   }
 }
 

@@ -92,3 +92,34 @@ test "a runner is told when the missing control's punch is on their chip, but ou
     }
   })
 }
+
+test "a run that's over time isn't ranked, and the course's results don't say why" {
+  with_server(() => {
+    race = new_race()
+    Race { meet, long, ann, bob, cy } = race
+    _ = race.put_long("time_limit", "2400")
+    _ = race.read_chip(1, "10:00", "10:40:00.9")
+    _ = race.read_chip(2, "10:00", "10:40:01")
+    _ = race.read_chip(3, "10:00", "10:45:00", [31, 33])
+    expect meet.results(long) == "1 Ann, not_ranked Bob, not_ranked Cy"
+    expect race.outcome(ann.id) == "valid 2400 from 10:00 by chip"
+    expect race.outcome(bob.id) == "over_time null from 10:00 by chip"
+    expect race.outcome(cy.id) == "mispunch null from 10:00 by chip"
+    expect bob.client.get("/me/result").json_at("place") == "null"
+    expect bob.client.get("/me/result").text_at("explanation")
+      == "The run took 2401 seconds, and the limit is 2400."
+
+    listed = ann.client.get("/courses/{long}/results")
+    expect listed.json_at("results.1").replace(bob.id, cy.id).replace("Bob", "Cy")
+      == listed.json_at("results.2")
+
+    _ = meet.jury.post("/voids", `{"control":32,"reason":"It was stolen."}`)
+    expect race.outcome(cy.id) == "over_time null from 10:00 by chip"
+    expect cy.client.get("/me/result").text_at("explanation")
+      == "The run took 2700 seconds, and the limit is 2400."
+
+    _ = race.rule_start(bob.id, "10:01")
+    expect race.outcome(bob.id) == "valid 2341 from 10:01 by jury"
+    expect meet.results(long) == "1 Bob, 2 Ann, not_ranked Cy"
+  })
+}

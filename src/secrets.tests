@@ -3,7 +3,9 @@
 import json
 import server/scenarios { anonymous, Reply, TestClient }
 import server/two_worlds
-import ./scenes { download_body, entry_body, Meet, new_meet, rename_body, Runner, with_server }
+import ./scenes {
+  download_body, entry_body, Meet, new_meet, new_race, rename_body, Runner, with_server,
+}
 
 with scenarios
 
@@ -109,6 +111,41 @@ test "another runner learns nothing of Ann's times but her whole seconds" {
       outsiders: scene.outsiders,
       () => scene.upload(run),
       () => scene.upload(other_run),
+    )
+  })
+}
+
+test "another runner can't tell that Ann was over time" {
+  set_time_limit(5m)
+  two_worlds.run(with_server, worlds => {
+    race = new_race()
+    _ = race.put_long("time_limit", "2400")
+    _ = worlds.secretly_either(
+      owner: race.ann.client,
+      outsiders: [race.bob.client],
+      () => race.read_chip(1, "10:00", "10:45:00"),
+      () => race.read_chip(1, "10:00", controls: [31, 33]),
+    )
+  })
+}
+
+test "another runner can't tell whether Ann is timed from her chip, the start list or a ruling" {
+  set_time_limit(5m)
+  is_ruled = each(false, true)
+  two_worlds.run(with_server, worlds => {
+    race = new_race()
+    race.allot(1, "10:00")
+
+    // She takes 40 minutes in each world.
+    _ = worlds.secretly_either(
+      owner: race.ann.client,
+      outsiders: [race.bob.client],
+      () => race.read_chip(1, "10:05", "10:45:00"),
+      () => {
+        if not is_ruled { return race.read_chip(1, none) }
+        _ = race.read_chip(1, "10:01", "10:43:00")
+        race.rule_start(race.ann.id, "10:03")
+      },
     )
   })
 }

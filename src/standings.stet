@@ -1,6 +1,8 @@
 // Works out results from the stored courses, downloads and voids. No result is saved, so none can
 // be stale.
-import ./judging { appear_in_order, Attempt, Control, counts, judge, punched_between, took }
+import ./judging {
+  appear_in_order, Attempt, Control, counts, judge, punched_between, TimeLimit, took,
+}
 import ./listing { entry_keys_on }
 import ./ranking { beats, Competitor, in_entry_order, is_listed_above, Placing, rank }
 import ./starts { attempt_of, true_attempt }
@@ -41,7 +43,7 @@ fn timed(
   claim result.entry == entry
   claim if state.runs.row((event, course, entry)) is some(run)
       and state.entries.row((event, entry)) is some(entered)
-      and counts(required, true_attempt(stored, entered, run)) {
+      and counts(required, stored.time_limit, true_attempt(stored, entered, run)) {
     result.seconds is some(seconds) and took(true_attempt(stored, entered, run), seconds)
   } else {
     result.seconds is none
@@ -49,7 +51,7 @@ fn timed(
 
   entered = state.entries.get((event, entry)) else panic("only entries are timed")
   verdict = state.runs.read((event, course, entry), run => {
-    judge(required, attempt_of(stored.timing, entered.start, run))
+    judge(required, stored.time_limit, attempt_of(stored.timing, entered.start, run))
   })
 
   Competitor { entry, seconds: if verdict is some(:valid(seconds)) { seconds } else { none } }
@@ -85,7 +87,7 @@ pub fn standings(state: State, event: Str, course: Str) -> List<Placing> {
   claim every placing in result {
     if state.courses.row((event, course)) is some(stored)
         and stored_attempt(state, event, course, placing.competitor.entry) is some(attempt)
-        and counts(without_voids(state, event, stored.controls), attempt) {
+        and counts(without_voids(state, event, stored.controls), stored.time_limit, attempt) {
       placing.place is not none
         and placing.competitor.seconds is some(seconds)
         and took(attempt, seconds)
@@ -134,6 +136,7 @@ pub proof fn voids_keep_the_verdict(
   after: State,
   event: Str,
   controls: [Control],
+  limit: TimeLimit?,
   attempt: Attempt,
 ) {
   require every control in controls {
@@ -142,8 +145,8 @@ pub proof fn voids_keep_the_verdict(
     }
   }
 
-  claim if judge(required_controls(before, event, controls), attempt) is :valid(seconds) {
-    judge(required_controls(after, event, controls), attempt) == :valid(seconds)
+  claim if judge(required_controls(before, event, controls), limit, attempt) is :valid(seconds) {
+    judge(required_controls(after, event, controls), limit, attempt) == :valid(seconds)
   }
 
   start = attempt.start else return

@@ -3,7 +3,7 @@
 import json { Json }
 import random
 import server/scenarios { kill, start, TestClient }
-import ./model { PunchTime, Reading, Route, Small, StartTime, Timing }
+import ./model { Limit, PunchTime, Reading, Route, Small, StartTime, Timing }
 import ./scenes { course_body, entry_body, Meet, new_meet, rename_body, with_field, with_server }
 
 with scenarios
@@ -22,6 +22,7 @@ type Step =
   | lock
   | reroute(CourseIndex, Route)
   | set_timing(CourseIndex, is_allotted: Bool)
+  | set_limit(CourseIndex, Limit?)
   | allot(RunnerIndex, StartTime?)
   | move(RunnerIndex, CourseIndex)
   | edit_name(RunnerIndex, Small)
@@ -116,6 +117,10 @@ fn Pair.take_step(edit self, step: Step) {
     :set_timing(course, is_allotted) => {
       status = @put_course(course, "timing", if is_allotted { `"allotted"` } else { `"chip"` })
       expect status == @model.set_timing(course, is_allotted)
+    }
+    :set_limit(course, limit) => {
+      status = @put_course(course, "time_limit", limit.map(seconds => "{seconds}") else "null")
+      expect status == @model.set_limit(course, limit)
     }
     :allot(runner, time) => {
       entered = @model.runners[runner]
@@ -299,4 +304,29 @@ test "they also agree on busy days, which have every reason, a tie and a conflic
 
   expect seen.keys().sorted().join(" ")
     == "conflict finish_not_after_start mispunch no_download no_finish no_start third place tie valid"
+}
+
+test "they agree on busy days with a start list, where each kind of start is in time and over it" {
+  set_time_limit(5m)
+  var rng = random.new(2), seen = Set<Text>()
+  for day in 0..16 {
+    var steps: List<Step> = [:set_timing(day % 2, true), :set_limit(0, 60), :set_limit(1, 59)]
+    for runner in 1..4 { steps.push(:allot(runner, StartTime.all[rng.below(3)])) }
+    for i in 0..24 {
+      ruling: Step = :rule_start(rng.below(4), StartTime.all[rng.below(StartTime.all.size)])
+      steps.push(if i > 12 and i % 3 == 0 { ruling } else { busy_step(edit rng) })
+    }
+
+    play([[1], [3]], steps.map(step => (0, step)), event => {
+      for runner in event.runners {
+        if event.start(runner) is some((_, source)) {
+          seen.add("{source} {event.outcome(runner).reason}")
+        }
+      }
+    })
+  }
+
+  for source in ["jury", "allotted", "chip"] {
+    expect seen.has("{source} valid") and seen.has("{source} over_time")
+  }
 }
