@@ -1,0 +1,2 @@
+
+949526294 5102 19 2 2351
