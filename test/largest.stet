@@ -21,8 +21,17 @@ data Punch is Json { control: Int, time: Moment }
 data Download is Json { chip: Int, start: Moment, finish: Moment, punches: List<Punch> }
 data Line is Json { name: Text, place: Int?, seconds: Int? }
 data Results is Json { results: List<Line> }
+data Starter is Json { name: Text, start: Moment }
+data StartList is Json { starts: List<Starter> }
 data Ruled is Json { reason: Text }
-data Record is Json { downloads: List<Receipt>, choices: List<Ruled>, renames: List<Ruled> }
+
+data Record is Json {
+  downloads: List<Receipt>,
+  choices: List<Ruled>,
+  renames: List<Ruled>,
+  start_rulings: List<Ruled>,
+}
+
 data Lock is Json { locked_by: Text }
 data Courses is Json { courses: List<Made>, lock: Lock? }
 data Explained is Json { name: Text, explanation: Text }
@@ -67,6 +76,22 @@ fn download(chip: Int) -> Download {
   })
 
   Download { chip, start: start_time, finish: start_time + 1s * (punch_count + chip), punches }
+}
+
+// The highest chip is allotted the first start. Everyone leaves early, and so is timed by chip.
+fn allotted_start(chip: Int) -> Moment {
+  Moment.from_seconds(1_800_000_001) + 1s * (runners - chip)
+}
+
+fn check_start_list(reader: web.Client, course: Str) {
+  began = Clock.monotonic()
+  listed = reader.get_json<StartList>("/courses/{course}/starts").starts
+  Log.line("the start list took {Clock.monotonic() - began}")
+  expected = List.filled_by(runners, i => {
+    Starter { name: "runner {runners - i}", start: allotted_start(runners - i) }
+  })
+
+  if listed != expected { panic("the start list is wrong") }
 }
 
 // Checks that every `step`th chip is ranked, in order, and that nobody else is.
@@ -123,8 +148,8 @@ fn check_most_voids(url: Url) {
   if accepted.size < 1_000 { panic("a void was refused too soon") }
 }
 
-// Locks 500 courses, and then gives a runner on one of them every download, choice and rename that
-// they can have.
+// Locks 500 courses, and then gives a runner on one of them every download and ruling that they
+// can have.
 fn check_longest_record(url: Url) {
   event = new_event(url)
   organizer = official(url, event, "organizer")
@@ -148,6 +173,11 @@ fn check_longest_record(url: Url) {
     }))
 
     _ = jury.post_json<Ruled>(
+      "/entries/{id}/start-rulings",
+      json.object().put("start", run.start - 1s * i).put("reason", reason).finish(),
+    )
+
+    _ = jury.post_json<Ruled>(
       "/entries/{id}/renames",
       json.object().put("name", name).put("reason", reason).finish(),
     )
@@ -161,6 +191,8 @@ fn check_longest_record(url: Url) {
   if (record.downloads.size, record.choices.size, record.renames.size) != (20, 100, 20) {
     panic("part of a runner's record is missing")
   }
+
+  if record.start_rulings.size != 20 { panic("a start ruling is missing") }
 
   own = jury.get_json<Explained>("/entries/{id}/result")
   if own.name != name or not own.explanation.contains("control 200 timed after the finish") {
@@ -178,12 +210,17 @@ fn main() {
   controls = List.filled_by(control_count, i => i + 1)
   course = organizer.post_json<Made>(
     "/courses",
-    json.object().put("name", "Long").put("controls", controls).finish(),
+    json.object()
+      .put("name", "Long")
+      .put("controls", controls)
+      .put("timing", "allotted")
+      .put("time_limit", 604_800)
+      .finish(),
   ).id
 
   _ = tasks.map_index(runners, max_tasks: 32, i => {
     entry = json.object().put("name", "runner {i + 1}").put("course", course).put("chip", i + 1)
-    _ = organizer.post_json<Made>("/entries", entry.finish())
+    _ = organizer.post_json<Made>("/entries", entry.put("start", allotted_start(i + 1)).finish())
     staff.post_json<Receipt>("/downloads", json.encode(download(i + 1)))
   })
 
@@ -196,6 +233,7 @@ fn main() {
   _ = exec.stop(server, :kill, 0s)
   server = start()
   check_results(staff, course, step: 1)
+  check_start_list(staff, course)
   check_most_voids(url)
   check_longest_record(url)
   if exec.stop(server, :term, 10s) is not :exited(0) { panic("the server didn't stop cleanly") }
