@@ -260,6 +260,25 @@ pub fn explained(state: State, user_id: Str, id: Str) -> Explained {
     }
   }
 
+  // Nobody is timed from later than their chip's start, but from one that the jury has on record.
+  claim if succeeds
+      and state.people.row(user_id) is some(user)
+      and state.runs.row((user.event, result.course, id)) is some(run)
+      and run.counted().readout.start is some(on_chip) {
+    result.start is some(start)
+      and (start <= on_chip or run.start_rulings.any(ruled => ruled.start == start))
+  }
+
+  // Their seconds really are from the start that they're shown.
+  claim if succeeds
+      and state.people.row(user_id) is some(user)
+      and result.result.value.seconds is some(seconds) {
+    state.runs.row((user.event, result.course, id)) is some(run)
+      and result.start is some(start)
+      and run.counted().readout.finish is some(finish)
+      and 0 <= finish.micros() - start.micros() - seconds * 1_000_000 < 1_000_000
+  }
+
   viewer = access.viewer(state, user_id)
   (entry, run) = access.record(state, viewer, id)
   course = state.courses.get(viewer.key(entry.course)) else panic("every entry has a course")

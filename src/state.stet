@@ -7,6 +7,7 @@ import server/store
 import ./judging { ChipTime, Control, TimeLimit }
 import ./rulings { Lock, Ruling }
 import ./runs { Run }
+import ./starts { true_start }
 
 // The library's role for whoever holds ADMIN_TOKEN. Everyone else has 0.
 pub const admin_role = 1
@@ -305,6 +306,7 @@ pub State is saved_state.Stored {
     if not tx.skips_proof {
       proved require keeps_locked_courses(before, after, tx.user_id)
       proved require keeps_results(before, after, tx.user_id)
+      proved require keeps_starts_and_limits(before, after, tx.user_id)
     }
   }
 }
@@ -350,6 +352,24 @@ spec fn keeps_results(before: State, after: State, user_id: Str) -> Bool {
         and every control: Control {
           after.voids.row((event, control)) == before.voids.row((event, control))
         }
+    }
+  }
+}
+
+// Whether everyone whose chip has been read keeps their time limit, whoever this user is, and the
+// start that they're timed from, unless this user is one of their jurors.
+spec fn keeps_starts_and_limits(before: State, after: State, user_id: Str) -> Bool {
+  every event: Text, id: Text {
+    if before.entries.row((event, id)) is some(entry)
+        and before.courses.row((event, entry.course)) is some(course)
+        and before.runs.row((event, entry.course, id)) is some(run) {
+      after.entries.row((event, id)) is some(later_entry)
+        and after.courses.row((event, later_entry.course)) is some(later_course)
+        and after.runs.row((event, later_entry.course, id)) is some(later_run)
+        and later_course.time_limit == course.time_limit
+        and (before.is_juror(user_id, event)
+          or true_start(later_course.timing, later_entry.start, later_run)
+            == true_start(course.timing, entry.start, run))
     }
   }
 }
