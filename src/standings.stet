@@ -111,9 +111,6 @@ pub fn standings(state: State, event: Str, course: Str) -> List<Placing> {
   placings = rank(competitors)
   spec listed = placings.map(placing => placing.competitor)
 
-  proof permutation_distinct(listed, competitors, competitor => competitor.entry)
-  prove every competitor in competitors { listed.has(competitor) }
-
   // Without these two steps, the first claim needs a long search.
   prove every competitor in competitors { is_entered(state, event, course, competitor.entry) }
   prove every placing in placings { competitors.has(placing.competitor) }
@@ -123,8 +120,6 @@ pub fn standings(state: State, event: Str, course: Str) -> List<Placing> {
   } by {
     prove placings.count(other => beats(other.competitor, placing.competitor))
       == listed.count(other => beats(other, placing.competitor))
-    prove listed.count(other => beats(other, placing.competitor))
-      == competitors.count(other => beats(other, placing.competitor))
   }
 
   placings
