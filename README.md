@@ -3,21 +3,23 @@
 An HTTP service that checks orienteering runners' punches against their courses, ranks the valid
 runs, and lets only the jury void a faulty control.
 
-- A run counts if it has a start, a later finish, and the course's controls in order between them.
+- A run counts if it has a start, a later finish, and the course's controls in order between them,
+  and is within the course's time limit, if there is one.
 - Runs are ranked by whole seconds, rounded down. Equal times share a place: 1, 2, 2, 4.
 - Uploading a download again changes nothing. A *different* download for the same chip is kept
   beside the first, and marks the result `has_conflict`. The first counts until the jury chooses.
 - The jury locks the courses before the first start. From then on, adding a course, removing one or
-  changing its controls gets 409 `courses_locked`. A lock is final.
+  changing its controls, timing or time limit gets 409 `courses_locked`. A lock is final.
 - A void removes a control from every course of the event, and the results follow at once.
 - Once a runner's chip has been read, only the jury can change their name, with a reason on record.
 
 **In an event that isn't locked,** an organizer can change a course's controls until its first
 download, even while the runners are out. That works as a void, with no jury and no reason on
 record. A lock doesn't cover courses' names, or entries: until a runner's chip is read, an organizer
-can still move them to another of the locked courses.
+can still move them to another of the locked courses. **An organizer can also change an allotted
+start until the chip is read, even after a lock.**
 
-NOTES.md has the finer rules and an open question.
+NOTES.md has the finer rules.
 
 ## Running it
 
@@ -53,6 +55,42 @@ The log, on standard error, shows each write's route but never its real path. On
 `:id` is saved, an `audit: done` line gives that id, under the number of its `audit: attempt` line.
 A crash just after the save can lose that line.
 
+## Timing from a start list
+
+An entry may have an allotted `start`, which runners can share. A run is timed from the first of
+these that applies, and with none it's `no_start`:
+
+1. The jury's most recent start ruling.
+2. If there's both an allotted start and one on the counted download, the course's `timing` decides.
+   With `chip`, the default, it's the chip's. With `allotted`, it's the earlier, or the allotted one
+   if they're equal. So a late starter loses the time, and an early one gains nothing.
+3. Whichever of the two the runner has.
+
+Punches before that start don't count. A run that would otherwise count, but whose whole seconds
+exceed the course's `time_limit`, is `not_ranked`, and its reason is `over_time`.
+
+This example goes on from the one above, with a new event. Bob's chip has no start, so he's timed
+from 10:00, and is over time until the jury rules that he left at 10:05:
+
+    event=$(post $ADMIN_TOKEN /events '{"name":"Night Sprint"}' | field id)
+    organizer=$(appoint '{"name":"Olga","role":"organizer"}')
+    staff=$(appoint '{"name":"Sam","role":"finish_staff"}')
+    jury=$(appoint '{"name":"Jo","role":"jury"}')
+
+    course=$(post $organizer /courses \
+      '{"name":"Short","controls":[31],"timing":"allotted","time_limit":2400}' | field id)
+    entry=$(post $organizer /entries \
+      '{"name":"Bob","chip":7002,"course":"'$course'","start":"2027-05-01T10:00:00Z"}' | field id)
+    bob=$(post $organizer /entries/$entry/token '' | field token)
+    get $bob /courses/$course/starts
+
+    post $staff /downloads '{"chip":7002,"finish":"2027-05-01T10:42:10Z",
+      "punches":[{"control":31,"time":"2027-05-01T10:15:00Z"}]}'
+    get $bob /me/result
+    post $jury /entries/$entry/start-rulings \
+      '{"start":"2027-05-01T10:05:00Z","reason":"The start was held up."}'
+    get $bob /me/result
+
 ## Routes
 
 Every token but the admin's gives one role at one event, so the other paths don't name the event.
@@ -66,27 +104,32 @@ that the organizer issued go on working until then, and show each runner's downl
 | `POST /events`, `GET /events` | admin | `name` |
 | `POST`, `GET /events/:event/officials` | admin | `name`, `role` (`organizer`, `finish_staff` or `jury`) |
 | `DELETE /events/:event/officials/:id` | admin | Ends their token |
-| `POST /courses`, `PUT`, `DELETE /courses/:id` | organizer | `name`, `controls` |
-| `POST /entries`, `PUT`, `DELETE /entries/:id` | organizer | `name`, `course`, `chip` |
+| `POST /courses`, `PUT`, `DELETE /courses/:id` | organizer | `name`, `controls`, and any `timing` and `time_limit` (1 to 604,800 seconds) |
+| `POST /entries`, `PUT`, `DELETE /entries/:id` | organizer | `name`, `course`, `chip`, and any `start` |
 | `POST /entries/:id/token` | organizer | Issues the runner's token |
 | `POST /downloads` | finish staff | `chip`, `punches`, and any `start` and `finish`. 201 if it's new, 200 if not |
 | `POST /lock` | jury | No body. It shows `locked_by` and `locked_at`, and a second gets 409 `already_locked` |
 | `POST /voids` | jury | `control`, `reason` |
 | `POST /entries/:id/choices` | jury | `download` (its number, from 1), `out_of` (how many the juror saw), `reason`. 409 `downloads_changed` if the runner has any other number |
 | `POST /entries/:id/renames` | jury | `name`, `reason`. 409 `no_download` until the chip is read |
+| `POST /entries/:id/start-rulings` | jury | `start`, `reason`. 409 `no_download` until the chip is read |
 | `GET /entries`, `GET /conflicts` | officials | All entries, or those that await a choice |
-| `GET /entries/:id/result` | officials, that runner | The result and its reason. Runners also have `GET /me/result` |
-| `GET /entries/:id/downloads` | officials, that runner | The original downloads, and the jury's choices and renames, oldest first |
+| `GET /entries/:id/result` | officials, that runner | The result, its reason, the `start` that it's timed from and its `start_source` (`jury`, `allotted` or `chip`). Runners also have `GET /me/result` |
+| `GET /entries/:id/downloads` | officials, that runner | The `chip` and allotted `start`, the original downloads, and the jury's `choices`, `renames` and `start_rulings`, oldest first |
+| `GET /courses/:id/starts` | all at the event | The allotted `starts`, earliest first and nulls last |
 | `GET /courses/:id/results` | all at the event | Each runner as `ranked`, `not_ranked` or `no_download` |
 | `GET /courses` | all at the event | The `courses`, and their `lock` or null |
 | `GET /voids`, `GET /me` | all at the event | |
 | `GET /healthz` | anyone | |
 
+A `PUT` that leaves out `start`, `timing` or `time_limit` keeps it. Null clears `start` or
+`time_limit`.
+
 A refusal looks like `{"error":"unknown_chip","message":"Nobody is entered with this chip."}`.
 
 An event can have 500 courses of 200 controls, 1,000 voids, and 20,000 entries, each with 20
-different downloads of 1,000 punches, 100 choices and 20 renames. Control codes go up to 65,535, and
-chips to 4,294,967,295.
+different downloads of 1,000 punches, 100 choices, 20 renames and 20 start rulings. Control codes go
+up to 65,535, and chips to 4,294,967,295.
 
 A name can have 200 characters, and a reason 2,000. A new one gets 400 if it's made only of white
 space and U+200B, U+200C, U+200D, U+2060 or U+FEFF. That list is the limit: other characters that
@@ -100,31 +143,40 @@ panics.
 **Results** (src/results.stet), from the stored rows to the record that's sent:
 - Everyone at an event gets its courses' results, and nobody else does. They list each entry once,
   under its name, and say truly whether it has a download or a conflict, and which controls are void.
-- A runner is ranked exactly when their counted download has a start, a later finish, and the
-  controls that aren't void in order between them. The counted download is the jury's latest
-  choice, or else the first.
-- Their seconds are from start to finish, rounded down, and their place is one more than the number
-  of ranked runners with fewer. So nobody is placed ahead of someone who was as fast or faster.
+- A run is timed from the start that the three rules above give. That's never later than the one on
+  the counted download, unless the jury has a ruling for it on record. The counted download is the
+  jury's latest choice, or else the first.
+- A runner is ranked exactly when they have such a start, their counted download has a later finish
+  and the controls that aren't void in order between them, and they're within any time limit.
+- Their seconds are from that start to the finish, rounded down, and their place is one more than
+  the number of ranked runners with fewer. So nobody is placed ahead of a ranked runner who was as
+  fast or faster.
 - The fastest are listed first and the unranked last. Otherwise they're in the order of their
   entries' ids, which the library issues in ascending order.
 - A runner and their event's officials get that runner's own result, and nobody else does. It has
   the same status, place and seconds as the course's results. Its `reason` is the first thing that's
-  wrong with the run, and is `valid` exactly when they're ranked. The wording of `explanation` is
-  only tested.
+  wrong with the run, and is `valid` exactly when they're ranked. Its `start` and `start_source` say
+  truly what they're timed from. The wording of `explanation` is only tested.
+
+**Start lists** (src/start_list.stet): everyone at an event gets its courses' start lists, and nobody
+else does. They list each entry once, with its name and allotted start. The earliest are first and
+the nulls last, and ties are in the order of their entries' ids.
 - A control that's visited twice needs two punches. Neither an extra punch nor a void spoils a run
   that counts, or changes its time.
 
 **Privacy** (src/privacy.stet), for today's GET routes other than the admin's, refusals included:
-- All that a runner can learn of another's run is whether it has been read, whether it counts, its
-  whole seconds if it does, and whether it awaits a choice. No reply depends on its punches, its
-  times, what's wrong with it, which download the jury chose, the runner's earlier names, or the
+- All that a runner can learn of another's run, besides its allotted start, is whether it has been
+  read, whether it counts, its whole seconds if it does, and whether it awaits a choice. No reply
+  depends on its punches, its chip's times, what's wrong with it (such as being over time), the
+  jury's rulings on its start, which download the jury chose, the runner's earlier names, or the
   reasons for those rulings, in any other way.
 - No reply depends on another event's runs, entries or people.
 
 These are about one reply at a time, and not about how long it takes. Someone who watches the
-results as a control is voided can still see whom that helped (NOTES.md). `stet prove` refuses a new
-route that reads until it's listed in src/privacy.stet. It doesn't check that the route was given a
-proof, or that its handler calls the proved function.
+results as a control is voided can still see whom that helped, and can see a runner's seconds change
+after a start ruling (NOTES.md). `stet prove` refuses a new route that reads until it's listed in
+src/privacy.stet. It doesn't check that the route was given a proof, or that its handler calls the
+proved function.
 
 **Uploads** (src/downloads.stet): a readout is stored for the runner who has the chip, under the
 number on the receipt, and changes nobody else's run. A repeat changes nothing. Once the request has
@@ -132,20 +184,22 @@ been read and its caller let in, it's turned down only for an unknown chip or a 
 download.
 
 **Every route,** including any that's added later (src/state.stet):
-- Nobody but an event's jury voids a control, chooses a download or renames a runner who has one.
-  Each ruling has the id and name of the juror who made it, and the time. It's never changed or
-  removed, and nor is its reason.
+- Nobody but an event's jury voids a control, chooses a download, rules on a start or renames a
+  runner who has a download. Each ruling has the id and name of the juror who made it, and the time.
+  It's never changed or removed, and nor is its reason.
 - Nobody but the admin appoints a juror.
 - No download is altered, removed or stored twice for a runner, and no runner gets a second run.
   Only the jury's choice changes which download counts.
 - A choice is recorded only if its `out_of` is the number of downloads that the runner has. That the
   handler passes on the number which the juror sent is only tested.
-- Once a runner has a download, their course, their chip and that course's controls don't change.
-  Their name changes only with a rename on record, which has the true old and new names.
+- Once a runner has a download, their course, chip and allotted start don't change, and nor do that
+  course's controls, timing and time limit. Only their jury changes the start that they're timed
+  from. Their name changes only with a rename on record, which has the true old and new names.
 - Nobody but an event's jury locks its courses, in their own name, and a lock is never changed or
-  removed. After it, no course is added or removed, and none has its controls changed.
+  removed. After it, no course is added or removed, and none has anything but its name changed.
 - No new name or reason is made only of white space and the five characters listed above.
-- No course, entry, void, download, choice or rename is added past the limit on their number.
+- No course, entry, void, download, choice, rename or start ruling is added past the limit on their
+  number.
 
 The rules for every route are also checked at run time, before each change is saved, except for two.
 That a download isn't stored twice is checked as the data is loaded, and `out_of` by its route.
@@ -154,18 +208,21 @@ That a download isn't stored twice is checked as the data is loaded, and `out_of
 
 - Signing in by token, that each official is let in to do their job, and that each handler passes on
   its real caller and what they sent.
-- Reading and writing JSON. The results, reasons and conflicts that are sent are compared with a
-  plain model of two events (src/model.tests), after each upload, ruling, lock, edit and restart.
-- That a valid void, choice, rename, lock, course or entry is accepted and stored as it was sent,
-  and what the lists of those, and of downloads and conflicts, show.
+- Reading and writing JSON. The results, reasons, start lists and conflicts that are sent are
+  compared with a plain model of two events (src/model.tests), after each upload, ruling, lock, edit
+  and restart.
+- That a valid void, choice, rename, start ruling, lock, course or entry is accepted and stored as
+  it was sent, that a `PUT` keeps what it leaves out, and what the lists of those, and of downloads
+  and conflicts, show.
 - That no reply to a write gives a runner's secrets away, and that events' courses and voids are
   kept from each other's readers. src/secrets.tests and src/main.tests try every route for those.
 - That no token in a path is logged, and that a change logs its `:id`, on every route.
-- That data from before locks and renames still opens, with its invisible names and reasons.
+- That data from before locks and renames still opens, with its invisible names and reasons, and
+  that data from before start lists has the same results.
 - Races, crashes and disk failures, in a simulation.
 - Size: test/largest.stet runs a course of 20,000 runners with one download of 1,000 punches each,
-  and reads back 1,000 voids with the longest reasons, 500 locked courses, and a runner with all the
-  downloads, choices and renames that they can have. The course's results take about a quarter of
+  and reads back its start list, 1,000 voids with the longest reasons, 500 locked courses, and a
+  runner with all the downloads and rulings that they can have. The results take about a quarter of
   a second, and the server about 400 MB. One runner's result takes as long, since it ranks the whole
   course, so if hundreds of them ask at once, some get 503 or 504. Twenty such downloads each would
   take about 8 GB, which isn't tested. All events share the server's memory.
