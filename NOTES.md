@@ -1,7 +1,11 @@
 # Notes
 
 ## Open questions
-None.
+- **What should a delay do about a runner whose chip has been read?** The ticket moves "each allotted
+  start" at or after `from`, but moving theirs would let an organizer change a result with no jury and
+  no record, against rules 3 and 13. So a delay leaves their start, doesn't count them in `moved`, and
+  moves everyone else. If they were held up too, the jury rules on their start. Refusing the whole
+  delay would also keep the rules, but then one early finisher would stop it for everyone.
 
 ## Rules that must always hold
 1. My run counts exactly when I have a start to be timed from, then punched my course's required
@@ -29,6 +33,10 @@ None.
     can change my time limit.
 14. Other runners can't see my chip's start, the jury's rulings on it, or that I was over time. As in
     rule 7, they do see my result change when a ruling changes it.
+15. Everyone whom a delay moves is moved by exactly its `seconds`, so we keep our order and the gaps
+    between us.
+16. A delay changes nothing but allotted starts, and only at the organizer's own event.
+17. A delay that's refused moves nobody, and a crash never leaves one half done.
 
 ## Other rules
 - The order of punches is the order in which the chip recorded them, even if their times disagree.
@@ -58,6 +66,8 @@ None.
 - The jury may rule any time as a start, even one after the finish. A ruling that repeats the start
   in force is recorded, and counts toward the 20. None can be withdrawn, only followed by another.
 - An allotted start can be on any date. `timing` can't be null, and nor can a ruling's `start`.
+- Only a start that a delay would move can get it refused as `start_too_late`, so not that of a
+  runner whose chip has been read.
 - In `GET /entries/:id/downloads`, the `start` beside `chip` is the allotted one.
 - A choice is checked for `unknown_download`, then `downloads_changed`, then `too_many_choices`.
 - A name or a reason that was saved invisible stays so. An edit that sends such a name back
