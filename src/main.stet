@@ -14,6 +14,7 @@ import ./courses
 import ./locks
 import ./entries
 import ./start_list
+import ./delays
 import ./downloads
 import ./results
 import ./voids
@@ -34,6 +35,7 @@ fn add_routes(edit router: http.Router<Text>) {
   locks.add_routes(edit router)
   entries.add_routes(edit router)
   start_list.add_routes(edit router)
+  delays.add_routes(edit router)
   downloads.add_routes(edit router)
   results.add_routes(edit router)
   voids.add_routes(edit router)

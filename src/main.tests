@@ -5,8 +5,8 @@ import server/access_test { Customer }
 import server/request_search
 import server/scenarios { TestClient }
 import ./scenes {
-  admin, appoint, course_body, entry_body, new_meet, new_race, Race, rename_body, start_ruling_body,
-  with_server, with_token,
+  admin, appoint, course_body, delay_body, entry_body, new_meet, new_race, Race, rename_body,
+  start_ruling_body, time_json, with_field, with_server, with_token,
 }
 
 with scenarios
@@ -125,7 +125,10 @@ fn set_up_event(name: Str) -> Customer {
   _ = meet.organizer.put("/courses/{short}", course_body("{name} short", [33]))
   runner = meet.enter("{name} runner", course, 1)
   late = meet.enter("{name} starter", course, 2)
-  _ = meet.organizer.put("/entries/{late.id}", entry_body("{name} late starter", course, 2))
+  allotted = with_field(entry_body("{name} late starter", course, 2), "start", time_json("10:00"))
+  _ = meet.organizer.put("/entries/{late.id}", allotted)
+  delay = with_field(delay_body("10:00", 60), "course", json.quote(course))
+  _ = meet.organizer.post("/starts/delay", delay)
   for seconds in [600, 500] { _ = meet.upload(1, [31], seconds) }
   _ = meet.jury.post(
     "/entries/{runner.id}/choices",

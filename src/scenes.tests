@@ -138,6 +138,10 @@ pub fn Race.allot(self, chip: Int, clock: Str) {
   expect @put_start(chip, time_json(clock)).status() == 200
 }
 
+pub fn delay_body(from: Str, seconds: Int) -> Text {
+  json.object().put("from", time_of(from)).put("seconds", seconds).finish()
+}
+
 // Edits Long, to give it this JSON as its `timing` or its `time_limit`.
 pub fn Race.put_long(self, field: Str, value: Str) -> Reply {
   body = with_field(course_body("Long", [31, 32, 33]), field, value)

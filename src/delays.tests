@@ -1,0 +1,201 @@
+import server/scenarios { kill, Reply, start }
+import ./scenes {
+  admin, delay_body, entry_body, new_meet, new_race, Race, refusal, time_json, time_of, with_field,
+  with_server,
+}
+
+with scenarios
+
+const as_allotted = "Ann 10:00, Bob 10:02, Cy 10:04, Di null; Ed 10:03"
+const as_delayed = "Ann 10:00, Bob 10:12, Cy 10:14, Di null; Ed 10:13"
+
+// Long is timed from its start list, with a limit of 40 minutes. Ed is on Short.
+fn race_with_starts(di_start: Str = "null") -> Race {
+  race = new_race()
+  expect race.put_long("timing", `"allotted"`).status() == 200
+  expect race.put_long("time_limit", "2400").status() == 200
+  for i, clock in ["10:00", "10:02", "10:04"] { race.allot(i + 1, clock) }
+  expect race.enter_di(di_start).status() == 201
+
+  ed = entry_body("Ed", race.meet.add_course([31], "Short"), 5)
+  entered = race.meet.organizer.post("/entries", with_field(ed, "start", time_json("10:03")))
+  expect entered.status() == 201
+  race
+}
+
+fn send_delay(race: Race, body: Str) -> Reply { race.meet.organizer.post("/starts/delay", body) }
+
+// Sends a delay that has to be accepted, and returns its `moved`.
+fn moved_by(race: Race, body: Str) -> Int {
+  reply = send_delay(race, body)
+  expect reply.status() == 200
+  reply.int_at("moved")
+}
+
+// Long's start list and then Short's. A whole minute on the day of the race is written as "10:05".
+fn start_lists(race: Race) -> Text {
+  courses = race.ann.client.get("/courses")
+  lists = List.filled_by(2, course => {
+    listed = race.ann.client.get("/courses/{courses.text_at("courses.{course}.id")}/starts")
+    List
+      .filled_by(listed.int_at("starts.size"), i => {
+        time = listed.json_at("starts.{i}.start").replace(`"`, "")
+        clock = time.strip_prefix("2027-05-01T")?.strip_suffix(":00.000Z")
+        "{listed.text_at("starts.{i}.name")} {clock else time}"
+      })
+      .join(", ")
+  })
+
+  lists.join("; ")
+}
+
+test "a delay moves each start from its time on, changes nothing else, and outlasts a restart" {
+  with_server(() => {
+    race = race_with_starts()
+    var entries = race.meet.staff.get("/entries").body
+    for minute in 2..=4 {
+      entries = entries.replace(time_of("10:0{minute}"), time_of("10:1{minute}"))
+    }
+
+    expect moved_by(race, delay_body("10:02", 600)) == 3
+    if each(false, true) {
+      kill()
+      start([])
+    }
+
+    expect start_lists(race) == as_delayed
+    expect race.meet.staff.get("/entries").body == entries
+  })
+}
+
+test "a delay can cover one course, moves its starts each time it's sent, and may move nobody" {
+  with_server(() => {
+    race = race_with_starts()
+    body = `{"from":"2027-05-01T12:02:00+02:00","seconds":600}`
+    for _ in 0..2 {
+      expect moved_by(race, with_field(body, "course", json.quote(race.long))) == 2
+    }
+
+    expect moved_by(race, `{"from":"2027-05-01T10:24:01Z","seconds":60,"course":null}`) == 0
+    expect start_lists(race) == "Ann 10:00, Bob 10:22, Cy 10:24, Di null; Ed 10:03"
+
+    expect moved_by(race, with_field(body, "course", "null")) == 3
+  })
+}
+
+test "a retry under the same idempotency key isn't a new delay" {
+  with_server(() => {
+    race = race_with_starts()
+    organizer = race.meet.organizer.with_header("idempotency-key", "the-hold-at-two-minutes-past")
+    for _ in 0..2 {
+      expect organizer.post("/starts/delay", delay_body("10:02", 600)).body == `{"moved":3}`
+    }
+
+    expect start_lists(race) == as_delayed
+  })
+}
+
+test "a lock doesn't prevent a delay, and runs are timed from the moved starts" {
+  with_server(() => {
+    race = race_with_starts()
+    expect race.meet.jury.post("/lock", "").status() == 201
+    expect moved_by(race, delay_body("10:02", 600)) == 3
+
+    punches = [(31, "10:20"), (32, "10:30"), (33, "10:40")].map(((control, clock)) => {
+      json.object().put("control", control).put("time", time_of(clock)).finish()
+    })
+
+    for (chip, on_chip) in [(2, time_json(none)), (3, time_json("10:13"))] {
+      body = json.object()
+        .put("chip", chip)
+        .raw("start", on_chip)
+        .put("finish", time_of("10:50"))
+        .raw("punches", "[{punches.join(",")}]")
+      expect race.meet.staff.post("/downloads", body.finish()).status() == 201
+    }
+
+    expect race.meet.results(race.long) == "1 Cy, 2 Bob, no_download Ann, no_download Di"
+    expect race.outcome(race.cy.id) == "valid 2220 from 10:13 by chip"
+    expect race.outcome(race.bob.id) == "valid 2280 from 10:12 by allotted"
+  })
+}
+
+test "a runner whose chip has been read keeps their start and result, and the others move" {
+  on_chip: Str? = each(none, "10:01", "10:09")
+  with_server(() => {
+    race = race_with_starts()
+    expect race.read_chip(2, on_chip, "10:45:00").status() == 201
+    own = race.bob.client.get("/me/result")
+    expect own.text_at("reason") == "over_time"
+
+    expect moved_by(race, delay_body("10:02", 420)) == 2
+    expect start_lists(race) == "Ann 10:00, Bob 10:02, Cy 10:11, Di null; Ed 10:10"
+    expect race.bob.client.get("/me/result").body == own.body
+
+    expect race.rule_start(race.bob.id, "10:09").status() == 201
+    expect race.outcome(race.bob.id) == "valid 2160 from 10:09 by jury"
+  })
+}
+
+test "only an event's own organizer delays its starts" {
+  with_server(() => {
+    (race, other) = (race_with_starts(), new_meet("autumn"))
+    body = delay_body("10:02", 600)
+    for client in [race.meet.staff, race.meet.jury, race.ann.client, admin()] {
+      expect refusal(client.post("/starts/delay", body)) == "403 not_allowed"
+    }
+
+    elsewhere = other.organizer.post("/starts/delay", body)
+    expect elsewhere.status() == 200 and elsewhere.int_at("moved") == 0
+
+    on_long = with_field(body, "course", json.quote(race.long))
+    expect other.organizer.post("/starts/delay", on_long).status() == 400
+    expect start_lists(race) == as_allotted
+  })
+}
+
+test "a missing or bad value gets 400, and a delay can be from a second to a day" {
+  with_server(() => {
+    race = race_with_starts()
+    no_seconds = json.object().put("from", time_of("10:02")).finish()
+    var bodies: List<Text> = [
+      no_seconds,
+      `{"seconds":600}`,
+      `{"from":"10:02","seconds":600}`,
+      `{"from":null,"seconds":600}`,
+    ]
+
+    for seconds in ["0", "-60", "1.5", "86401", "null", `"600"`] {
+      bodies.push(with_field(no_seconds, "seconds", seconds))
+    }
+
+    for course in [`""`, `"Long"`, "1", json.quote("x".repeat(40_000))] {
+      bodies.push(with_field(delay_body("10:02", 600), "course", course))
+    }
+
+    for body in bodies { expect send_delay(race, body).status() == 400 }
+    expect start_lists(race) == as_allotted
+
+    expect moved_by(race, delay_body("10:04", 86_400)) == 1
+    expect start_lists(race)
+      == "Ann 10:00, Bob 10:02, Cy 2027-05-02T10:04:00.000Z, Di null; Ed 10:03"
+    expect moved_by(race, delay_body("10:00", 1)) == 4
+  })
+}
+
+test "a delay that would take one start beyond the year 9999 moves nobody" {
+  with_server(() => {
+    race = race_with_starts(di_start: `"9999-12-31T23:55:00Z"`)
+    before = start_lists(race)
+    expect refusal(send_delay(race, delay_body("10:02", 300))) == "409 start_too_late"
+    expect start_lists(race) == before
+
+    expect moved_by(race, delay_body("10:02", 299)) == 4
+    expect start_lists(race).contains("Bob 2027-05-01T10:06:59.000Z")
+    expect start_lists(race).contains("Di 9999-12-31T23:59:59.000Z")
+
+    // A start that stays where it is can't be too late.
+    expect race.read_chip(4, "10:00").status() == 201
+    expect moved_by(race, delay_body("10:02", 300)) == 3
+  })
+}
