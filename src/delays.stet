@@ -9,7 +9,9 @@ import ./listing { entry_rows }
 import ./state { database, Entry, State }
 
 pub fn add_routes(edit router: http.Router<Text>) {
-  router.write("POST /starts/delay", delay_starts)
+  // A delay is one change, so that a crash can't leave it half done. For 20,000 entries on a slow
+  // machine, that may take more than the second that a change usually gets.
+  router.with(http.Options { cpu: 5s }, group => group.write("POST /starts/delay", delay_starts))
 }
 
 type Seconds = Int where 1 <= it <= 86_400

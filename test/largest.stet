@@ -1,6 +1,6 @@
 // Takes the built server through a course with as many runners and punches as its limits allow,
 // with a kill partway, and then through an event with as many voids, and one with as many courses
-// and the longest record that a runner can have.
+// and the longest record that a runner can have. It also delays the starts of a full event.
 import exec
 import json { Json }
 import settings
@@ -23,6 +23,7 @@ data Line is Json { name: Text, place: Int?, seconds: Int? }
 data Results is Json { results: List<Line> }
 data Starter is Json { name: Text, start: Moment }
 data StartList is Json { starts: List<Starter> }
+data Delayed is Json { moved: Int }
 data Ruled is Json { reason: Text }
 
 data Record is Json {
@@ -200,6 +201,35 @@ fn check_longest_record(url: Url) {
   }
 }
 
+// Fills an event with runners who have the longest names, since a delay saves each entry whole.
+// Returns their course.
+fn enter_starters(organizer: web.Client) -> Text {
+  course = organizer.post_json<Made>("/courses", `{"name":"Held up","controls":[31]}`).id
+  name = "🧭".repeat(200)
+  _ = tasks.map_index(runners, max_tasks: 32, i => {
+    entry = json.object().put("name", name).put("course", course).put("chip", i + 1)
+    organizer.post_json<Made>("/entries", entry.put("start", allotted_start(i + 1)).finish())
+  })
+
+  course
+}
+
+fn delay_everyone(organizer: web.Client, course: Text?) {
+  body = json.object().put("from", allotted_start(runners)).put("seconds", 86_400)
+  began = Clock.monotonic()
+  delayed = organizer.post_json<Delayed>("/starts/delay", body.put("course", course).finish())
+  Log.line("the delay took {Clock.monotonic() - began}")
+  if delayed.moved != runners { panic("a delay didn't move everyone") }
+}
+
+fn check_delayed(reader: web.Client, course: Str, delay: Duration) {
+  reply = reader.request("/courses/{course}/starts", web.Request { max_body: 1 << 30 })
+  starts = reply.parse_json<StartList>().starts.map(starter => starter.start)
+  if starts != List.filled_by(runners, i => allotted_start(runners - i) + delay) {
+    panic("a delayed start is wrong")
+  }
+}
+
 fn main() {
   url = settings.url("URL") else panic("URL isn't set")
   var server = start()
@@ -230,10 +260,16 @@ fn main() {
     json.object().put("control", 100).put("reason", "It was stolen.").finish(),
   )
 
+  delayer = official(url, new_event(url), "organizer")
+  held_up = enter_starters(delayer)
+  delay_everyone(delayer, none)
+  delay_everyone(delayer, held_up)
+
   _ = exec.stop(server, :kill, 0s)
   server = start()
   check_results(staff, course, step: 1)
   check_start_list(staff, course)
+  check_delayed(delayer, held_up, 48h)
   check_most_voids(url)
   check_longest_record(url)
   if exec.stop(server, :term, 10s) is not :exited(0) { panic("the server didn't stop cleanly") }
