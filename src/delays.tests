@@ -1,3 +1,4 @@
+import tasks
 import server/scenarios { kill, Reply, start }
 import ./scenes {
   admin, delay_body, entry_body, new_meet, new_race, Race, refusal, time_json, time_of, with_field,
@@ -197,5 +198,43 @@ test "a delay that would take one start beyond the year 9999 moves nobody" {
     // A start that stays where it is can't be too late.
     expect race.read_chip(4, "10:00").status() == 201
     expect moved_by(race, delay_body("10:02", 300)) == 3
+  })
+}
+
+test "two delays that are sent at once both move everyone" {
+  with_server(() => {
+    race = race_with_starts()
+    moved = simulate(only: [], () => {
+      tasks.map_index(2, i => moved_by(race, delay_body("10:02", [240, 360][i])))
+    })
+
+    expect moved == [3, 3]
+    expect start_lists(race) == as_delayed
+  })
+}
+
+test "a start that's delayed as the chip is read moves before the download, or not at all" {
+  with_server(() => {
+    race = race_with_starts()
+    seen = simulate(only: [], () => tasks.map_index(2, i => {
+      if i == 0 { return "moved {moved_by(race, delay_body("10:02", 300))}" }
+
+      expect race.read_chip(2, none).status() == 201
+      race.outcome(race.bob.id)
+    }))
+
+    expect race.outcome(race.bob.id) == seen[1]
+    expect seen == ["moved 3", "valid 1980 from 10:07 by allotted"]
+      or seen == ["moved 2", "valid 2280 from 10:02 by allotted"]
+  })
+}
+
+test "whatever fails, a delay moves everyone or nobody, and one that was acknowledged is kept" {
+  set_time_limit(5m)
+  with_server(() => {
+    race = race_with_starts()
+    reply = simulate(() => send_delay(race, delay_body("10:02", 600)))
+    lists = start_lists(race)
+    expect lists == as_delayed or (lists == as_allotted and reply.end is not :status(200))
   })
 }
