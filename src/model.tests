@@ -57,7 +57,7 @@ pub data Runner {
   id: Text,
   name: Text,
   course: Size,
-  allotted: StartTime? = none,
+  allotted: Int? = none,  // in milliseconds
   ruled_starts: List<StartTime> = [],
   readings: List<Reading> = [],
   chosen: Size = 0,
@@ -124,9 +124,26 @@ pub fn Event.set_limit(edit self, course: Size, limit: Limit?) -> Int {
 }
 
 pub fn Event.allot(edit self, runner: Size, start: StartTime?) -> Int {
-  if start != @runners[runner].allotted and not @runners[runner].readings.is_empty() { return 409 }
-  @runners[runner].allotted = start
+  if start?.ms != @runners[runner].allotted and not @runners[runner].readings.is_empty() {
+    return 409
+  }
+
+  @runners[runner].allotted = start?.ms
   200
+}
+
+// This one returns how many runners it moved.
+pub fn Event.delay(edit self, from: StartTime, seconds: Small, course: Size?) -> Int {
+  var moved = 0
+  for edit runner in @runners {
+    is_waiting = runner.readings.is_empty() and (course is none or course == runner.course)
+    if is_waiting and runner.allotted is some(ms) and ms >= from.ms {
+      runner.allotted = ms + seconds * 1_000
+      moved += 1
+    }
+  }
+
+  moved
 }
 
 pub fn Event.move(edit self, runner: Size, course: Size) -> Int {
@@ -180,7 +197,7 @@ pub fn Event.start(self, runner: Runner) -> (Int, Text)? {
   reading = try runner.readings.get(runner.chosen)
   var starts = List<(Int, Text)>()
   if reading.timing.start is some(ms) { starts.push((ms, "chip")) }
-  if runner.allotted is some(time) { starts.push((time.ms, "allotted")) }
+  if runner.allotted is some(ms) { starts.push((ms, "allotted")) }
 
   // Of two equal times, "allotted" sorts first.
   if @courses[runner.course].is_allotted { starts.sort() }
@@ -191,7 +208,8 @@ pub fn Event.start(self, runner: Runner) -> (Int, Text)? {
 // Lets each start time go by, and lists whoever leaves then.
 pub fn Event.start_list(self, course: Size) -> List<Runner> {
   entered = @runners.filter(runner => runner.course == course)
-  StartTime.all.flat_map(time => entered.filter(runner => runner.allotted == time))
+  times = Set.of(entered.filter_map(runner => runner.allotted)).keys().sorted()
+  times.flat_map(ms => entered.filter(runner => runner.allotted == ms))
     + entered.filter(runner => runner.allotted is none)
 }
 

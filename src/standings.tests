@@ -2,7 +2,7 @@
 // they say of the results after each one.
 import json { Json }
 import random
-import server/scenarios { kill, start, TestClient }
+import server/scenarios { kill, Reply, start, TestClient }
 import ./model { Limit, PunchTime, Reading, Route, Small, StartTime, Timing }
 import ./scenes { course_body, entry_body, Meet, new_meet, rename_body, with_field, with_server }
 
@@ -24,6 +24,7 @@ type Step =
   | set_timing(CourseIndex, is_allotted: Bool)
   | set_limit(CourseIndex, Limit?)
   | allot(RunnerIndex, StartTime?)
+  | delay(from: StartTime, seconds: Small, course: CourseIndex?)
   | move(RunnerIndex, CourseIndex)
   | edit_name(RunnerIndex, Small)
   | rename(RunnerIndex, Small)
@@ -71,17 +72,22 @@ fn sent(runner: RunnerIndex, reading: Reading) -> Text {
   })
 }
 
-// Returns the reply's status. Whatever the model says, the edit mustn't change a byte of the result
-// of anyone whose chip has been read.
-fn Pair.organizer_puts(self, path: Str, body: Str) -> Int {
+// Whatever the model says, the request mustn't change a byte of the result of anyone whose chip has
+// been read.
+fn Pair.organizer_sends(self, method: Str, path: Str, body: Str) -> Reply {
   results = @runners.map(runner => runner.get("/me/result"))
-  status = @meet.organizer.put(path, body).status()
+  reply = @meet.organizer.call(method, path, body)
   for i, earlier in results {
     if earlier.text_at("status") == "no_download" { continue }
     expect @runners[i].get("/me/result").body == earlier.body
   }
 
-  status
+  reply
+}
+
+// Returns the reply's status.
+fn Pair.organizer_puts(self, path: Str, body: Str) -> Int {
+  @organizer_sends("PUT", path, body).status()
 }
 
 // Sets one field of a course to this JSON, and returns the reply's status.
@@ -129,6 +135,14 @@ fn Pair.take_step(edit self, step: Step) {
         @organizer_puts("/entries/{entered.id}", with_field(body, "start", ms_json(time?.ms)))
       expect status == @model.allot(runner, time)
     }
+    :delay(from, seconds, course) => {
+      body = json.object()
+        .put("from", at(from.ms))
+        .put("seconds", seconds)
+        .put("course", course.map(index => copy @model.courses[index].id))
+      reply = @organizer_sends("POST", "/starts/delay", body.finish())
+      expect reply.int_at("moved") == @model.delay(from, seconds, course)
+    }
     :move(runner, course) => {
       body = entry_body(@model.runners[runner].name, @model.courses[course].id, runner + 1)
       status = @organizer_puts("/entries/{@model.runners[runner].id}", body)
@@ -172,7 +186,7 @@ fn Pair.compare(self) {
     expect listed.int_at("starts.size") == starters.size
     for n, starter in starters {
       expect listed.text_at("starts.{n}.entry") == starter.id
-      expect listed.json_at("starts.{n}.start") == ms_json(starter.allotted?.ms)
+      expect listed.json_at("starts.{n}.start") == ms_json(starter.allotted)
     }
   }
 
@@ -250,6 +264,21 @@ test "they agree on each allotted start, with each kind of run and of timing" {
     (0, :upload(0, reading)),
   ]
 
+  play([[1], [1]], steps, _ => {})
+}
+
+test "they agree on a delay from each time, before and after a chip is read" {
+  reading = Reading { timing: :no_start, punches: [(1, :late)] }
+  course: CourseIndex? = each(none, 0, 1)
+  delay: Step = :delay(from: each(StartTime.all), seconds: 2, course: course)
+  var steps = List<(EventIndex, Step)>()
+  for event in 0..2 {
+    for runner in 0..4 {
+      steps.push((event, :allot(runner, StartTime.all[3 - runner])))
+    }
+  }
+
+  steps += [(0, delay), (0, :upload(1, reading)), (0, delay), (0, :upload(2, reading))]
   play([[1], [1]], steps, _ => {})
 }
 
