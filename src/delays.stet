@@ -27,8 +27,75 @@ fn delay_starts(caller: SignedIn<Text>, request: Request, delay: Delay) -> Respo
   })
 }
 
-// Returns how many starts it moved.
+// Whether a delay at this event should move the entry that has this key.
+spec fn should_move(state: State, event: Str, delay: Delay, key: (Text, Text)) -> Bool {
+  key.0 == event
+    and state.entries.row(key) is some(entry)
+    and (delay.course is none or delay.course == entry.course)
+    and entry.start is some(start)
+    and start >= delay.from
+    and state.runs.row((key.0, entry.course, key.1)) is none
+}
+
+// Whether the two differ only in their start, which is later by just these seconds.
+spec fn is_later_by(seconds: Int, before: Entry?, after: Entry?) -> Bool {
+  before is some(earlier)
+    and after is some(later)
+    and Entry { ..later, start: earlier.start } == earlier
+    and earlier.start is some(from)
+    and later.start is some(to)
+    and to.micros() == from.micros() + seconds * 1_000_000
+}
+
+spec fn would_be_too_late(state: State, event: Str, delay: Delay, key: (Text, Text)) -> Bool {
+  year_10000 = 253_402_300_800  // in seconds
+  should_move(state, event, delay, key)
+    and state.entries.row(key)?.start is some(start)
+    and start.micros() >= (year_10000 - delay.seconds) * 1_000_000
+}
+
+// The microseconds between the starts of two runners on one course, if neither has a download.
+spec fn waiting_gap(state: State, event: Str, ahead: Str, behind: Str) -> Int? {
+  first = try state.entries.row((event, ahead))
+  second = try state.entries.row((event, behind))
+  are_waiting = state.runs.row((event, first.course, ahead)) is none
+    and state.runs.row((event, second.course, behind)) is none
+  if first.course != second.course or not are_waiting { return none }
+  (try second.start).micros() - (try first.start).micros()
+}
+
+// Returns how many starts it moved. If it fails partway, the store discards the whole change.
 fn move_starts(edit state: State, event: Str, delay: Delay) -> Int {
+  // Those who should move do, by exactly the delay, and every other entry is as it was.
+  claim if succeeds {
+    every key: (Text, Text) {
+      if should_move(old state, event, delay, key) {
+        is_later_by(delay.seconds, (old state).entries.row(key), state.entries.row(key))
+      } else {
+        state.entries.row(key) == (old state).entries.row(key)
+      }
+    }
+  }
+
+  claim identical(state, State { ..old state, entries: state.entries })
+  claim if succeeds {
+    result == entry_rows(old state, event).count(row => should_move(old state, event, delay, row.0))
+  }
+
+  // It's refused just for a course that isn't the event's, or a start that would be too late.
+  claim fails
+    == ((delay.course is some(course) and state.courses.row((event, course)) is none)
+      or any key: (Text, Text) { would_be_too_late(old state, event, delay, key) })
+
+  // Nobody who is waiting to start is overtaken on their course, or followed more closely.
+  claim if succeeds {
+    every ahead: Text, behind: Text {
+      if waiting_gap(old state, event, ahead, behind) is some(was) and was >= 0 {
+        waiting_gap(state, event, ahead, behind) is some(now) and now >= was
+      }
+    }
+  }
+
   if delay.course is some(course) {
     _ = error.check_field(
       "course",
@@ -50,6 +117,7 @@ fn move_starts(edit state: State, event: Str, delay: Delay) -> Int {
       code: "start_too_late",
     )
 
+    if not state.courses.has((event, entry.course)) { panic("every entry has a course") }
     state.entries.put(key, Entry { ..entry, start: later })
     moved += 1
   }
