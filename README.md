@@ -91,6 +91,25 @@ from 10:00, and is over time until the jury rules that he left at 10:05:
       '{"start":"2027-05-01T10:05:00Z","reason":"The start was held up."}'
     get $bob /me/result
 
+## Delaying the starts
+
+When the start is held up, an organizer can make each allotted start at or after `from` later by
+`seconds`, on one `course` or on all of them. A lock doesn't prevent that, and no list of delays is
+kept. A delay that would move a start beyond the year 9999 gets 409 `start_too_late`.
+
+- **Each request is a new delay, so sending one twice moves the starts twice.** If a reply is lost,
+  look at the start list before sending it again. Or give each delay its own `Idempotency-Key`
+  header: a retry under the same key within a day gets the first reply, and moves nobody again.
+- **A runner whose chip has been read isn't moved,** or counted in `moved`. If they were held up too,
+  the jury rules on their start. So send the delay before those who were held up finish.
+
+Going on from above, Cy is allotted 10:06, and a ten-minute hold from 10:02 moves her to 10:16:
+
+    post $organizer /entries \
+      '{"name":"Cy","chip":7003,"course":"'$course'","start":"2027-05-01T10:06:00Z"}'
+    post $organizer /starts/delay '{"from":"2027-05-01T10:02:00Z","seconds":600}'
+    get $bob /courses/$course/starts
+
 ## Routes
 
 Every token but the admin's gives one role at one event, so the other paths don't name the event.
@@ -107,6 +126,7 @@ that the organizer issued go on working until then, and show each runner's downl
 | `POST /courses`, `PUT`, `DELETE /courses/:id` | organizer | `name`, `controls`, and any `timing` and `time_limit` (1 to 604,800 seconds) |
 | `POST /entries`, `PUT`, `DELETE /entries/:id` | organizer | `name`, `course`, `chip`, and any `start` |
 | `POST /entries/:id/token` | organizer | Issues the runner's token |
+| `POST /starts/delay` | organizer | `from`, `seconds` (1 to 86,400), and any `course`. It shows how many starts it `moved` |
 | `POST /downloads` | finish staff | `chip`, `punches`, and any `start` and `finish`. 201 if it's new, 200 if not |
 | `POST /lock` | jury | No body. It shows `locked_by` and `locked_at`, and a second gets 409 `already_locked` |
 | `POST /voids` | jury | `control`, `reason` |
@@ -157,12 +177,21 @@ panics.
   the same status, place and seconds as the course's results. Its `reason` is the first thing that's
   wrong with the run, and is `valid` exactly when they're ranked. Its `start` and `start_source` say
   truly what they're timed from. The wording of `explanation` is only tested.
+- A control that's visited twice needs two punches. Neither an extra punch nor a void spoils a run
+  that counts, or changes its time.
 
 **Start lists** (src/start_list.stet): everyone at an event gets its courses' start lists, and nobody
 else does. They list each entry once, with its name and allotted start. The earliest are first and
 the nulls last, and ties are in the order of their entries' ids.
-- A control that's visited twice needs two punches. Neither an extra punch nor a void spoils a run
-  that counts, or changes its time.
+
+**Delays** (src/delays.stet), once the request has been read and its caller let in:
+- A delay moves just the event's allotted starts that are on its courses, at or after `from`, and
+  whose chips haven't been read. Each moves by exactly its `seconds`, and `moved` is their number.
+  Nothing else changes, at that event or any other.
+- Among the runners on a course whose chips haven't been read, nobody comes to start before someone
+  whom they were behind, or closer behind them.
+- It's refused just when its `course` isn't the event's, or it would move a start beyond the year
+  9999. That a refusal or a crash leaves none of it done rests on the store, and is only tested.
 
 **Privacy** (src/privacy.stet), for today's GET routes other than the admin's, refusals included:
 - All that a runner can learn of another's run, besides its allotted start, is whether it has been
@@ -209,8 +238,8 @@ That a download isn't stored twice is checked as the data is loaded, and `out_of
 - Signing in by token, that each official is let in to do their job, and that each handler passes on
   its real caller and what they sent.
 - Reading and writing JSON. The results, reasons, start lists and conflicts that are sent are
-  compared with a plain model of two events (src/model.tests), after each upload, ruling, lock, edit
-  and restart.
+  compared with a plain model of two events (src/model.tests), after each upload, ruling, lock,
+  edit, delay and restart.
 - That a valid void, choice, rename, start ruling, lock, course or entry is accepted and stored as
   it was sent, that a `PUT` keeps what it leaves out, and what the lists of those, and of downloads
   and conflicts, show.
@@ -219,10 +248,13 @@ That a download isn't stored twice is checked as the data is loaded, and `out_of
 - That no token in a path is logged, and that a change logs its `:id`, on every route.
 - That data from before locks and renames still opens, with its invisible names and reasons, and
   that data from before start lists has the same results.
+- That a retry of a delay under the same `Idempotency-Key` moves nobody again.
 - Races, crashes and disk failures, in a simulation.
 - Size: test/largest.stet runs a course of 20,000 runners with one download of 1,000 punches each,
   and reads back its start list, 1,000 voids with the longest reasons, 500 locked courses, and a
   runner with all the downloads and rulings that they can have. The results take about a quarter of
   a second, and the server about 400 MB. One runner's result takes as long, since it ranks the whole
   course, so if hundreds of them ask at once, some get 503 or 504. Twenty such downloads each would
-  take about 8 GB, which isn't tested. All events share the server's memory.
+  take about 8 GB, which isn't tested. All events share the server's memory. The script also delays
+  20,000 runners with the longest names. That takes about a quarter of a second too, and other
+  writes wait for it.
