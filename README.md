@@ -256,5 +256,5 @@ That a download isn't stored twice is checked as the data is loaded, and `out_of
   a second, and the server about 400 MB. One runner's result takes as long, since it ranks the whole
   course, so if hundreds of them ask at once, some get 503 or 504. Twenty such downloads each would
   take about 8 GB, which isn't tested. All events share the server's memory. The script also delays
-  20,000 runners with the longest names. That takes about a quarter of a second too, and other
+  20,000 runners with the longest names. That takes up to about half a second, and other
   writes wait for it.
