@@ -99,7 +99,8 @@ kept. A delay that would move a start beyond the year 9999 gets 409 `start_too_l
 
 - **Each request is a new delay, so sending one twice moves the starts twice.** If a reply is lost,
   look at the start list before sending it again. Or give each delay its own `Idempotency-Key`
-  header: a retry under the same key within a day gets the first reply, and moves nobody again.
+  header: the same organizer's retry under that key within a day gets the first reply, and moves
+  nobody again. Another organizer's request is a new delay, even under the same key.
 - **A runner whose chip has been read isn't moved,** or counted in `moved`. If they were held up too,
   the jury rules on their start. So send the delay before those who were held up finish.
 
@@ -157,60 +158,67 @@ don't show, such as a soft hyphen, are accepted.
 
 ## What's proved
 
-The proofs take the library's store and its sign-in on trust, and say nothing of a request that
-panics.
+The proofs share these limits:
+- They take the library's store and its sign-in on trust, and that its ids keep the order of entry.
+- Any request can still fail because the server is busy, is out of room or panics. A write is also
+  refused if its `Idempotency-Key` was used for a different request.
+- Except under "Every route", they're about the function that does a route's work. That the route
+  reads the request, calls that function and sends its answer is only tested. No refusal's status or
+  error code is proved.
 
-**Results** (src/results.stet), from the stored rows to the record that's sent:
+**Results** (src/results.stet):
 - Everyone at an event gets its courses' results, and nobody else does. They list each entry once,
   under its name, and say truly whether it has a download or a conflict, and which controls are void.
-- A run is timed from the start that the three rules above give. That's never later than the one on
-  the counted download, unless the jury has a ruling for it on record. The counted download is the
-  jury's latest choice, or else the first.
-- A runner is ranked exactly when they have such a start, their counted download has a later finish
-  and the controls that aren't void in order between them, and they're within any time limit.
+- The download that counts is the jury's latest choice, or else the first.
+- A run is timed from the start that "Timing from a start list" gives. If the counted download has a
+  start, the run is never timed from later than that, unless the jury has ruled so, on record.
+- A runner is ranked exactly when they have a start and a later finish, punched the course's
+  controls in order between the two, and are within any time limit. Void controls aren't required.
 - Their seconds are from that start to the finish, rounded down, and their place is one more than
   the number of ranked runners with fewer. So nobody is placed ahead of a ranked runner who was as
   fast or faster.
-- The fastest are listed first and the unranked last. Otherwise they're in the order of their
-  entries' ids, which the library issues in ascending order.
+- The fastest are listed first and the unranked last. Otherwise they're in order of entry.
 - A runner and their event's officials get that runner's own result, and nobody else does. It has
-  the same status, place and seconds as the course's results. Its `reason` is the first thing that's
-  wrong with the run, and is `valid` exactly when they're ranked. Its `start` and `start_source` say
-  truly what they're timed from. The wording of `explanation` is only tested.
+  the same status, place and seconds as the course's results. Its `start` and `start_source` say
+  truly what they're timed from.
+- Its `reason` is `valid` exactly when they're ranked. Otherwise it's the first that applies of
+  `no_download`, `no_start`, `no_finish`, `finish_not_after_start`, `mispunch` and `over_time`. All
+  of `explanation` is only tested, including which control it says was missed.
 - A control that's visited twice needs two punches. Neither an extra punch nor a void spoils a run
   that counts, or changes its time.
 
 **Start lists** (src/start_list.stet): everyone at an event gets its courses' start lists, and nobody
 else does. They list each entry once, with its name and allotted start. The earliest are first and
-the nulls last, and ties are in the order of their entries' ids.
+the nulls last, and ties are in order of entry.
 
-**Delays** (src/delays.stet), once the request has been read and its caller let in:
-- A delay moves just the event's allotted starts that are on its courses, at or after `from`, and
-  whose chips haven't been read. Each moves by exactly its `seconds`, and `moved` is their number.
-  Nothing else changes, at that event or any other.
-- Among the runners on a course whose chips haven't been read, nobody comes to start before someone
-  whom they were behind, or closer behind them.
-- It's refused just when its `course` isn't the event's, or it would move a start beyond the year
-  9999. That a refusal or a crash leaves none of it done rests on the store, and is only tested.
+**Delays** (src/delays.stet):
+- A runner is moved exactly when the delay covers their course, their allotted start is at or after
+  `from`, and their chip hasn't been read. Their allotted start becomes exactly `seconds` later, and
+  `moved` counts them. Nothing else changes, at that event or any other.
+- On each course, the runners whose chips haven't been read keep their order, and no gap between
+  their allotted starts shrinks.
+- An organizer's well-formed delay is refused just when its `course` isn't the event's, or it would
+  move a start beyond the year 9999. That a refused delay moves nobody, and that a crash never
+  leaves one half done, are only tested.
 
 **Privacy** (src/privacy.stet), for today's GET routes other than the admin's, refusals included:
-- All that a runner can learn of another's run, besides its allotted start, is whether it has been
-  read, whether it counts, its whole seconds if it does, and whether it awaits a choice. No reply
-  depends on its punches, its chip's times, what's wrong with it (such as being over time), the
-  jury's rulings on its start, which download the jury chose, the runner's earlier names, or the
-  reasons for those rulings, in any other way.
-- No reply depends on another event's runs, entries or people.
+- A runner can learn four things of another's run: whether the chip has been read, whether the run
+  counts, its whole seconds if it does, and whether it awaits a choice.
+- Beyond those, no reply shows them anything of its punches, its chip's times, what's wrong with it
+  (such as being over time), or the jury's choices, start rulings and renames, or their reasons.
+  The proof doesn't cover the other runner's entry: their name, course and allotted start are
+  public, and their chip's number isn't shown, but isn't proved secret.
+- No reply depends on another event's runs, entries or people. The proof doesn't cover that event's
+  name, courses, voids or lock.
 
 These are about one reply at a time, and not about how long it takes. Someone who watches the
 results as a control is voided can still see whom that helped, and can see a runner's seconds change
 after a start ruling (NOTES.md). `stet prove` refuses a new route that reads until it's listed in
-src/privacy.stet. It doesn't check that the route was given a proof, or that its handler calls the
-proved function.
+src/privacy.stet, but doesn't check that the route was given a proof.
 
-**Uploads** (src/downloads.stet): a readout is stored for the runner who has the chip, under the
-number on the receipt, and changes nobody else's run. A repeat changes nothing. Once the request has
-been read and its caller let in, it's turned down only for an unknown chip or a 21st different
-download.
+**Uploads** (src/downloads.stet): a download is stored for the runner who has the chip, under the
+number in the reply, and changes nobody else's run. A repeat changes nothing. The finish staff's
+well-formed upload is refused only for an unknown chip or a 21st different download.
 
 **Every route,** including any that's added later (src/state.stet):
 - Nobody but an event's jury voids a control, chooses a download, rules on a start or renames a
@@ -219,8 +227,8 @@ download.
 - Nobody but the admin appoints a juror.
 - No download is altered, removed or stored twice for a runner, and no runner gets a second run.
   Only the jury's choice changes which download counts.
-- A choice is recorded only if its `out_of` is the number of downloads that the runner has. That the
-  handler passes on the number which the juror sent is only tested.
+- A choice is recorded only if its `out_of` is the number of downloads that the runner has. That this
+  is the `out_of` which the juror sent is only tested.
 - Once a runner has a download, their course, chip and allotted start don't change, and nor do that
   course's controls, timing and time limit. Only their jury changes the start that they're timed
   from. Their name changes only with a rename on record, which has the true old and new names.
