@@ -1,0 +1,104 @@
+// Chips that still hold a run from before the event.
+import json
+import server/scenarios { kill, start }
+import ./scenes { entry_body, new_race, Race, time_json, with_field, with_server }
+
+with scenarios
+
+// Long is timed from its start list, with a limit of 40 minutes. Ann, Bob and Cy are allotted 10:00
+// on 1 May.
+fn allotted_race() -> Race {
+  race = new_race()
+  expect race.put_long("timing", `"allotted"`).status() == 200
+  expect race.put_long("time_limit", "2400").status() == 200
+  for chip in 1..=3 { race.allot(chip, "10:00") }
+  race
+}
+
+data TimedPunch is json.Json { control: Int, time: Text }
+
+// Uploads a run from a day of 2027, such as "04-24". Only `finish` has its seconds.
+fn upload(race: Race, chip: Int, day: Str, on_chip: Str?, punches: [(Int, Str)], finish: Str) {
+  timed = punches.map(((control, clock)) => TimedPunch { control, time: "2027-{day}T{clock}:00Z" })
+  body = json.object()
+    .put("chip", chip)
+    .put("start", on_chip.map(clock => "2027-{day}T{clock}:00Z"))
+    .put("finish", "2027-{day}T{finish}Z")
+    .put("punches", timed)
+  expect race.meet.staff.post("/downloads", body.finish()).status() == 201
+}
+
+fn upload_last_weeks(race: Race, chip: Int, on_chip: Str? = "10:00") {
+  upload(race, chip, "04-24", on_chip, [(31, "10:05"), (32, "10:07"), (33, "10:10")], "10:15:00")
+}
+
+test "last week's run isn't ranked, and the jury can choose the real one" {
+  with_server(() => {
+    race = allotted_race()
+    Race { meet, long, ann, bob, .. } = race
+    punches: [(Int, Str)] = [(31, "10:05"), (32, "10:10"), (33, "10:20")]
+    upload(race, 1, "05-01", "10:00", punches, "10:35:00")
+    upload_last_weeks(race, 2)
+    if each(false, true) {
+      kill()
+      start([])
+    }
+
+    expect meet.results(long) == "1 Ann, not_ranked Bob, no_download Cy"
+    expect race.outcome(ann.id) == "valid 2100 from 10:00 by allotted"
+    expect not ann.client.get("/courses/{long}/results").contains("old_run")
+
+    own = bob.client.get("/me/result")
+    expect own.text_at("reason") == "old_run" and own.json_at("seconds") == "null"
+    expect own.text_at("explanation")
+      == "The chip's finish is more than 12 hours before the allotted start."
+    expect own.text_at("start") == "2027-04-24T10:00:00.000Z"
+    expect own.text_at("start_source") == "chip"
+
+    upload(race, 2, "05-01", "10:00", punches, "10:30:00")
+    choice = `{"download":2,"out_of":2,"reason":"The first is last week's."}`
+    expect meet.jury.post("/entries/{bob.id}/choices", choice).status() == 201
+    expect meet.results(long) == "1 Bob, 2 Ann, no_download Cy"
+    expect race.outcome(bob.id) == "valid 1800 from 10:00 by allotted"
+  })
+}
+
+test "a run is old from just over 12 hours, even if it's a mispunch, until the jury rules" {
+  with_server(() => {
+    race = allotted_race()
+    Race { meet, ann, bob, cy, .. } = race
+    punches: [(Int, Str)] = [(31, "21:35"), (32, "21:40"), (33, "21:45")]
+    upload(race, 1, "04-30", "21:30", punches, "22:00:00")
+    upload(race, 2, "04-30", "21:30", punches, "21:59:59.999999")
+    upload(race, 3, "04-30", "21:30", [punches[0], punches[2]], "21:59:59.999999")
+    expect race.outcome(ann.id).starts_with("valid 1800 ")
+    for runner in [bob, cy] { expect race.outcome(runner.id).starts_with("old_run null ") }
+
+    ruling = `{"start":"2027-04-30T21:30:00Z","reason":"They ran the night before."}`
+    for runner in [bob, cy] {
+      expect meet.jury.post("/entries/{runner.id}/start-rulings", ruling).status() == 201
+    }
+
+    expect race.outcome(bob.id).starts_with("valid 1799 ")
+    expect race.outcome(cy.id).starts_with("mispunch null ")
+  })
+}
+
+test "an old run isn't caught without an allotted start, or on a chip course" {
+  with_server(() => {
+    race = allotted_race()
+    di = race.enter_di("null").text_at("id")
+    on_short = entry_body("Ed", race.meet.add_course([31], "Short"), 5)
+    ed = race.meet.organizer.post("/entries", with_field(on_short, "start", time_json("10:00")))
+    for chip in [4, 5] { upload_last_weeks(race, chip) }
+    for id in [di, ed.text_at("id")] { expect race.outcome(id).starts_with("valid 900 ") }
+  })
+}
+
+test "an old run with no start of its own finishes before the allotted one" {
+  with_server(() => {
+    race = allotted_race()
+    upload_last_weeks(race, 2, on_chip: none)
+    expect race.outcome(race.bob.id) == "finish_not_after_start null from 10:00 by allotted"
+  })
+}
