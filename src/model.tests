@@ -37,6 +37,8 @@ pub table StartTime  | ms: Int {
   half_a_second_late | 500
   among_the_punches  | 20_000
   at_a_minute        | 60_000
+  half_a_day_later   | 43_260_000  // 12 hours after a finish at a minute
+  just_past_that     | 43_260_001
 }
 
 pub type Punches = List<(Small, PunchTime)> where it.size <= 5
@@ -221,6 +223,12 @@ pub fn Event.outcome(self, runner: Runner) -> Outcome {
   (start, _) = @start(runner) else return Outcome { reason: "no_start" }
   finish = reading.timing.finish else return Outcome { reason: "no_finish" }
   if start >= finish { return Outcome { reason: "finish_not_after_start" } }
+
+  if @courses[runner.course].is_allotted and runner.ruled_starts.is_empty() {
+    if runner.allotted is some(ms) and ms - finish > 12 * 3_600_000 {
+      return Outcome { reason: "old_run" }
+    }
+  }
 
   var punched = List<Small>(), outside = List<(Small, Text)>()
   for (control, time) in reading.punches {

@@ -73,6 +73,17 @@ spec fn micros_taken(state: State, event: Str, course: Str, entry: Str) -> Int? 
   (try attempt.finish).micros() - (try attempt.start).micros()
 }
 
+// Whether this runner finished over 12 hours before they were due to start on an `allotted` course,
+// and the jury has said nothing of their start.
+spec fn ran_before_the_race(state: State, event: Str, course: Str, entry: Str) -> Bool {
+  state.courses.row((event, course))?.timing == :allotted
+    and state.entries.row((event, entry))?.start is some(allotted)
+    and state.runs.row((event, course, entry)) is some(run)
+    and run.start_rulings.size == 0
+    and run.counted().readout.finish is some(finish)
+    and allotted.micros() - finish.micros() > 43_200 * 1_000_000
+}
+
 fn line(state: State, event: Str, placing: Placing) -> Line {
   id = placing.competitor.entry
   entry = state.entries.get((event, id)) else panic("only entries are placed")
@@ -149,6 +160,13 @@ pub fn course_results(state: State, user_id: Str, course: Str) -> Results {
           was_quicker(state, user.event, course, one.entry, other.entry)
         }
       }
+    }
+  }
+
+  // A run that was left on the chip from an earlier day takes nobody's place.
+  claim if succeeds and state.people.row(user_id) is some(user) {
+    every line in result.results {
+      if ran_before_the_race(state, user.event, course, line.entry) { line.place is none }
     }
   }
 

@@ -267,6 +267,19 @@ test "they agree on each allotted start, with each kind of run and of timing" {
   play([[1], [1]], steps, _ => {})
 }
 
+test "they agree on a run from half a day before its allotted start, and after a ruling on it" {
+  reading = Reading { timing: each(:minute, :two_minutes), punches: [(each(1, 2), :early)] }
+  steps: List<(EventIndex, Step)> = [
+    (0, :set_timing(0, true)),
+    (0, :set_limit(0, each(59, 60))),
+    (0, :allot(0, each(:half_a_day_later, :just_past_that))),
+    (0, :upload(0, reading)),
+    (0, :rule_start(0, :at_zero)),
+  ]
+
+  play([[1], [1]], steps, _ => {})
+}
+
 test "they agree on a delay from each time, before and after a chip is read" {
   reading = Reading { timing: :no_start, punches: [(1, :late)] }
   course: CourseIndex? = each(none, 0, 1)
