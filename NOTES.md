@@ -9,8 +9,8 @@
 
 ## Rules that must always hold
 1. My run counts exactly when I have a start to be timed from, then punched my course's required
-   controls in order, and finished within any time limit. Extra punches never cost me, and a control
-   that's visited twice needs two punches.
+   controls in order, and finished within any time limit, and it isn't an old run (rule 18). Extra
+   punches never cost me, and a control that's visited twice needs two punches.
 2. Nobody slower, from the start that they're timed from, is placed ahead of me, and nobody whose run
    doesn't count is placed at all.
 3. Only my event's jury can void a control, choose among my downloads or rule on my start. Their
@@ -31,12 +31,14 @@
     so, on record.
 13. Once my chip has been read, only the jury can change the start that I'm timed from, and nobody
     can change my time limit.
-14. Other runners can't see my chip's start, the jury's rulings on it, or that I was over time. As in
-    rule 7, they do see my result change when a ruling changes it.
+14. Other runners can't see my chip's start, the jury's rulings on it, or that my run was old or over
+    time. As in rule 7, they do see my result change when a ruling changes it.
 15. Everyone whom a delay moves is moved by exactly its `seconds`, so we keep our order and the gaps
     between us.
 16. A delay changes nothing but allotted starts, and only at the organizer's own event.
 17. A delay that's refused moves nobody, and a crash never leaves one half done.
+18. On an `allotted` course, no run is ranked that finished more than 12 hours before its runner's
+    allotted start, unless the jury has ruled on their start.
 
 ## Other rules
 - The order of punches is the order in which the chip recorded them, even if their times disagree.

@@ -4,7 +4,7 @@ An HTTP service that checks orienteering runners' punches against their courses,
 runs, and lets only the jury void a faulty control.
 
 - A run counts if it has a start, a later finish, and the course's controls in order between them,
-  and is within the course's time limit, if there is one.
+  is within the course's time limit, if there is one, and isn't an old run (below).
 - Runs are ranked by whole seconds, rounded down. Equal times share a place: 1, 2, 2, 4.
 - Uploading a download again changes nothing. A *different* download for the same chip is kept
   beside the first, and marks the result `has_conflict`. The first counts until the jury chooses.
@@ -68,6 +68,12 @@ these that applies, and with none it's `no_start`:
 
 Punches before that start don't count. A run that would otherwise count, but whose whole seconds
 exceed the course's `time_limit`, is `not_ranked`, and its reason is `over_time`.
+
+A chip may still hold an earlier event's run. On an `allotted` course, a run whose finish is more
+than 12 hours before the runner's allotted start is `not_ranked`, and its reason is `old_run`, unless
+the jury has ruled on their start. The download is stored as usual, so if it was the first, the jury
+has to choose the real one. **An old run isn't caught if it's newer than that, on a `chip` course,
+or for a runner with no allotted start.**
 
 This example goes on from the one above, with a new event. Bob's chip has no start, so he's timed
 from 10:00, and is over time until the jury rules that he left at 10:05:
@@ -173,7 +179,10 @@ The proofs share these limits:
 - A run is timed from the start that "Timing from a start list" gives. If the counted download has a
   start, the run is never timed from later than that, unless the jury has ruled so, on record.
 - A runner is ranked exactly when they have a start and a later finish, punched the course's
-  controls in order between the two, and are within any time limit. Void controls aren't required.
+  controls in order between the two, are within any time limit, and their run isn't old. Void
+  controls aren't required.
+- On an `allotted` course, a run that finished more than 12 hours before the runner's allotted start
+  has no place, unless the jury has ruled on their start.
 - Their seconds are from that start to the finish, rounded down, and their place is one more than
   the number of ranked runners with fewer. So nobody is placed ahead of a ranked runner who was as
   fast or faster.
@@ -182,8 +191,8 @@ The proofs share these limits:
   the same status, place and seconds as the course's results. Its `start` and `start_source` say
   truly what they're timed from.
 - Its `reason` is `valid` exactly when they're ranked. Otherwise it's the first that applies of
-  `no_download`, `no_start`, `no_finish`, `finish_not_after_start`, `mispunch` and `over_time`. All
-  of `explanation` is only tested, including which control it says was missed.
+  `no_download`, `no_start`, `no_finish`, `finish_not_after_start`, `old_run`, `mispunch` and
+  `over_time`. All of `explanation` is only tested, including which control it says was missed.
 - A control that's visited twice needs two punches. Neither an extra punch nor a void spoils a run
   that counts, or changes its time.
 
@@ -205,7 +214,7 @@ the nulls last, and ties are in order of entry.
 - A runner can learn four things of another's run: whether the chip has been read, whether the run
   counts, its whole seconds if it does, and whether it awaits a choice.
 - Beyond those, no reply shows them anything of its punches, its chip's times, what's wrong with it
-  (such as being over time), or the jury's choices, start rulings and renames, or their reasons.
+  (such as being old or over time), or the jury's choices, start rulings and renames, or their reasons.
   The proof doesn't cover the other runner's entry: their name, course and allotted start are
   public, and their chip's number isn't shown, but isn't proved secret.
 - No reply depends on another event's runs, entries or people. The proof doesn't cover that event's

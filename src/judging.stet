@@ -16,13 +16,20 @@ pub data Punch is Json { control: Control, time: ChipTime }
 pub data Readout { start: ChipTime?, finish: ChipTime?, punches: List<Punch> }
 
 // A run as it's judged. Its start is the one that it's timed from, which needn't be the chip's.
-pub data Attempt { start: ChipTime?, finish: ChipTime?, punches: [Punch] }
+pub data Attempt {
+  start: ChipTime?,
+  finish: ChipTime?,
+  punches: [Punch],
+  // the allotted start, if a finish long before it means that the run is an old one
+  due: ChipTime?,
+}
 
 pub type Verdict =
   | valid(seconds: Int)
   | no_start
   | no_finish
   | finish_not_after_start
+  | old_run
   | mispunch(found: Size)  // how many of the required controls came before the first missing one
   | over_time(seconds: Int, limit: TimeLimit)
 
@@ -47,6 +54,12 @@ pub spec fn completes(required: [Control], attempt: Attempt) -> Bool {
     and appear_in_order(required, punched_between(attempt.punches, start, finish))
 }
 
+pub spec fn is_old(attempt: Attempt) -> Bool {
+  attempt.due is some(due)
+    and attempt.finish is some(finish)
+    and due.micros() - finish.micros() > 43_200 * 1_000_000
+}
+
 // A fraction of a second past the limit is still in time.
 spec fn is_over(limit: TimeLimit?, attempt: Attempt) -> Bool {
   limit is some(seconds)
@@ -56,7 +69,7 @@ spec fn is_over(limit: TimeLimit?, attempt: Attempt) -> Bool {
 }
 
 pub spec fn counts(required: [Control], limit: TimeLimit?, attempt: Attempt) -> Bool {
-  completes(required, attempt) and not is_over(limit, attempt)
+  completes(required, attempt) and not is_old(attempt) and not is_over(limit, attempt)
 }
 
 // Whether this is the time from start to finish, less any fraction of a second.
@@ -68,11 +81,13 @@ pub spec fn took(attempt: Attempt, seconds: Int) -> Bool {
 
 pub fn judge(required: [Control], limit: TimeLimit?, attempt: Attempt) -> Verdict {
   claim (result is :valid(_)) == counts(required, limit, attempt)
-  claim (result is :over_time(_, _)) == (completes(required, attempt) and is_over(limit, attempt))
+  claim (result is :over_time(_, _))
+    == (completes(required, attempt) and not is_old(attempt) and is_over(limit, attempt))
   claim (result is :no_start) == (attempt.start is none)
   claim (result is :no_finish) == (attempt.start is not none and attempt.finish is none)
   claim if attempt.start is some(start) and attempt.finish is some(finish) {
     (result is :finish_not_after_start) == (finish <= start)
+      and (result is :old_run) == (start < finish and is_old(attempt))
   }
 
   claim if result is :valid(seconds) { took(attempt, seconds) }
@@ -88,6 +103,7 @@ pub fn judge(required: [Control], limit: TimeLimit?, attempt: Attempt) -> Verdic
   start = attempt.start else return :no_start
   finish = attempt.finish else return :no_finish
   if finish <= start { return :finish_not_after_start }
+  if attempt.due is some(due) and due - finish > 12h { return :old_run }
 
   during_run = attempt.punches.filter(punch => start <= punch.time <= finish)
   found = count_found(required, during_run.map(punch => punch.control))
@@ -137,7 +153,7 @@ pub proof fn an_extra_punch_keeps_the_verdict(
   longer: Attempt,
   at: Size,
 ) {
-  require longer.start == attempt.start, longer.finish == attempt.finish
+  require longer.start == attempt.start, longer.finish == attempt.finish, longer.due == attempt.due
   require at < longer.punches.size,
     attempt.punches == longer.punches[..at] + longer.punches[at + 1..]
 

@@ -5,7 +5,7 @@ import json { Json }
 import server/http { Request, SignedIn }
 import server/verbs { Verbs }
 import ./access
-import ./judging { Attempt, completes, Control, counts, judge, TimeLimit, took, Verdict }
+import ./judging { Attempt, completes, Control, counts, is_old, judge, TimeLimit, took, Verdict }
 import ./ranking { Placing }
 import ./runs { Run }
 import ./standings { is_entered, required_controls, standings, stored_attempt, without_voids }
@@ -198,6 +198,7 @@ pub type Reason =
   | no_start
   | no_finish
   | finish_not_after_start
+  | old_run
   | mispunch
   | over_time
 
@@ -232,6 +233,7 @@ spec fn is_true_reason(
   start = attempt.start else return reason is :no_start
   finish = attempt.finish else return reason is :no_finish
   if finish <= start { return reason is :finish_not_after_start }
+  if is_old(attempt) { return reason is :old_run }
   if not completes(required, attempt) { return reason is :mispunch }
   if counts(required, limit, attempt) { reason is :valid } else { reason is :over_time }
 }
@@ -326,6 +328,7 @@ fn explain(required: [Control], course: Course, entry: Entry, run: Run?) -> (Rea
     :no_finish => (:no_finish, "The chip has no finish time.")
     :finish_not_after_start =>
       (:finish_not_after_start, "The finish time isn't after the start time.")
+    :old_run => (:old_run, "The chip's finish is more than 12 hours before the allotted start.")
     :mispunch(found) => {
       previous = if found == 0 { "the start" } else { "control {required[found - 1]}" }
       (

@@ -129,6 +129,21 @@ test "another runner can't tell that Ann was over time" {
   })
 }
 
+test "another runner can't tell that Ann's chip held an old run" {
+  set_time_limit(5m)
+  two_worlds.run(with_server, worlds => {
+    race = new_race()
+    _ = race.put_long("timing", `"allotted"`)
+    race.allot(1, "23:00")
+    _ = worlds.secretly_either(
+      owner: race.ann.client,
+      outsiders: [race.bob.client],
+      () => race.read_chip(1, "10:00"),
+      () => race.read_chip(1, "23:00", "23:40:00"),
+    )
+  })
+}
+
 test "another runner can't tell whether Ann is timed from her chip, the start list or a ruling" {
   set_time_limit(5m)
   is_ruled = each(false, true)

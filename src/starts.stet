@@ -27,6 +27,7 @@ pub spec fn true_attempt(course: Course, entry: Entry, run: Run) -> Attempt {
     start: true_start(course.timing, entry.start, run),
     finish: run.counted().readout.finish,
     punches: run.counted().readout.punches,
+    due: if course.timing is :chip or run.start_rulings.size > 0 { none } else { entry.start },
   }
 }
 
@@ -54,5 +55,6 @@ pub fn attempt_of(timing: Timing, allotted: ChipTime?, run: Run) -> Attempt {
     start: start_of(timing, allotted, run)?.time,
     finish: readout.finish,
     punches: readout.punches,
+    due: if timing is :allotted and run.start_rulings.is_empty() { allotted } else { none },
   }
 }
