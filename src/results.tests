@@ -1,5 +1,5 @@
 import server/scenarios
-import ./scenes { new_meet, new_race, Race, with_server }
+import ./scenes { Meet, new_meet, new_race, Race, with_server }
 
 with scenarios
 
@@ -64,7 +64,7 @@ test "each way of failing has its reason" {
 data TimedPunch is Json { control: Int, time: Text }
 
 // A run from 10:00 to 10:40.
-fn timed_run(chip: Int, punches: [(Int, Str)]) -> Text {
+fn timed_run(chip: Int, punches: [(Int, Text)]) -> Text {
   timed = punches.map(((control, time)) => TimedPunch { control, time: "2027-03-01T{time}:00Z" })
   json.object()
     .put("chip", chip)
@@ -90,6 +90,51 @@ test "a runner is told when the missing control's punch is on their chip, but ou
     for runner in [ann, bob, cy] {
       expect runner.client.get("/me/result").text_at("reason") == "mispunch"
     }
+  })
+}
+
+// A punch at each of these controls, a minute apart. The first is at `first`.
+fn punches_at(controls: [Int], first: Str = "10:10") -> List<(Int, Text)> {
+  List.filled_by(controls.size, i => (controls[i], if i == 0 { first } else { "10:1{i}" }))
+}
+
+// Enters a runner, uploads these punches, and returns what the runner is told.
+fn told(meet: Meet, course: Str, chip: Int, punches: [(Int, Text)]) -> Text {
+  runner = meet.enter("Runner {chip}", course, chip)
+  expect meet.staff.post("/downloads", timed_run(chip, punches)).status() == 201
+  own = runner.client.get("/me/result")
+  expect own.text_at("reason") == "mispunch"
+  own.text_at("explanation")
+}
+
+test "on a course with loops, a runner is told of the visit that they missed" {
+  with_server(() => {
+    meet = new_meet()
+    loops = meet.add_course([31, 32, 31, 33, 31, 34], "Loops")
+    third = "Control 31 (number 3 of 6 required) wasn't punched in its turn, after control 32."
+    expect told(meet, loops, 1, punches_at([31, 32, 33, 31, 34])) == third
+    expect told(meet, loops, 2, punches_at([31, 32, 33, 34])) == third
+    expect told(meet, loops, 3, punches_at([31, 32, 31, 31, 34]))
+      == "Control 33 (number 4 of 6 required) wasn't punched in its turn, after control 31."
+    expect told(meet, loops, 4, punches_at([31, 32, 31, 33, 31, 34], first: "09:59"))
+      == "Control 31 (number 1 of 6 required) wasn't punched in its turn, after the start. The chip has a punch at control 31 timed before the start, which doesn't count."
+
+    expect meet.jury.post("/voids", `{"control":32,"reason":"It was stolen."}`).status() == 201
+    expect told(meet, loops, 5, punches_at([31, 33, 31, 34]))
+      == "Control 31 (number 2 of 5 required) wasn't punched in its turn, after control 31."
+  })
+}
+
+test "the first of the fewest visits to excuse is named, and the latest if there's a tie" {
+  with_server(() => {
+    meet = new_meet()
+    long = meet.add_course([31, 32, 33])
+    expect told(meet, long, 1, punches_at([31, 33, 32]))
+      == "Control 33 (number 3 of 3 required) wasn't punched in its turn, after control 32."
+
+    first = "Control 31 (number 1 of 3 required) wasn't punched in its turn, after the start."
+    expect told(meet, long, 2, punches_at([32, 33, 31])) == first
+    expect told(meet, long, 3, []) == first
   })
 }
 
