@@ -100,6 +100,15 @@ pub fn judge(required: [Control], limit: TimeLimit?, attempt: Attempt) -> Verdic
       and not completes(required[..found + 1], attempt)
   }
 
+  // If excusing one visit would complete the course, the visit that's named is such a one.
+  claim if result is :mispunch(found) {
+    every visit in 0..required.size {
+      if completes(required[..visit] + required[visit + 1..], attempt) {
+        completes(required[..found] + required[found + 1..], attempt)
+      }
+    }
+  }
+
   start = attempt.start else return :no_start
   finish = attempt.finish else return :no_finish
   if finish <= start { return :finish_not_after_start }

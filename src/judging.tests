@@ -1,3 +1,5 @@
+import ./model { Small }
+
 fn at(seconds: Int) -> Moment { Moment.from_seconds(seconds) }
 
 // A run of ten minutes, with a punch every second.
@@ -25,6 +27,18 @@ test "a control that's visited twice needs two punches, each in its place" {
   expect judge_chip([31, 32, 31], run([31, 32])) == :mispunch(2)
   expect judge_chip([31, 32, 31], run([31, 31, 32])) == :mispunch(2)
   expect judge_chip([31, 31], run([31])) == :mispunch(1)
+}
+
+type FewControls = List<Small> where it.size <= 7
+
+test "a mispunch names the visit that the model does" (
+  required: FewControls,
+  punched: FewControls,
+) {
+  verdict =
+    judge_chip(required.map(control => Int(control)), run(punched.map(control => Int(control))))
+  expect (if verdict is :mispunch(found) { some(found) } else { none })
+    == model.missed_visit(punched, required)
 }
 
 test "a run needs a start and a later finish" {

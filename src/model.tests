@@ -190,6 +190,23 @@ fn has_in_order(punched: [Small], required: [Small]) -> Bool {
   false
 }
 
+// Tries excusing every subset of the required visits. Returns the first visit of the smallest that
+// works, and the latest if there's a tie, or none if no visit has to be excused.
+pub fn missed_visit(punched: [Small], required: [Small]) -> Size? {
+  var working = List<List<Size>>()
+  for subset in 0..(1 << required.size) {
+    var excused = List<Size>(), kept = List<Small>()
+    for i, control in required {
+      if ((subset >> i) & 1) == 1 { excused.push(i) } else { kept.push(control) }
+    }
+
+    if has_in_order(punched, kept) { working.push(excused) }
+  }
+
+  fewest = working.map(excused => excused.size).min()
+  working.filter(excused => excused.size == fewest).filter_map(excused => excused.first()).max()
+}
+
 pub fn Event.required(self, course: Size) -> List<Small> {
   @courses[course].route.filter(control => not @voided.has(control))
 }
@@ -238,9 +255,7 @@ pub fn Event.outcome(self, runner: Runner) -> Outcome {
   }
 
   required = @required(runner.course)
-  for missed in 0..required.size {
-    if has_in_order(punched, required[..missed + 1]) { continue }
-
+  if missed_visit(punched, required) is some(missed) {
     control = required[missed]
     previous = if missed == 0 { "the start" } else { "control {required[missed - 1]}" }
     var explanation = "Control {control} (number {missed + 1} of {required.size} required)"
