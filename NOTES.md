@@ -39,11 +39,12 @@
 17. A delay that's refused moves nobody, and a crash never leaves one half done.
 18. On an `allotted` course, no run is ranked that finished more than 12 hours before its runner's
     allotted start, unless the jury has ruled on their start.
+19. If excusing one visit would complete my course, the visit that I'm told I missed is such a one.
 
 ## Other rules
 - The order of punches is the order in which the chip recorded them, even if their times disagree.
 - A punch that's timed before the start or after the finish doesn't count. If the counted download
-  has such a punch at the first control that's missing, the explanation says so, and whether the
+  has such a punch at the control that a mispunch's explanation names, it says so, and whether the
   first of them on the chip was early or late.
 - A chip belongs to one entry in an event, and a course with entries can't be removed.
 - A runner has one token. Issuing another, or removing the entry, ends the old one. Dismissing the

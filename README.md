@@ -5,6 +5,8 @@ runs, and lets only the jury void a faulty control.
 
 - A run counts if it has a start, a later finish, and the course's controls in order between them,
   is within the course's time limit, if there is one, and isn't an old run (below).
+- A mispunch's explanation names one visit. It's the first of the fewest required visits that would
+  have to be excused for the rest to appear in order. If there's a tie, it's the latest such first.
 - Runs are ranked by whole seconds, rounded down. Equal times share a place: 1, 2, 2, 4.
 - Uploading a download again changes nothing. A *different* download for the same chip is kept
   beside the first, and marks the result `has_conflict`. The first counts until the jury chooses.
@@ -192,7 +194,11 @@ The proofs share these limits:
   truly what they're timed from.
 - Its `reason` is `valid` exactly when they're ranked. Otherwise it's the first that applies of
   `no_download`, `no_start`, `no_finish`, `finish_not_after_start`, `old_run`, `mispunch` and
-  `over_time`. All of `explanation` is only tested, including which control it says was missed.
+  `over_time`.
+- The visit that's picked for a mispunch's explanation (src/mispunches.stet) is the first of the
+  fewest that would have to be excused, and the latest if there's a tie. So if excusing one visit
+  would complete the course, it's such a one. Putting it into words, and all else in `explanation`,
+  is only tested.
 - A control that's visited twice needs two punches. Neither an extra punch nor a void spoils a run
   that counts, or changes its time.
 

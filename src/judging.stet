@@ -30,7 +30,7 @@ pub type Verdict =
   | no_finish
   | finish_not_after_start
   | old_run
-  | mispunch(found: Size)  // how many of the required controls came before the first missing one
+  | mispunch
   | over_time(seconds: Int, limit: TimeLimit)
 
 // Whether `wanted` is what's left of `punched` once some punches are struck out. This tries both
@@ -93,34 +93,24 @@ pub fn judge(required: [Control], limit: TimeLimit?, attempt: Attempt) -> Verdic
   claim if result is :valid(seconds) { took(attempt, seconds) }
   claim if result is :over_time(seconds, allowed) { took(attempt, seconds) and limit == allowed }
 
-  // A mispunch names the first control that can't be accounted for.
-  claim if result is :mispunch(found) {
-    found < required.size
-      and completes(required[..found], attempt)
-      and not completes(required[..found + 1], attempt)
-  }
-
-  // If excusing one visit would complete the course, the visit that's named is such a one.
-  claim if result is :mispunch(found) {
-    every visit in 0..required.size {
-      if completes(required[..visit] + required[visit + 1..], attempt) {
-        completes(required[..found] + required[found + 1..], attempt)
-      }
-    }
-  }
-
   start = attempt.start else return :no_start
   finish = attempt.finish else return :no_finish
   if finish <= start { return :finish_not_after_start }
   if attempt.due is some(due) and due - finish > 12h { return :old_run }
 
-  during_run = attempt.punches.filter(punch => start <= punch.time <= finish)
-  found = count_found(required, during_run.map(punch => punch.control))
-  if found < required.size { return :mispunch(found) }
+  punched = punched_during(attempt.punches, start, finish)
+  if count_found(required, punched) < required.size { return :mispunch }
 
   seconds = (finish - start).seconds()
   if limit is some(allowed) and seconds > allowed { return :over_time(seconds, allowed) }
   :valid(seconds)
+}
+
+// Returns the controls of the punches that count.
+pub fn punched_during(punches: [Punch], start: Moment, finish: Moment) -> List<Control> {
+  claim result == punched_between(punches, start, finish)
+
+  punches.filter(punch => start <= punch.time <= finish).map(punch => punch.control)
 }
 
 // Returns how many controls, from the first, were punched in order.

@@ -1,5 +1,3 @@
-import ./model { Small }
-
 fn at(seconds: Int) -> Moment { Moment.from_seconds(seconds) }
 
 // A run of ten minutes, with a punch every second.
@@ -16,29 +14,17 @@ fn judge_chip(required: [Control], readout: Readout, limit: TimeLimit? = none) -
 test "the required controls have to appear in order, whatever lies between" {
   expect judge_chip([31, 32, 33], run([31, 32, 33])) == :valid(600)
   expect judge_chip([31, 32, 33], run([99, 31, 31, 33, 32, 31, 33, 99])) == :valid(600)
-  expect judge_chip([31, 32, 33], run([31, 33, 32])) == :mispunch(2)
-  expect judge_chip([31, 32, 33], run([31, 33])) == :mispunch(1)
-  expect judge_chip([31], run([])) == :mispunch(0)
+  expect judge_chip([31, 32, 33], run([31, 33, 32])) == :mispunch
+  expect judge_chip([31, 32, 33], run([31, 33])) == :mispunch
+  expect judge_chip([31], run([])) == :mispunch
   expect judge_chip([], run([])) == :valid(600)
 }
 
 test "a control that's visited twice needs two punches, each in its place" {
   expect judge_chip([31, 32, 31], run([31, 32, 31])) == :valid(600)
-  expect judge_chip([31, 32, 31], run([31, 32])) == :mispunch(2)
-  expect judge_chip([31, 32, 31], run([31, 31, 32])) == :mispunch(2)
-  expect judge_chip([31, 31], run([31])) == :mispunch(1)
-}
-
-type FewControls = List<Small> where it.size <= 7
-
-test "a mispunch names the visit that the model does" (
-  required: FewControls,
-  punched: FewControls,
-) {
-  verdict =
-    judge_chip(required.map(control => Int(control)), run(punched.map(control => Int(control))))
-  expect (if verdict is :mispunch(found) { some(found) } else { none })
-    == model.missed_visit(punched, required)
+  expect judge_chip([31, 32, 31], run([31, 32])) == :mispunch
+  expect judge_chip([31, 32, 31], run([31, 31, 32])) == :mispunch
+  expect judge_chip([31, 31], run([31])) == :mispunch
 }
 
 test "a run needs a start and a later finish" {
@@ -49,10 +35,10 @@ test "a run needs a start and a later finish" {
 
 test "a punch before the start or after the finish doesn't count" {
   (second, verdict) = each(
-    (-1, Verdict.mispunch(0)),
+    (-1, Verdict.mispunch),
     (0, Verdict.valid(600)),
     (600, Verdict.valid(600)),
-    (601, Verdict.mispunch(0)),
+    (601, Verdict.mispunch),
   )
 
   expect judge_chip([31], Readout { ..run([]), punches: [Punch { control: 31, time: at(second) }] })
@@ -62,7 +48,7 @@ test "a punch before the start or after the finish doesn't count" {
 test "the chip's order decides, even if the controls' clocks disagree" {
   punches = [Punch { control: 31, time: at(90) }, Punch { control: 32, time: at(80) }]
   expect judge_chip([31, 32], Readout { ..run([]), punches }) == :valid(600)
-  expect judge_chip([32, 31], Readout { ..run([]), punches }) == :mispunch(1)
+  expect judge_chip([32, 31], Readout { ..run([]), punches }) == :mispunch
 }
 
 test "a fraction of a second is dropped" {
@@ -72,5 +58,5 @@ test "a fraction of a second is dropped" {
 test "a run is over time only by a whole second, and only if it would otherwise count" {
   expect judge_chip([], Readout { ..run([]), finish: at(601) - 1us }, limit: 600) == :valid(600)
   expect judge_chip([], Readout { ..run([]), finish: at(601) }, limit: 600) == :over_time(601, 600)
-  expect judge_chip([31], run([]), limit: 1) == :mispunch(0)
+  expect judge_chip([31], run([]), limit: 1) == :mispunch
 }

@@ -259,7 +259,7 @@ pub fn Event.outcome(self, runner: Runner) -> Outcome {
     control = required[missed]
     previous = if missed == 0 { "the start" } else { "control {required[missed - 1]}" }
     var explanation = "Control {control} (number {missed + 1} of {required.size} required)"
-    explanation += " wasn't punched between {previous} and the finish."
+    explanation += " wasn't punched in its turn, after {previous}."
     if outside.first_where(punch => punch.0 == control) is some((_, when)) {
       explanation += " The chip has a punch at control {control} timed {when}, which doesn't count."
     }

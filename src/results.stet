@@ -6,6 +6,7 @@ import server/http { Request, SignedIn }
 import server/verbs { Verbs }
 import ./access
 import ./judging { Attempt, completes, Control, counts, is_old, judge, TimeLimit, took, Verdict }
+import ./mispunches { missed_visit }
 import ./ranking { Placing }
 import ./runs { Run }
 import ./standings { is_entered, required_controls, standings, stored_attempt, without_voids }
@@ -329,12 +330,13 @@ fn explain(required: [Control], course: Course, entry: Entry, run: Run?) -> (Rea
     :finish_not_after_start =>
       (:finish_not_after_start, "The finish time isn't after the start time.")
     :old_run => (:old_run, "The chip's finish is more than 12 hours before the allotted start.")
-    :mispunch(found) => {
-      previous = if found == 0 { "the start" } else { "control {required[found - 1]}" }
+    :mispunch => {
+      missed = missed_visit(required, attempt)
+      previous = if missed == 0 { "the start" } else { "control {required[missed - 1]}" }
       (
         :mispunch,
-        "Control {required[found]} (number {found + 1} of {required.size} required) wasn't punched between {previous} and the finish."
-          + note_on_timing(attempt, required[found]),
+        "Control {required[missed]} (number {missed + 1} of {required.size} required) wasn't punched in its turn, after {previous}."
+          + note_on_timing(attempt, required[missed]),
       )
     }
     :over_time(seconds, limit) =>

@@ -35,7 +35,7 @@ test "a runner sees the reason for their own status, and nobody else's" {
     own = ann.client.get("/me/result")
     expect own.text_at("status") == "not_ranked" and own.text_at("reason") == "mispunch"
     expect own.text_at("explanation")
-      == "Control 31 (number 3 of 3 required) wasn't punched between control 32 and the finish."
+      == "Control 31 (number 3 of 3 required) wasn't punched in its turn, after control 32."
     expect meet.jury.get("/entries/{ann.id}/result").body == own.body
     expect bo.client.get("/me/result").int_at("place") == 1
 
@@ -81,12 +81,12 @@ test "a runner is told when the missing control's punch is on their chip, but ou
     _ = meet.staff.post("/downloads", timed_run(2, [(31, "10:10"), (33, "10:30")]))
     _ = meet.staff.post("/downloads", timed_run(3, [(31, "10:10"), (32, "09:20"), (33, "10:30")]))
 
-    missed = "Control 32 (number 2 of 3 required) wasn't punched between control 31 and the finish."
+    missed = "Control 32 (number 2 of 3 required) wasn't punched in its turn, after control 31."
     expect bob.client.get("/me/result").text_at("explanation") == missed
     expect cy.client.get("/me/result").text_at("explanation")
       == "{missed} The chip has a punch at control 32 timed before the start, which doesn't count."
     expect ann.client.get("/me/result").text_at("explanation")
-      == "Control 31 (number 1 of 3 required) wasn't punched between the start and the finish. The chip has a punch at control 31 timed after the finish, which doesn't count."
+      == "Control 31 (number 1 of 3 required) wasn't punched in its turn, after the start. The chip has a punch at control 31 timed after the finish, which doesn't count."
     for runner in [ann, bob, cy] {
       expect runner.client.get("/me/result").text_at("reason") == "mispunch"
     }

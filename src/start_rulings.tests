@@ -13,7 +13,7 @@ test "only the jury mends a start, and its ruling changes no download and no sta
     race.allot(1, "10:15")
     _ = race.read_chip(1, none)
     expect ann.client.get("/me/result").text_at("explanation")
-      == "Control 31 (number 1 of 3 required) wasn't punched between the start and the finish. The chip has a punch at control 31 timed before the start, which doesn't count."
+      == "Control 31 (number 1 of 3 required) wasn't punched in its turn, after the start. The chip has a punch at control 31 timed before the start, which doesn't count."
 
     (path, body) = ("/entries/{ann.id}/start-rulings", start_ruling_body("10:05"))
     for client in [meet.organizer, meet.staff, ann.client, admin()] {
