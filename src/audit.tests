@@ -1,7 +1,6 @@
 import server/scenarios { anonymous, checkpoint, served_routes, wait }
 import ./scenes {
-  admin, admin_token, appoint, course_body, entry_body, new_race, Race, rename_body,
-  start_ruling_body, with_server,
+  admin, admin_token, appoint, body_for, new_race, Race, with_server, Write,
 }
 
 with scenarios
@@ -19,19 +18,6 @@ test "a token that's pasted in place of an id isn't logged, and a removed entry'
     expect since.was_logged(cy.id)
     expect not since.was_logged(jo_token) and not since.was_logged(ann_token)
   })
-}
-
-// A body that the route can read, so that a request gets as far as its handler.
-fn body_for(method: Str, route: Str, course: Str) -> Text {
-  match "{method} {route}" {
-    "PUT /courses/:id" => course_body("Longer", [31, 32, 33])
-    "PUT /entries/:id" => entry_body("Ann", course, 1)
-    "POST /entries/:id/choices" => `{"download":1,"out_of":1,"reason":"It's the only one."}`
-    "POST /entries/:id/renames" => rename_body("Anne")
-    "POST /entries/:id/start-rulings" => start_ruling_body("10:00")
-    "POST /events/:event/officials" => `{"name":"Jan","role":"jury"}`
-    else => ""
-  }
 }
 
 test "no token is logged, whoever sends it, in any part of any route's path" {
@@ -66,21 +52,11 @@ test "every change that has an id in its path logs it" {
     for (method, route) in served_routes() {
       if method == "GET" or not route.contains(":id") { continue }
 
-      Race { meet, long, ann, cy, .. } = new_race()
-      _ = meet.upload(1, [31, 32, 33], 2_400)
-      id = if route.starts_with("/events") {
-        meet.staff.get("/me").text_at("id")
-      } else if route.starts_with("/courses") {
-        meet.add_course([31], "Spare")
-      } else if method == "DELETE" {
-        cy.id
-      } else {
-        ann.id
-      }
-
-      (path, since) = (route.replace(":event", meet.id).replace(":id", id), checkpoint())
-      statuses = [admin(), meet.organizer, meet.jury].map(
-        client => client.call(method, path, body_for(method, route, long)).status()
+      race = new_race()
+      Write { id, path, body } = race.prepare(method, route)
+      since = checkpoint()
+      statuses = [admin(), race.meet.organizer, race.meet.jury].map(
+        client => client.call(method, path, body).status()
       )
       expect statuses.count(status => status < 300) == 1
       expect since.was_logged(id)

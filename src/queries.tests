@@ -1,6 +1,8 @@
 // Writes that are sent with a query parameter, which no route reads.
-import server/scenarios
-import ./scenes { delay_body, entry_body, new_race, Race, time_json, with_field, with_server }
+import server/scenarios { anonymous, served_routes, stored_rows }
+import ./scenes {
+  admin, Write, delay_body, entry_body, new_race, Race, time_json, with_field, with_server,
+}
 
 with scenarios
 
@@ -19,5 +21,29 @@ test "a write that names a course in its query is refused, and doesn't cover eve
     expect meet.organizer.delete("/entries/{ed.text_at("id")}?dry_run=1").status() == 400
     expect meet.jury.get("/entries").json_at("entries.3.start") == time_json("10:03")
     expect meet.jury.get("/courses?x=1").status() == 200
+  })
+}
+
+test "on every route that writes, any query parameter is refused and changes nothing" {
+  set_time_limit(2m)
+  query = each("course=1", "dry_run", "x=", "=", "&a=1&b=2", "%zz")
+  with_server(() => {
+    for (method, route) in served_routes() {
+      if method == "GET" { continue }
+
+      race = new_race()
+      race.allot(3, "10:00")
+      Write { path, body, .. } = race.prepare(method, route)
+      officials = [admin(), race.meet.organizer, race.meet.staff, race.meet.jury]
+      before = stored_rows()
+      for client in officials[..] + [race.ann.client, anonymous()] {
+        expect client.call(method, "{path}?{query}", body).status() == 400
+      }
+
+      expect stored_rows() == before
+
+      // The query was all that was wrong with it.
+      expect officials.count(client => client.call(method, path, body).status() < 300) == 1
+    }
   })
 }

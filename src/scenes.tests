@@ -191,3 +191,41 @@ pub fn Race.outcome(self, entry: Str) -> Text {
   source = own.json_at("start_source").replace(`"`, "")
   "{own.text_at("reason")} {own.json_at("seconds")} from {start} by {source}"
 }
+
+// A body that the route can read, so that a request gets as far as its handler.
+pub fn body_for(method: Str, route: Str, course: Str) -> Text {
+  match "{method} {route}" {
+    "POST /events" => `{"name":"Autumn Cup"}`
+    "POST /events/:event/officials" => `{"name":"Jan","role":"jury"}`
+    "POST /courses" | "PUT /courses/:id" => course_body("Longer", [31, 32, 33])
+    "POST /entries" => entry_body("Di", course, 4)
+    "PUT /entries/:id" => entry_body("Ann", course, 1)
+    "POST /starts/delay" => delay_body("10:00", 600)
+    "POST /downloads" => download_body(2, [31], 600)
+    "POST /voids" => `{"control":32,"reason":"Its battery was flat."}`
+    "POST /entries/:id/choices" => `{"download":1,"out_of":1,"reason":"It's the only one."}`
+    "POST /entries/:id/renames" => rename_body("Anne")
+    "POST /entries/:id/start-rulings" => start_ruling_body("10:00")
+    else => ""
+  }
+}
+
+// `id` is what stands for any `:id` in the path.
+pub data Write { id: Text, path: Text, body: Text }
+
+// Readies a new race for a write that this route will accept from the right caller.
+pub fn Race.prepare(self, method: Str, route: Str) -> Write {
+  _ = @meet.upload(1, [31, 32, 33], 2_400)
+  id = if route.starts_with("/events") {
+    @meet.staff.get("/me").text_at("id")
+  } else if route.starts_with("/courses") {
+    @meet.add_course([31], "Spare")
+  } else if method == "DELETE" {
+    @cy.id
+  } else {
+    @ann.id
+  }
+
+  path = route.replace(":event", @meet.id).replace(":id", id)
+  Write { id, path, body: body_for(method, route, @long) }
+}
