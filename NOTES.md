@@ -40,6 +40,7 @@
 18. On an `allotted` course, no run is ranked that finished more than 12 hours before its runner's
     allotted start, unless the jury has ruled on their start.
 19. If excusing one visit would complete my course, the visit that I'm told I missed is such a one.
+20. A write with a query parameter changes nothing.
 
 ## Other rules
 - The order of punches is the order in which the chip recorded them, even if their times disagree.
@@ -72,6 +73,7 @@
 - Only a start that a delay would move can get it refused as `start_too_late`, so not that of a
   runner whose chip has been read.
 - In `GET /entries/:id/downloads`, the `start` beside `chip` is the allotted one.
+- `unexpected_query` comes ahead of a 401, 403, 404 or 405. A `?` with no parameter is ignored.
 - A choice is checked for `unknown_download`, then `downloads_changed`, then `too_many_choices`.
 - A name or a reason that was saved invisible stays so. An edit that sends such a name back
   unchanged is accepted, since it isn't a new one.

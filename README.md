@@ -154,6 +154,9 @@ that the organizer issued go on working until then, and show each runner's downl
 A `PUT` that leaves out `start`, `timing` or `time_limit` keeps it. Null clears `start` or
 `time_limit`.
 
+A `POST`, `PUT` or `DELETE` with any query parameter gets 400 `unexpected_query`, and changes nothing.
+A `GET` ignores its query.
+
 A refusal looks like `{"error":"unknown_chip","message":"Nobody is entered with this chip."}`.
 
 An event can have 500 courses of 200 controls, 1,000 voids, and 20,000 entries, each with 20
@@ -268,6 +271,7 @@ That a download isn't stored twice is checked as the data is loaded, and `out_of
   and conflicts, show.
 - That no reply to a write gives a runner's secrets away, and that events' courses and voids are
   kept from each other's readers. src/secrets.tests and src/main.tests try every route for those.
+- That a write with a query parameter is refused and changes nothing, on every route.
 - That no token in a path is logged, and that a change logs its `:id`, on every route.
 - That data from before locks and renames still opens, with its invisible names and reasons, and
   that data from before start lists has the same results.

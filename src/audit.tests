@@ -1,7 +1,5 @@
 import server/scenarios { anonymous, checkpoint, served_routes, wait }
-import ./scenes {
-  admin, admin_token, appoint, body_for, new_race, Race, with_server, Write,
-}
+import ./scenes { admin, admin_token, appoint, body_for, new_race, Race, with_server, Write }
 
 with scenarios
 
@@ -20,7 +18,7 @@ test "a token that's pasted in place of an id isn't logged, and a removed entry'
   })
 }
 
-test "no token is logged, whoever sends it, in any part of any route's path" {
+test "no token is logged, whoever sends it, in any part of any route's path or in its query" {
   set_time_limit(2m)
   with_server(() => {
     Race { meet, long, ann, bob, .. } = new_race()
@@ -37,7 +35,9 @@ test "no token is logged, whoever sends it, in any part of any route's path" {
       for at in 1..=parts.size {
         path = (parts[..at] + [token] + parts[min(at + 1, parts.size)..]).join("/")
         for client in [admin(), meet.organizer, meet.staff, meet.jury, ann.client, anonymous()] {
-          _ = client.call(method, path, body_for(method, route, long))
+          for query in ["", "?token={token}"] {
+            _ = client.call(method, path + query, body_for(method, route, long))
+          }
         }
       }
     }

@@ -22,6 +22,7 @@ import ./conflicts
 import ./renames
 import ./start_rulings
 import ./privacy
+import ./queries
 import ./state { admin_role, database }
 
 fn add_routes(edit router: http.Router<Text>) {
@@ -68,6 +69,7 @@ fn main() {
         http.coded_errors,
         add_routes,
         store: database.upkeep(),
+        order: queries.NoQueryOnWrites {},
       )
     })
   }

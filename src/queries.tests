@@ -1,7 +1,7 @@
 // Writes that are sent with a query parameter, which no route reads.
 import server/scenarios { anonymous, served_routes, stored_rows }
 import ./scenes {
-  admin, Write, delay_body, entry_body, new_race, Race, time_json, with_field, with_server,
+  admin, Write, delay_body, entry_body, new_race, Race, refusal, time_json, with_field, with_server,
 }
 
 with scenarios
@@ -44,6 +44,23 @@ test "on every route that writes, any query parameter is refused and changes not
 
       // The query was all that was wrong with it.
       expect officials.count(client => client.call(method, path, body).status() < 300) == 1
+    }
+  })
+}
+
+test "a query with no parameter is no reason to refuse a write" {
+  query = each("?", "?&")
+  with_server(() => {
+    expect new_race().meet.jury.post("/lock{query}", "").status() == 201
+  })
+}
+
+test "a refused write doesn't use up its idempotency key, or get another's reply under it" {
+  with_server(() => {
+    jury = new_race().meet.jury.with_header("idempotency-key", "the-lock-before-the-first-start")
+    for _ in 0..2 {
+      expect refusal(jury.post("/lock?x=1", "")) == "400 unexpected_query"
+      expect jury.post("/lock", "").status() == 201
     }
   })
 }
