@@ -33,6 +33,10 @@ fn moved_by(race: Race, body: Str) -> Int {
   reply.int_at("moved")
 }
 
+fn receipt(moved: Int, passed_over: List<Text>) -> Text {
+  json.object().put("moved", moved).put("passed_over", passed_over).finish()
+}
+
 // Long's start list and then Short's. A whole minute on the day of the race is written as "10:05".
 fn start_lists(race: Race) -> Text {
   courses = race.ann.client.get("/courses")
@@ -135,6 +139,29 @@ test "a runner whose chip has been read keeps their start and result, and the ot
 
     expect race.rule_start(race.bob.id, "10:09").status() == 201
     expect race.outcome(race.bob.id) == "valid 2160 from 10:09 by jury"
+  })
+}
+
+test "a delay lists those whom it passed over, in order of entry" {
+  with_server(() => {
+    race = new_race()
+    Race { meet, long, bob, .. } = race
+    expect race.put_long("timing", `"allotted"`).status() == 200
+    for i, clock in ["10:00", "10:06", "10:04"] { race.allot(i + 1, clock) }
+    di = race.enter_di(time_json("10:02")).text_at("id")
+    _ = meet.enter("Flo", long, 5)
+    on_short = entry_body("Ed", meet.add_course([31], "Short"), 6)
+    ed = meet.organizer.post("/entries", with_field(on_short, "start", time_json("10:03")))
+      .text_at("id")
+    for chip in [1, 2, 4, 5, 6] {
+      empty = with_field(`{"punches":[]}`, "chip", "{chip}")
+      expect meet.staff.post("/downloads", empty).status() == 201
+    }
+
+    on_long = with_field(delay_body("10:02", 600), "course", json.quote(long))
+    expect send_delay(race, on_long).body == receipt(1, [bob.id, di])
+    expect send_delay(race, delay_body("10:02", 600)).body == receipt(1, [bob.id, di, ed])
+    expect send_delay(race, delay_body("10:20", 600)).body == receipt(1, [])
   })
 }
 
