@@ -134,18 +134,23 @@ pub fn Event.allot(edit self, runner: Size, start: StartTime?) -> Int {
   200
 }
 
-// This one returns how many runners it moved.
-pub fn Event.delay(edit self, from: StartTime, seconds: Small, course: Size?) -> Int {
-  var moved = 0
+pub data Delayed is Json { moved: Int = 0, passed_over: List<Text> = [] }
+
+// This one returns the reply. Everyone whom it covers is counted in it just once.
+pub fn Event.delay(edit self, from: StartTime, seconds: Small, course: Size?) -> Delayed {
+  var delayed = Delayed {}
   for edit runner in @runners {
-    is_waiting = runner.readings.is_empty() and (course is none or course == runner.course)
-    if is_waiting and runner.allotted is some(ms) and ms >= from.ms {
-      runner.allotted = ms + seconds * 1_000
-      moved += 1
+    if (course is none or course == runner.course) and runner.allotted is some(ms) and ms >= from.ms {
+      if runner.readings.is_empty() {
+        runner.allotted = ms + seconds * 1_000
+        delayed.moved += 1
+      } else {
+        delayed.passed_over.push(runner.id)
+      }
     }
   }
 
-  moved
+  delayed
 }
 
 pub fn Event.move(edit self, runner: Size, course: Size) -> Int {

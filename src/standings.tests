@@ -141,7 +141,7 @@ fn Pair.take_step(edit self, step: Step) {
         .put("seconds", seconds)
         .put("course", course.map(index => copy @model.courses[index].id))
       reply = @organizer_sends("POST", "/starts/delay", body.finish())
-      expect reply.int_at("moved") == @model.delay(from, seconds, course)
+      expect reply.body == json.encode(@model.delay(from, seconds, course))
     }
     :move(runner, course) => {
       body = entry_body(@model.runners[runner].name, @model.courses[course].id, runner + 1)
@@ -291,7 +291,7 @@ test "they agree on a delay from each time, before and after a chip is read" {
     }
   }
 
-  steps += [(0, delay), (0, :upload(1, reading)), (0, delay), (0, :upload(2, reading))]
+  steps += [(0, delay), (0, :upload(1, reading)), (0, delay), (0, :upload(2, reading)), (0, delay)]
   play([[1], [1]], steps, _ => {})
 }
 
