@@ -1,11 +1,7 @@
 # Notes
 
 ## Open questions
-- **What should a delay do about a runner whose chip has been read?** The ticket moves "each allotted
-  start" at or after `from`, but moving theirs would let an organizer change a result with no jury and
-  no record, against rules 3 and 13. So a delay leaves their start, doesn't count them in `moved`, and
-  moves everyone else. If they were held up too, the jury rules on their start. Refusing the whole
-  delay would also keep the rules, but then one early finisher would stop it for everyone.
+None.
 
 ## Rules that must always hold
 1. My run counts exactly when I have a start to be timed from, then punched my course's required
@@ -41,6 +37,7 @@
     allotted start, unless the jury has ruled on their start.
 19. If excusing one visit would complete my course, the visit that I'm told I missed is such a one.
 20. A write with a query parameter changes nothing.
+21. Everyone whose allotted start a delay covers is either moved or listed as passed over, never both.
 
 ## Other rules
 - The order of punches is the order in which the chip recorded them, even if their times disagree.
@@ -71,7 +68,7 @@
   in force is recorded, and counts toward the 20. None can be withdrawn, only followed by another.
 - An allotted start can be on any date. `timing` can't be null, and nor can a ruling's `start`.
 - Only a start that a delay would move can get it refused as `start_too_late`, so not that of a
-  runner whose chip has been read.
+  runner whose chip has been read. They're in `passed_over` even if their start couldn't have moved.
 - In `GET /entries/:id/downloads`, the `start` beside `chip` is the allotted one.
 - `unexpected_query` comes ahead of a 401, 403, 404 or 405. A `?` with no parameter is ignored.
 - A choice is checked for `unknown_download`, then `downloads_changed`, then `too_many_choices`.

@@ -109,8 +109,10 @@ kept. A delay that would move a start beyond the year 9999 gets 409 `start_too_l
   look at the start list before sending it again. Or give each delay its own `Idempotency-Key`
   header: the same organizer's retry under that key within a day gets the first reply, and moves
   nobody again. Another organizer's request is a new delay, even under the same key.
-- **A runner whose chip has been read isn't moved,** or counted in `moved`. If they were held up too,
-  the jury rules on their start. So send the delay before those who were held up finish.
+- **A runner whose chip has been read isn't moved,** or counted in `moved`. The reply's
+  `passed_over` has the entry ids of those whose starts it would have covered, in order of entry. If
+  they were held up too, the jury rules on their start. So send the delay before those who were held
+  up finish.
 
 Going on from above, Cy is allotted 10:06, and a ten-minute hold from 10:02 moves her to 10:16:
 
@@ -135,7 +137,7 @@ that the organizer issued go on working until then, and show each runner's downl
 | `POST /courses`, `PUT`, `DELETE /courses/:id` | organizer | `name`, `controls`, and any `timing` and `time_limit` (1 to 604,800 seconds) |
 | `POST /entries`, `PUT`, `DELETE /entries/:id` | organizer | `name`, `course`, `chip`, and any `start` |
 | `POST /entries/:id/token` | organizer | Issues the runner's token |
-| `POST /starts/delay` | organizer | `from`, `seconds` (1 to 86,400), and any `course`. It shows how many starts it `moved` |
+| `POST /starts/delay` | organizer | `from`, `seconds` (1 to 86,400), and any `course`. It shows how many starts it `moved`, and whom it `passed_over` |
 | `POST /downloads` | finish staff | `chip`, `punches`, and any `start` and `finish`. 201 if it's new, 200 if not |
 | `POST /lock` | jury | No body. It shows `locked_by` and `locked_at`, and a second gets 409 `already_locked` |
 | `POST /voids` | jury | `control`, `reason` |
@@ -213,6 +215,8 @@ the nulls last, and ties are in order of entry.
 - A runner is moved exactly when the delay covers their course, their allotted start is at or after
   `from`, and their chip hasn't been read. Their allotted start becomes exactly `seconds` later, and
   `moved` counts them. Nothing else changes, at that event or any other.
+- `passed_over` lists just those whose allotted start it covers but who aren't moved, once each and
+  in order of entry.
 - On each course, the runners whose chips haven't been read keep their order, and no gap between
   their allotted starts shrinks.
 - An organizer's well-formed delay is refused just when its `course` isn't the event's, or it would

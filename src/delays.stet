@@ -18,22 +18,30 @@ type Seconds = Int where 1 <= it <= 86_400
 
 // With no `course`, it covers all of the event's.
 data Delay is Json { from: ChipTime, seconds: Seconds, course: Text? }
-data Receipt is Json { moved: Int }
+
+// `passed_over` has the ids of the entries that it covers but leaves, as their chips have been
+// read.
+data Receipt is Json { moved: Int, passed_over: List<Text> }
 
 fn delay_starts(caller: SignedIn<Text>, request: Request, delay: Delay) -> Response {
   database.write(request, caller, (state, tx) => {
     organizer = access.permit(state, tx.user_id, :set_up)
-    http.json_of(200, Receipt { moved: move_starts(edit state, organizer.event, delay) })
+    http.json_of(200, move_starts(edit state, organizer.event, delay))
   })
 }
 
-// Whether a delay at this event should move the entry that has this key.
-spec fn should_move(state: State, event: Str, delay: Delay, key: (Text, Text)) -> Bool {
+// Whether a delay at this event covers the allotted start of the entry that has this key.
+spec fn covers(state: State, event: Str, delay: Delay, key: (Text, Text)) -> Bool {
   key.0 == event
     and state.entries.row(key) is some(entry)
     and (delay.course is none or delay.course == entry.course)
     and entry.start is some(start)
     and start >= delay.from
+}
+
+spec fn should_move(state: State, event: Str, delay: Delay, key: (Text, Text)) -> Bool {
+  covers(state, event, delay, key)
+    and state.entries.row(key) is some(entry)
     and state.runs.row((key.0, entry.course, key.1)) is none
 }
 
@@ -64,8 +72,8 @@ spec fn waiting_gap(state: State, event: Str, ahead: Str, behind: Str) -> Int? {
   (try second.start).micros() - (try first.start).micros()
 }
 
-// Returns how many starts it moved. If it fails partway, the store discards the whole change.
-fn move_starts(edit state: State, event: Str, delay: Delay) -> Int {
+// If it fails partway, the store discards the whole change.
+fn move_starts(edit state: State, event: Str, delay: Delay) -> Receipt {
   // Those who should move do, by exactly the delay, and every other entry is as it was.
   claim if succeeds {
     every key: (Text, Text) {
@@ -79,7 +87,21 @@ fn move_starts(edit state: State, event: Str, delay: Delay) -> Int {
 
   claim identical(state, State { ..old state, entries: state.entries })
   claim if succeeds {
-    result == entry_rows(old state, event).count(row => should_move(old state, event, delay, row.0))
+    result.moved
+      == entry_rows(old state, event).count(row => should_move(old state, event, delay, row.0))
+  }
+
+  // Just those whom it covers and yet leaves where they were are listed, in order of entry.
+  claim if succeeds {
+    every id: Text {
+      result.passed_over.has(id)
+        == (covers(old state, event, delay, (event, id))
+          and state.entries.row((event, id)) == (old state).entries.row((event, id)))
+    }
+  }
+
+  claim if succeeds {
+    result.passed_over.strictly_sorted((id, later) => id < later)
   }
 
   // It's refused just for a course that isn't the event's, or a start that would be too late.
@@ -104,13 +126,26 @@ fn move_starts(edit state: State, event: Str, delay: Delay) -> Int {
     )
   }
 
-  var moved = 0
-  for (key, entry) in entry_rows(state, event) {
+  var moved = 0, passed_over = List<Text>()
+  rows = entry_rows(state, event)
+  for at, (key, entry) in rows {
+    invariant every id: Text {
+      passed_over.has(id)
+        == (rows[..at].any(row => row.0.1 == id)
+          and covers(old state, event, delay, (event, id))
+          and not should_move(old state, event, delay, (event, id)))
+    }
+
+    invariant passed_over.strictly_sorted((id, later) => id < later)
+
     start = entry.start else continue
     if start < delay.from or (delay.course is some(course) and course != entry.course) { continue }
 
     // Once a chip has been read, only the jury can change the start that it's timed from.
-    if state.runs.has((event, entry.course, key.1)) { continue }
+    if state.runs.has((event, entry.course, key.1)) {
+      passed_over.push(key.1)
+      continue
+    }
 
     later = ChipTime.of(start + 1s * delay.seconds) else fail error.conflict(
       "This would move a start beyond the year 9999.",
@@ -122,5 +157,5 @@ fn move_starts(edit state: State, event: Str, delay: Delay) -> Int {
     moved += 1
   }
 
-  moved
+  Receipt { moved, passed_over }
 }

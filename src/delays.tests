@@ -93,7 +93,7 @@ test "a retry under the same idempotency key isn't a new delay" {
     race = race_with_starts()
     organizer = race.meet.organizer.with_header("idempotency-key", "the-hold-at-two-minutes-past")
     for _ in 0..2 {
-      expect organizer.post("/starts/delay", delay_body("10:02", 600)).body == `{"moved":3}`
+      expect organizer.post("/starts/delay", delay_body("10:02", 600)).body == receipt(3, [])
     }
 
     expect start_lists(race) == as_delayed
@@ -222,9 +222,9 @@ test "a delay that would take one start beyond the year 9999 moves nobody" {
     expect start_lists(race).contains("Bob 2027-05-01T10:06:59.000Z")
     expect start_lists(race).contains("Di 9999-12-31T23:59:59.000Z")
 
-    // A start that stays where it is can't be too late.
-    expect race.read_chip(4, "10:00").status() == 201
-    expect moved_by(race, delay_body("10:02", 300)) == 3
+    // A start that stays where it is can't be too late, and is listed like any other.
+    di = race.read_chip(4, "10:00").text_at("entry")
+    expect send_delay(race, delay_body("10:02", 300)).body == receipt(3, [di])
   })
 }
 
@@ -244,15 +244,15 @@ test "a start that's delayed as the chip is read moves before the download, or n
   with_server(() => {
     race = race_with_starts()
     seen = simulate(only: [], () => tasks.map_index(2, i => {
-      if i == 0 { return "moved {moved_by(race, delay_body("10:02", 300))}" }
+      if i == 0 { return send_delay(race, delay_body("10:02", 300)).body }
 
       expect race.read_chip(2, none).status() == 201
       race.outcome(race.bob.id)
     }))
 
     expect race.outcome(race.bob.id) == seen[1]
-    expect seen == ["moved 3", "valid 1980 from 10:07 by allotted"]
-      or seen == ["moved 2", "valid 2280 from 10:02 by allotted"]
+    expect seen == [receipt(3, []), "valid 1980 from 10:07 by allotted"]
+      or seen == [receipt(2, [race.bob.id]), "valid 2280 from 10:02 by allotted"]
   })
 }
 

@@ -140,7 +140,9 @@ pub data Delayed is Json { moved: Int = 0, passed_over: List<Text> = [] }
 pub fn Event.delay(edit self, from: StartTime, seconds: Small, course: Size?) -> Delayed {
   var delayed = Delayed {}
   for edit runner in @runners {
-    if (course is none or course == runner.course) and runner.allotted is some(ms) and ms >= from.ms {
+    if (course is none or course == runner.course)
+        and runner.allotted is some(ms)
+        and ms >= from.ms {
       if runner.readings.is_empty() {
         runner.allotted = ms + seconds * 1_000
         delayed.moved += 1
