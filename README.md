@@ -288,4 +288,4 @@ That a download isn't stored twice is checked as the data is loaded, and `out_of
   course, so if hundreds of them ask at once, some get 503 or 504. Twenty such downloads each would
   take about 8 GB, which isn't tested. All events share the server's memory. The script also delays
   20,000 runners with the longest names. That takes up to about half a second, and other
-  writes wait for it.
+  writes wait for it. Another delay passes over all 20,000, and is retried after a kill.

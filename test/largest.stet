@@ -23,7 +23,8 @@ data Line is Json { name: Text, place: Int?, seconds: Int? }
 data Results is Json { results: List<Line> }
 data Starter is Json { name: Text, start: Moment }
 data StartList is Json { starts: List<Starter> }
-data Delayed is Json { moved: Int }
+data Entries is Json { entries: List<Made> }
+data Delayed is Json { moved: Int, passed_over: List<Text> }
 data Ruled is Json { reason: Text }
 
 data Record is Json {
@@ -219,7 +220,24 @@ fn delay_everyone(organizer: web.Client, course: Text?) {
   began = Clock.monotonic()
   delayed = organizer.post_json<Delayed>("/starts/delay", body.put("course", course).finish())
   Log.line("the delay took {Clock.monotonic() - began}")
-  if delayed.moved != runners { panic("a delay didn't move everyone") }
+  if delayed != Delayed { moved: runners, passed_over: [] } {
+    panic("a delay didn't move everyone")
+  }
+}
+
+// Every chip has been read. The key is always the same, so a second call needs the reply to be
+// kept.
+fn pass_over_everyone(organizer: web.Client) {
+  body = json.object().put("from", allotted_start(runners)).put("seconds", 600).finish()
+  headers: [(Str, Str)] = [("idempotency-key", "the-delay-that-passes-over-everyone")]
+  request = web.Request { method: "POST", headers, body: :json(body) }
+  began = Clock.monotonic()
+  delayed = organizer.request("/starts/delay", request).parse_json<Delayed>()
+  Log.line("passing over everyone took {Clock.monotonic() - began}")
+  ids = organizer.get_json<Entries>("/entries").entries.map(entry => entry.id)
+  if ids.size != runners or delayed != Delayed { moved: 0, passed_over: ids } {
+    panic("a delay didn't pass over everyone")
+  }
 }
 
 fn check_delayed(reader: web.Client, course: Str, delay: Duration) {
@@ -260,6 +278,7 @@ fn main() {
     json.object().put("control", 100).put("reason", "It was stolen.").finish(),
   )
 
+  pass_over_everyone(organizer)
   delayer = official(url, new_event(url), "organizer")
   held_up = enter_starters(delayer)
   delay_everyone(delayer, none)
@@ -268,6 +287,7 @@ fn main() {
   _ = exec.stop(server, :kill, 0s)
   server = start()
   check_results(staff, course, step: 1)
+  pass_over_everyone(organizer)
   check_start_list(staff, course)
   check_delayed(delayer, held_up, 48h)
   check_most_voids(url)
