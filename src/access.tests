@@ -51,3 +51,18 @@ test "an admin token is required, and can have 16 to 2,048 bytes" {
   token = letters.repeat(65)[..size]
   if 16 <= size { expect_admitted(token) } else { expect_refused(token) }
 }
+
+test "whatever character an admin token has, the server lets the admin in or doesn't start" {
+  set_time_limit(2m)
+  code = each(List.filled_by(0xFF, i => i + 1) + [0x200B, 0x2028, 0x3000, 0xFEFF, 0x1F9ED])
+  character = Char.of(u32(code)) else panic("that's a character")
+  at = each(0, 16, 32)
+  token = "{letters[..at]}{character}{letters[at..]}"
+
+  // No request can carry a control character in its token, or a space at either end.
+  if code < 0x20 or 0x7F <= code <= 0x9F or (character == ' ' and at != 16) {
+    expect_refused(token)
+  } else {
+    expect_admitted(token)
+  }
+}
