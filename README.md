@@ -30,7 +30,8 @@ NOTES.md has the finer rules.
     tmp/main &
 
 It listens on `HOST` (127.0.0.1) and `PORT` (8080), and keeps its data in the folder `DATA` (data).
-`ADMIN_TOKEN` needs at least 16 bytes. In this example Ann misses control 32, which the jury voids:
+It won't start unless `ADMIN_TOKEN` is 16 to 2,048 bytes of UTF-8, with no space at either end and no
+control character, such as a newline. In this example Ann misses control 32, which the jury voids:
 
     get() { curl -s "127.0.0.1:8080$2" -H "Authorization: Bearer $1"; echo; }
     post() { curl -s "127.0.0.1:8080$2" -H "Authorization: Bearer $1" --json "$3"; echo; }
@@ -267,6 +268,7 @@ That a download isn't stored twice is checked as the data is loaded, and `out_of
 
 - Signing in by token, that each official is let in to do their job, and that each handler passes on
   its real caller and what they sent.
+- That the server doesn't start with an `ADMIN_TOKEN` that would lock the admin out.
 - Reading and writing JSON. The results, reasons, start lists and conflicts that are sent are
   compared with a plain model of two events (src/model.tests), after each upload, ruling, lock,
   edit, delay and restart.

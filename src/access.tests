@@ -47,9 +47,9 @@ test "an admin token can have a space in the middle" {
 }
 
 test "an admin token is required, and can have 16 to 2,048 bytes" {
-  size = each(0, 15, 16, 2_048)
+  size = each(0, 15, 16, 2_048, 2_049)
   token = letters.repeat(65)[..size]
-  if 16 <= size { expect_admitted(token) } else { expect_refused(token) }
+  if 16 <= size <= 2_048 { expect_admitted(token) } else { expect_refused(token) }
 }
 
 test "whatever character an admin token has, the server lets the admin in or doesn't start" {
@@ -66,3 +66,6 @@ test "whatever character an admin token has, the server lets the admin in or doe
     expect_admitted(token)
   }
 }
+
+// Nor can one carry bytes that aren't UTF-8.
+expect not can_be_sent(concat([letters, [0xFF]]))

@@ -2,7 +2,6 @@
 // README.md says what checks each of them.
 
 import cores
-import keys { Keys }
 import settings
 import system
 import server/config
@@ -50,11 +49,7 @@ fn main() {
   system.private_file_modes()  // so that this machine's other users can't read what it saves
   host = settings.host("HOST") else "127.0.0.1"
   port = settings.port("PORT") else 8080
-  admin_token = Keys.get("ADMIN_TOKEN") else fail settings.invalid("ADMIN_TOKEN", "is required")
-  if not keys.has_min_size(admin_token, 16) {
-    fail settings.invalid("ADMIN_TOKEN", "must have at least 16 bytes")
-  }
-
+  admin_token = access.read_admin_token()
   http_config = http.Config { max_body: 65_536, staff_role: admin_role }
 
   // Check the settings first, since opening the data may upgrade it, and that can't be undone.
