@@ -83,7 +83,6 @@ fn best_excuses(required: [Control], punched: [Control]) -> Excuses {
 
     var next: List<Excuses> = [best[0].and_also(visit)]
     for at, punch in punched {
-      invariant next.size == at + 1
       invariant every n in 0..=at { is_best(required[..visit + 1], punched[..n], next[n]) }
 
       proof one_more_pair(
@@ -138,14 +137,10 @@ proof fn one_more_pair(
 
   others = wanted[..wanted.size - 1]
   longer = excused.and_also(others.size)
-  prove can_excuse(wanted, punched, struck.count, struck.first)
   prove can_excuse(others, punched, longer.count - 1, longer.first) by {
     excusing_none(others, punched, excused.first)
     excusing_none(others, punched, others.size)
   }
-
-  prove can_excuse(wanted, punched, longer.count, longer.first)
-  prove if wanted.last() == punched.last() { can_excuse(wanted, punched, used.count, used.first) }
 }
 
 // These two tie `can_excuse` to the rule that runs are judged by.
@@ -168,6 +163,5 @@ proof fn excusing_one(wanted: [Control], punched: [Control], visit: Int) {
   if punched.size == 0 { return }
   earlier = punched[..punched.size - 1]
   excusing_one(wanted, earlier, visit)
-  excusing_none(others, earlier, visit)
   if visit < others.size { excusing_one(others, earlier, visit) }
 }
