@@ -37,12 +37,13 @@ None.
     allotted start, unless the jury has ruled on their start.
 19. If excusing one visit would complete my course, the visit that I'm told I missed is such a one.
 20. A write with a query parameter changes nothing.
-21. Everyone whose allotted start a delay covers is either moved or listed as passed over, never both.
+21. Everyone whose allotted start a delay covers is either moved or listed as passed over, never
+    both.
 
 ## Other rules
 - The order of punches is the order in which the chip recorded them, even if their times disagree.
 - A punch that's timed before the start or after the finish doesn't count. If the counted download
-  has such a punch at the control that a mispunch's explanation names, it says so, and whether the
+  has such a punch at the control that a mispunch names, the explanation says so, and whether the
   first of them on the chip was early or late.
 - A chip belongs to one entry in an event, and a course with entries can't be removed.
 - A runner has one token. Issuing another, or removing the entry, ends the old one. Dismissing the

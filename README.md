@@ -6,7 +6,8 @@ runs, and lets only the jury void a faulty control.
 - A run counts if it has a start, a later finish, and the course's controls in order between them,
   is within the course's time limit, if there is one, and isn't an old run (below).
 - A mispunch's explanation names one visit. It's the first of the fewest required visits that would
-  have to be excused for the rest to appear in order. If there's a tie, it's the latest such first.
+  have to be excused for the rest to appear in order. If several such sets are equally small, the one
+  whose first visit is latest is taken.
 - Runs are ranked by whole seconds, rounded down. Equal times share a place: 1, 2, 2, 4.
 - Uploading a download again changes nothing. A *different* download for the same chip is kept
   beside the first, and marks the result `has_conflict`. The first counts until the jury chooses.
@@ -30,8 +31,8 @@ NOTES.md has the finer rules.
     tmp/main &
 
 It listens on `HOST` (127.0.0.1) and `PORT` (8080), and keeps its data in the folder `DATA` (data).
-It won't start unless `ADMIN_TOKEN` is 16 to 2,048 bytes of UTF-8, with no space at either end and no
-control character, such as a newline. In this example Ann misses control 32, which the jury voids:
+It won't start unless `ADMIN_TOKEN` is 16 to 2,048 bytes of UTF-8, with no space at either end and
+no control character, such as a newline. In this example Ann misses control 32, which the jury voids:
 
     get() { curl -s "127.0.0.1:8080$2" -H "Authorization: Bearer $1"; echo; }
     post() { curl -s "127.0.0.1:8080$2" -H "Authorization: Bearer $1" --json "$3"; echo; }
@@ -73,10 +74,10 @@ Punches before that start don't count. A run that would otherwise count, but who
 exceed the course's `time_limit`, is `not_ranked`, and its reason is `over_time`.
 
 A chip may still hold an earlier event's run. On an `allotted` course, a run whose finish is more
-than 12 hours before the runner's allotted start is `not_ranked`, and its reason is `old_run`, unless
-the jury has ruled on their start. The download is stored as usual, so if it was the first, the jury
-has to choose the real one. **An old run isn't caught if it's newer than that, on a `chip` course,
-or for a runner with no allotted start.**
+than 12 hours before the runner's allotted start is `not_ranked`, and its reason is `old_run`,
+unless the jury has ruled on their start. The download is stored as usual, so if it was the first,
+the jury has to choose the real one. **This doesn't catch a newer run, one on a `chip` course, or
+that of a runner with no allotted start.**
 
 This example goes on from the one above, with a new event. Bob's chip has no start, so he's timed
 from 10:00, and is over time until the jury rules that he left at 10:05:
@@ -111,7 +112,7 @@ kept. A delay that would move a start beyond the year 9999 gets 409 `start_too_l
   header: the same organizer's retry under that key within a day gets the first reply, and moves
   nobody again. Another organizer's request is a new delay, even under the same key.
 - **A runner whose chip has been read isn't moved,** or counted in `moved`. The reply's
-  `passed_over` has the entry ids of those whose starts it would have covered, in order of entry. If
+  `passed_over` has the entry ids of those whom it would otherwise have moved, in order of entry. If
   they were held up too, the jury rules on their start. So send the delay before those who were held
   up finish.
 
@@ -157,8 +158,8 @@ that the organizer issued go on working until then, and show each runner's downl
 A `PUT` that leaves out `start`, `timing` or `time_limit` keeps it. Null clears `start` or
 `time_limit`.
 
-A `POST`, `PUT` or `DELETE` with any query parameter gets 400 `unexpected_query`, and changes nothing.
-A `GET` ignores its query.
+A `POST`, `PUT` or `DELETE` with any query parameter gets 400 `unexpected_query`, and changes
+nothing. A `GET` ignores its query.
 
 A refusal looks like `{"error":"unknown_chip","message":"Nobody is entered with this chip."}`.
 
@@ -228,9 +229,9 @@ the nulls last, and ties are in order of entry.
 - A runner can learn four things of another's run: whether the chip has been read, whether the run
   counts, its whole seconds if it does, and whether it awaits a choice.
 - Beyond those, no reply shows them anything of its punches, its chip's times, what's wrong with it
-  (such as being old or over time), or the jury's choices, start rulings and renames, or their reasons.
-  The proof doesn't cover the other runner's entry: their name, course and allotted start are
-  public, and their chip's number isn't shown, but isn't proved secret.
+  (such as being old or over time), or the jury's choices, start rulings and renames, or their
+  reasons. The proof doesn't cover the other runner's entry: their name, course and allotted start
+  are public, and their chip's number isn't shown, but isn't proved secret.
 - No reply depends on another event's runs, entries or people. The proof doesn't cover that event's
   name, courses, voids or lock.
 
