@@ -1,6 +1,7 @@
 import server/scenarios
 import ./scenes {
-  entry_body, new_meet, new_race, Race, refusal, time_json, time_of, with_server, with_token,
+  delay_body, entry_body, new_meet, new_race, Race, refusal, time_json, time_of, with_field,
+  with_server, with_token,
 }
 
 with scenarios
@@ -30,6 +31,27 @@ test "an entry needs one of the event's courses, and a chip of its own" {
         .raw("start", "null")
         .finish()
     expect meet.organizer.delete("/courses/{course}").text_at("error") == "course_has_entries"
+  })
+}
+
+test "an entry and a delay refuse a course that isn't the event's in the same words" {
+  with_server(() => {
+    race = new_race()
+    organizer = race.meet.organizer
+    _ = race.read_chip(1, "10:00")
+    replies = [
+      organizer.post("/entries", entry_body("Di", "none", 1)),
+      organizer.put("/entries/{race.bob.id}", entry_body("Bob", "none", 2)),
+      organizer.post("/starts/delay", with_field(delay_body("10:00", 600), "course", `"none"`)),
+    ]
+
+    for reply in replies {
+      expect refusal(reply) == "400 bad_request" and reply.text_at("field") == "course"
+      expect reply.text_at("message") == "course: must be the id of one of the event's courses"
+    }
+
+    expect refusal(organizer.put("/entries/{race.ann.id}", entry_body("Ann", "none", 1)))
+      == "409 already_run"
   })
 }
 

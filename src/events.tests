@@ -33,6 +33,24 @@ test "an official's token works until they're dismissed" {
   })
 }
 
+test "a runner can't be dismissed, and their token outlasts the organizer who issued it" {
+  with_server(() => {
+    meet = new_meet()
+    ann = meet.enter("Ann", meet.add_course([31, 32, 33]), 1)
+    (officials, organizer) =
+      ("/events/{meet.id}/officials", meet.organizer.get("/me").text_at("id"))
+    expect admin().delete("{officials}/{ann.id}").status() == 404
+    expect admin().delete("{officials}/{organizer}").status() == 204
+    expect meet.organizer.get("/me").status() == 401
+    expect ann.client.get("/me/result").status() == 200
+
+    listed = admin().get(officials)
+    roles =
+      List.filled_by(listed.int_at("officials.size"), i => listed.text_at("officials.{i}.role"))
+    expect roles == ["finish_staff", "jury"]
+  })
+}
+
 test "no official can appoint a juror" {
   with_server(() => {
     meet = new_meet()

@@ -1,7 +1,7 @@
 // Chips that still hold a run from before the event.
 import json
 import server/scenarios { kill, start }
-import ./scenes { entry_body, new_race, Race, time_json, with_field, with_server }
+import ./scenes { delay_body, entry_body, new_race, Race, time_json, with_field, with_server }
 
 with scenarios
 
@@ -100,5 +100,19 @@ test "an old run with no start of its own finishes before the allotted one" {
     race = allotted_race()
     upload_last_weeks(race, 2, on_chip: none)
     expect race.outcome(race.bob.id) == "finish_not_after_start null from 10:00 by allotted"
+  })
+}
+
+test "a delay of over 12 hours makes a real run old, until the jury rules on its start" {
+  with_server(() => {
+    race = allotted_race()
+    for chip in [2, 3] { _ = race.put_start(chip, "null") }
+    expect race.meet.organizer.post("/starts/delay", delay_body("10:00", 86_400)).int_at("moved")
+      == 1
+    _ = race.read_chip(1, "10:00")
+    expect race.outcome(race.ann.id) == "old_run null from 10:00 by chip"
+
+    _ = race.rule_start(race.ann.id, "10:00")
+    expect race.outcome(race.ann.id) == "valid 2400 from 10:00 by jury"
   })
 }

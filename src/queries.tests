@@ -48,6 +48,16 @@ test "on every route that writes, any query parameter is refused and changes not
   })
 }
 
+test "a query is refused ahead of an unknown path or method" {
+  with_server(() => {
+    jury = new_race().meet.jury
+    for (method, path, status) in [("POST", "/nowhere", 404), ("DELETE", "/voids", 405)] {
+      expect jury.call(method, path, "").status() == status
+      expect refusal(jury.call(method, "{path}?x=1", "")) == "400 unexpected_query"
+    }
+  })
+}
+
 test "a query with no parameter is no reason to refuse a write" {
   query = each("?", "?&")
   with_server(() => {

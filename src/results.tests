@@ -168,3 +168,25 @@ test "a run that's over time isn't ranked, and the course's results don't say wh
     expect meet.results(long) == "1 Bob, 2 Ann, not_ranked Cy"
   })
 }
+
+test "a runner with no download, a clean run or a missing time is told so in plain words" {
+  with_server(() => {
+    race = new_race()
+    ids = [race.ann.id, race.bob.id, race.cy.id]
+    others = [race.meet.enter("Di", race.long, 4).id, race.meet.enter("Ed", race.long, 5).id]
+    _ = race.read_chip(2, "10:00")
+    _ = race.read_chip(3, none)
+    clean = timed_run(4, [(31, "10:10"), (32, "10:20"), (33, "10:30")])
+    _ = race.meet.staff.post("/downloads", clean.replace(`"finish":"2027-03-01T10:40:00Z",`, ""))
+    _ = race.read_chip(5, "10:00", "10:00:00")
+
+    results = (ids[..] + others[..]).map(id => race.meet.jury.get("/entries/{id}/result"))
+    expect results.map(own => own.text_at("explanation")) == [
+      "The chip hasn't been read yet.",
+      "Every required control was punched in order.",
+      "The chip has no start time.",
+      "The chip has no finish time.",
+      "The finish time isn't after the start time.",
+    ]
+  })
+}

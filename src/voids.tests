@@ -1,5 +1,5 @@
 import server/scenarios { anonymous, wait }
-import ./scenes { admin, new_meet, with_server }
+import ./scenes { admin, new_meet, new_race, with_server }
 
 with scenarios
 
@@ -45,6 +45,24 @@ test "voiding the control between two visits to another leaves both visits requi
     _ = meet.upload(2, [31, 31], 600)
     _ = meet.jury.post("/voids", void_32)
     expect meet.results(course) == "1 Bo, not_ranked Ann"
+  })
+}
+
+test "a void outlasts the only course that visited its control, and covers one that's added later" {
+  with_server(() => {
+    race = new_race()
+    (meet, short) = (race.meet, race.meet.add_course([34], "Short"))
+    expect meet.jury.post("/voids", void_32.replace("32", "34")).status() == 201
+    expect meet.organizer.delete("/courses/{short}").status() == 204
+    expect meet.jury.get("/voids").json_at("voids.0.courses") == "[]"
+
+    late = meet.add_course([34, 34], "Late")
+    expect meet.jury.get("/voids").json_at("voids.0.courses") == json.encode([late])
+
+    di = meet.enter("Di", late, 4)
+    _ = race.read_chip(4, "10:00", controls: [])
+    expect race.outcome(di.id) == "valid 2400 from 10:00 by chip"
+    expect di.client.get("/me/result").json_at("required_controls") == "[]"
   })
 }
 
