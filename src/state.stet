@@ -1,4 +1,6 @@
-// The stored data, and the rules that every change to it has to follow.
+// The stored data. The rules that every change to it has to follow are in src/state_rules.stet.
+part state_rules
+
 import error
 import json
 import unicode
@@ -107,200 +109,16 @@ pub State is saved_state.Stored {
 
   // This runs after every change, whichever route made it. If a rule is broken, nothing is saved.
   fn rules(before: State, after: State, edit tx: Tx) {
-    // A new table won't compile until it's listed here.
-    State { events, people, courses, entries, runs, voids, locks } = after
+    // A new table won't compile until it's listed here. Give it a function in src/state_rules.stet.
+    State { events: _, people: _, courses: _, entries: _, runs: _, voids: _, locks: _ } = after
 
-    by_admin = tx.role == admin_role
-      or (events.all_changes(before.events, (_, _, _) => false)
-        and people.all_old_rows(before.people, person => before.may_enter(tx.user_id, person))
-        and people.all_changes(before.people, (_, _, new) => if new is some(person) {
-          before.may_enter(tx.user_id, person)
-        } else {
-          true
-        }))
-
-    kept_by_admin = tx.keeps_rule("only the admin sets up events and their officials", by_admin)
-    proved require kept_by_admin
-
-    by_organizer = courses.all_changes(
-      before.courses,
-      ((event, _), _, _) => before.has_role(tx.user_id, :organizer, event),
-    )
-      and entries.all_changes(before.entries, ((event, id), old_entry, _) => {
-        // An entry that has run has a stricter rule of its own, below.
-        before.has_role(tx.user_id, :organizer, event)
-          or (old_entry is some(entry) and runs.has((event, entry.course, id)))
-      })
-
-    kept_by_organizer = tx.keeps_rule("only an event's organizers set it up", by_organizer)
-    proved require kept_by_organizer
-
-    has_course = entries.all_changes(before.entries, ((event, _), _, new) => {
-      if new is some(entry) { courses.has((event, entry.course)) } else { true }
-    })
-      and courses.all_changes(
-        before.courses,
-        (key, _, new) => new is not none or entries.count_by(it => it.course, key) == 0,
-      )
-    kept_has_course = tx.keeps_rule("every entry has a course", has_course)
-    proved require kept_has_course
-
-    by_staff = runs.all_changes(before.runs, ((event, _, _), old_run, new_run) => {
-      old_run?.downloads == new_run?.downloads or before.has_role(tx.user_id, :finish_staff, event)
-    })
-
-    kept_by_staff = tx.keeps_rule("only an event's finish staff add downloads", by_staff)
-    proved require kept_by_staff
-
-    history_only_grows = runs.all_changes(before.runs, (_, old_run, new_run) => {
-      if old_run is some(earlier) {
-        new_run is some(later) and later.extends(earlier)
-      } else {
-        true
-      }
-    })
-
-    kept_history =
-      tx.keeps_rule("no download or ruling on a run is altered or removed", history_only_grows)
-    proved require kept_history
-
-    // With the next rule, this leaves an entry only one key that its run can have.
-    on_entered_course = runs.all_changes(before.runs, ((event, course, id), _, _) => {
-      entries.get((event, id)) is some(entry) and entry.course == course
-    })
-
-    kept_on_entered_course = tx.keeps_rule("a run is on its entry's course", on_entered_course)
-    proved require kept_on_entered_course
-
-    entry_is_fixed = entries.all_changes(before.entries, ((event, id), old_entry, new_entry) => {
-      entry = old_entry else return true
-      run = runs.get((event, entry.course, id)) else return true
-      new = new_entry else return false
-      renames_before = before.runs.get((event, entry.course, id))?.renames.size else 0
-      Entry { ..new, name: entry.name } == entry
-        and (new.name == entry.name or run.renames.size > renames_before)
-    })
-
-    kept_entry =
-      tx.keeps_rule("an entry that has run changes only by a rename on record", entry_is_fixed)
-    proved require kept_entry
-
-    renamed_by_jury = runs.all_changes(before.runs, ((event, _, id), old_run, new_run) => {
-      run = new_run else return true
-      every i in (old_run?.renames.size else 0)..run.renames.size {
-        before.may_record(tx, event, run.renames[i].ruling)
-          and before.entries.get((event, id))?.name == run.renames[i].from
-          and entries.get((event, id))?.name == run.renames[i].to
-      }
-    })
-
-    kept_renamed_by_jury = tx.keeps_rule(
-      "only an event's jurors rename a runner, and the record has the true names",
-      renamed_by_jury,
-    )
-    proved require kept_renamed_by_jury
-
-    course_is_fixed = courses.all_changes(before.courses, (key, old_course, new_course) => {
-      old_course is none or runs.count_under(key) == 0 or is_only_renamed(old_course, new_course)
-    })
-
-    kept_course = tx.keeps_rule("a course that has been run changes only its name", course_is_fixed)
-    proved require kept_course
-
-    lock_holds = courses.all_changes(before.courses, ((event, _), old_course, new_course) => {
-      not locks.has(event) or is_only_renamed(old_course, new_course)
-    })
-
-    kept_lock_holds = tx.keeps_rule("a locked event's courses change only their names", lock_holds)
-    proved require kept_lock_holds
-
-    by_jury = voids.all_changes(before.voids, ((event, _), _, new) => {
-      new is some(ruling) and before.may_record(tx, event, ruling)
-    })
-
-    kept_by_jury =
-      tx.keeps_rule("only an event's jurors void controls, each in their own name", by_jury)
-    proved require kept_by_jury
-
-    kept_voids = tx.keeps_rule("a void is final", voids.all_old_rows(before.voids, _ => false))
-    proved require kept_voids
-
-    locked_by_jury = locks.all_changes(before.locks, (event, _, new) => {
-      new is some(lock) and before.may_sign(tx, event, lock.juror_id, lock.juror_name, lock.at)
-    })
-
-    kept_locked_by_jury = tx.keeps_rule(
-      "only an event's jurors lock its courses, each in their own name",
-      locked_by_jury,
-    )
-    proved require kept_locked_by_jury
-
-    kept_locks = tx.keeps_rule("a lock is final", locks.all_old_rows(before.locks, _ => false))
-    proved require kept_locks
-
-    // The choices that a run already had are left to the rule that none is altered or removed.
-    chosen_by_jury = runs.all_changes(before.runs, ((event, _, _), old_run, new_run) => {
-      run = new_run else return true
-      every i in (old_run?.choices.size else 0)..run.choices.size {
-        before.may_record(tx, event, run.choices[i].ruling)
-      }
-    })
-
-    kept_chosen_by_jury = tx.keeps_rule(
-      "only an event's jurors choose a download, each in their own name",
-      chosen_by_jury,
-    )
-    proved require kept_chosen_by_jury
-
-    started_by_jury = runs.all_changes(before.runs, ((event, _, _), old_run, new_run) => {
-      run = new_run else return true
-      every i in (old_run?.start_rulings.size else 0)..run.start_rulings.size {
-        before.may_record(tx, event, run.start_rulings[i].ruling)
-      }
-    })
-
-    kept_started_by_jury = tx.keeps_rule(
-      "only an event's jurors rule on a start, each in their own name",
-      started_by_jury,
-    )
-    proved require kept_started_by_jury
-
-    // A runner's row in `people` only copies their entry's name, which may be an old one.
-    names_show = events.all_new_values(
-      before.events,
-      event => event.name,
-      name => not name.is_blank(),
-    )
-      and courses.all_new_values(before.courses, course => course.name, name => not name.is_blank())
-      and entries.all_new_values(before.entries, entry => entry.name, name => not name.is_blank())
-      and people.all_new_values(
-        before.people,
-        person => (person.role, person.name),
-        ((role, name)) => role is :runner or not name.is_blank(),
-      )
-
-    kept_names_show = tx.keeps_rule("no new name is invisible", names_show)
-    proved require kept_names_show
-
-    within_limits = courses.all_changes(before.courses, ((event, _), old_course, _) => {
-      old_course is not none or courses.count_under(event) <= max_courses
-    })
-      and entries.all_changes(before.entries, ((event, _), old_entry, _) => {
-        old_entry is not none or entries.count_under(event) <= max_entries
-      })
-      and voids.all_changes(before.voids, ((event, _), _, _) => {
-        voids.count_under(event) <= max_voids
-      })
-      and runs.all_changes(before.runs, (_, old_run, new_run) => {
-        run = new_run else return true
-        run.downloads.size <= max(old_run?.downloads.size else 0, max_downloads)
-          and run.choices.size <= max(old_run?.choices.size else 0, max_choices)
-          and run.renames.size <= max(old_run?.renames.size else 0, max_renames)
-          and run.start_rulings.size <= max(old_run?.start_rulings.size else 0, max_start_rulings)
-      })
-
-    kept_limits = tx.keeps_rule("no list of an event's grows past its limit", within_limits)
-    proved require kept_limits
+    guard_events(before, after, edit tx)
+    guard_people(before, after, edit tx)
+    guard_courses(before, after, edit tx)
+    guard_entries(before, after, edit tx)
+    guard_runs(before, after, edit tx)
+    guard_voids(before, after, edit tx)
+    guard_locks(before, after, edit tx)
 
     // These are proved of every route, and never run.
     if not tx.skips_proof {
@@ -309,11 +127,6 @@ pub State is saved_state.Stored {
       proved require keeps_starts_and_limits(before, after, tx.user_id)
     }
   }
-}
-
-// This is false of a course that's added or removed.
-fn is_only_renamed(old_course: Course?, new_course: Course?) -> Bool {
-  old_course is some(earlier) and new_course is some(later) and later.judges_like(earlier)
 }
 
 // Whether each course of a locked event requires the controls that it did, less any that this user
@@ -376,28 +189,4 @@ spec fn keeps_starts_and_limits(before: State, after: State, user_id: Str) -> Bo
 
 spec fn State.is_juror(self, id: Str, event: Str) -> Bool {
   @people.row(id) is some(person) and person.role is :jury and person.event == event
-}
-
-// Whether the person with this id has the role at this event.
-fn State.has_role(self, id: Str, role: Role, event: Str) -> Bool {
-  @people.get(id) is some(person) and person.role == role and person.event == event
-}
-
-// Whether a new ruling is truly signed, and has a reason that can be seen.
-fn State.may_record(self, tx: Tx, event: Str, ruling: Ruling) -> Bool {
-  @may_sign(tx, event, ruling.juror_id, ruling.juror_name, ruling.at)
-    and not ruling.reason.is_blank()
-}
-
-// Whether the change is made by one of the event's jurors, and these say truly who and when.
-fn State.may_sign(self, tx: Tx, event: Str, juror_id: Str, juror_name: Str, at: Moment) -> Bool {
-  @has_role(tx.user_id, :jury, event)
-    and juror_id == tx.user_id
-    and @people.get(tx.user_id)?.name == juror_name
-    and at == tx.now
-}
-
-// Organizers look after the tokens of their own event's runners, and no others.
-fn State.may_enter(self, id: Str, person: Person) -> Bool {
-  person.role is :runner and @has_role(id, :organizer, person.event)
 }
