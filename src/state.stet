@@ -122,16 +122,16 @@ pub State is saved_state.Stored {
 
     // These are proved of every route, and never run.
     if not tx.skips_proof {
-      proved require keeps_locked_courses(before, after, tx.user_id)
-      proved require keeps_results(before, after, tx.user_id)
-      proved require keeps_starts_and_limits(before, after, tx.user_id)
+      proved require only_voids_change_locked_courses(before, after, tx.user_id)
+      proved require only_jury_changes_results(before, after, tx.user_id)
+      proved require nobody_changes_time_limits(before, after)
     }
   }
 }
 
 // Whether each course of a locked event requires the controls that it did, less any that this user
 // has voided as one of its jurors.
-spec fn keeps_locked_courses(before: State, after: State, user_id: Str) -> Bool {
+spec fn only_voids_change_locked_courses(before: State, after: State, user_id: Str) -> Bool {
   every event: Text, course: Text, control: Control {
     if before.locks.row(event) is not none
         and before.requires(event, course, control) != after.requires(event, course, control) {
@@ -146,9 +146,9 @@ spec fn State.requires(self, event: Str, course: Str, control: Control) -> Bool 
     and @voids.row((event, control)) is none
 }
 
-// Whether everyone whose chip has been read keeps their name, and all that their run is judged on,
-// unless this user is one of their jurors.
-spec fn keeps_results(before: State, after: State, user_id: Str) -> Bool {
+// Whether everyone whose chip has been read keeps their entry, their required controls, their
+// counted download and the start that they're timed from, unless this user is one of their jurors.
+spec fn only_jury_changes_results(before: State, after: State, user_id: Str) -> Bool {
   every event: Text, id: Text {
     if before.entries.row((event, id)) is some(entry)
         and before.courses.row((event, entry.course)) is some(course)
@@ -158,10 +158,11 @@ spec fn keeps_results(before: State, after: State, user_id: Str) -> Bool {
         and after.courses.row((event, entry.course)) is some(later_course)
         and later_course.controls == course.controls
         and later_course.timing == course.timing
-        and later_course.time_limit == course.time_limit
-        and after.runs.row((event, entry.course, id)) is some(later)
-        and later.counted() == run.counted()
-        and later.start_rulings == run.start_rulings
+        and after.runs.row((event, entry.course, id)) is some(later_run)
+        and later_run.counted() == run.counted()
+        and later_run.start_rulings == run.start_rulings
+        and true_start(later_course.timing, entry.start, later_run)
+          == true_start(course.timing, entry.start, run)
         and every control: Control {
           after.voids.row((event, control)) == before.voids.row((event, control))
         }
@@ -169,20 +170,17 @@ spec fn keeps_results(before: State, after: State, user_id: Str) -> Bool {
   }
 }
 
-// Whether everyone whose chip has been read keeps their time limit, whoever this user is, and the
-// start that they're timed from, unless this user is one of their jurors.
-spec fn keeps_starts_and_limits(before: State, after: State, user_id: Str) -> Bool {
+// Whether everyone whose chip has been read still has a run, under the same time limit. This binds
+// the jury too.
+spec fn nobody_changes_time_limits(before: State, after: State) -> Bool {
   every event: Text, id: Text {
     if before.entries.row((event, id)) is some(entry)
         and before.courses.row((event, entry.course)) is some(course)
-        and before.runs.row((event, entry.course, id)) is some(run) {
+        and before.runs.row((event, entry.course, id)) is not none {
       after.entries.row((event, id)) is some(later_entry)
         and after.courses.row((event, later_entry.course)) is some(later_course)
-        and after.runs.row((event, later_entry.course, id)) is some(later_run)
+        and after.runs.row((event, later_entry.course, id)) is not none
         and later_course.time_limit == course.time_limit
-        and (before.is_juror(user_id, event)
-          or true_start(later_course.timing, later_entry.start, later_run)
-            == true_start(course.timing, entry.start, run))
     }
   }
 }
