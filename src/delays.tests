@@ -1,8 +1,8 @@
 import tasks
 import server/scenarios { kill, Reply, start }
 import ./scenes {
-  admin, delay_body, entry_body, new_meet, new_race, Race, refusal, time_json, time_of, with_field,
-  with_server,
+  admin, delay_body, entry_body, new_meet, new_race, Race, refusal, SentRun, time_json, time_of,
+  timed_run, with_field, with_server,
 }
 
 with scenarios
@@ -106,19 +106,9 @@ test "a lock doesn't prevent a delay, and runs are timed from the moved starts" 
     expect race.meet.jury.post("/lock", "").status() == 201
     expect moved_by(race, delay_body("10:02", 600)) == 3
 
-    punches = [(31, "10:20"), (32, "10:30"), (33, "10:40")].map(((control, clock)) => {
-      json.object().put("control", control).put("time", time_of(clock)).finish()
-    })
-
-    for (chip, on_chip) in [(2, time_json(none)), (3, time_json("10:13"))] {
-      body = json.object()
-        .put("chip", chip)
-        .raw("start", on_chip)
-        .put("finish", time_of("10:50"))
-        .raw("punches", "[{punches.join(",")}]")
-      expect race.meet.staff.post("/downloads", body.finish()).status() == 201
-    }
-
+    punches: [(Int, Text)] = [(31, "10:20"), (32, "10:30"), (33, "10:40")]
+    expect race.meet.send(timed_run(2, punches, none, "10:50")).status() == 201
+    expect race.meet.send(timed_run(3, punches, "10:13", "10:50")).status() == 201
     expect race.meet.results(race.long) == "1 Cy, 2 Bob, no_download Ann, no_download Di"
     expect race.outcome(race.cy.id) == "valid 2220 from 10:13 by chip"
     expect race.outcome(race.bob.id) == "valid 2280 from 10:12 by allotted"
@@ -153,10 +143,7 @@ test "a delay lists those whom it passed over, in order of entry" {
     on_short = entry_body("Ed", meet.add_course([31], "Short"), 6)
     ed = meet.organizer.post("/entries", with_field(on_short, "start", time_json("10:03")))
       .text_at("id")
-    for chip in [1, 2, 4, 5, 6] {
-      empty = with_field(`{"punches":[]}`, "chip", "{chip}")
-      expect meet.staff.post("/downloads", empty).status() == 201
-    }
+    for chip in [1, 2, 4, 5, 6] { expect meet.send(SentRun { chip }).status() == 201 }
 
     on_long = with_field(delay_body("10:02", 600), "course", json.quote(long))
     expect send_delay(race, on_long).body == receipt(1, [bob.id, di])

@@ -1,5 +1,5 @@
 import server/scenarios { wait }
-import ./scenes { course_body, download_body, entry_body, new_meet, with_server }
+import ./scenes { course_body, entry_body, new_meet, new_race, quick_run, with_server }
 
 with scenarios
 
@@ -23,8 +23,8 @@ test "a download is shown as it was sent, and another time zone doesn't make it 
   with_server(() => {
     meet = new_meet()
     ann = meet.enter("Ann", meet.add_course([31]), 1)
-    punches = `[{"control":99,"time":"2027-03-01T08:00:00.123456Z"},{"control":31,"time":"2027-03-01T07:00:00.000Z"}]`
-    body = `{"chip":1,"start":"2027-03-01T08:00:00Z","punches":` + punches + "}"
+    punches = `[{"control":99,"time":"2027-05-01T08:00:00.123456Z"},{"control":31,"time":"2027-05-01T07:00:00.000Z"}]`
+    body = `{"chip":1,"start":"2027-05-01T08:00:00Z","punches":` + punches + "}"
     expect meet.staff.post("/downloads", body).status() == 201
     expect meet.staff.post("/downloads", body.replace("08:00:00Z", "09:00:00+01:00")).status()
       == 200
@@ -33,6 +33,15 @@ test "a download is shown as it was sent, and another time zone doesn't make it 
     expect stored.json_at("downloads.0.punches") == punches
     expect stored.json_at("downloads.0.finish") == "null"
     expect stored.text_at("downloads.0.uploaded_by") == "spring staff"
+  })
+}
+
+test "a start and a finish that are left out are the same as nulls" {
+  with_server(() => {
+    meet = new_race().meet
+    nulls = `{"chip":1,"start":null,"finish":null,"punches":[]}`
+    expect meet.staff.post("/downloads", nulls).status() == 201
+    expect meet.staff.post("/downloads", `{"chip":1,"punches":[]}`).status() == 200
   })
 }
 
@@ -53,7 +62,7 @@ test "only the event's finish staff upload, and other runners can't look" {
     course = meet.add_course([31])
     (ann, bo) = (meet.enter("Ann", course, 1), meet.enter("Bo", course, 2))
     for client in [meet.organizer, meet.jury, ann.client] {
-      expect client.post("/downloads", download_body(1, [31], 600)).status() == 403
+      expect client.post("/downloads", quick_run(1, [31], 600).body()).status() == 403
     }
 
     expect other.upload(1, [31], 600).text_at("error") == "unknown_chip"

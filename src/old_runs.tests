@@ -1,7 +1,8 @@
 // Chips that still hold a run from before the event.
-import json
 import server/scenarios { kill, start }
-import ./scenes { delay_body, entry_body, new_race, Race, time_json, with_field, with_server }
+import ./scenes {
+  delay_body, entry_body, new_race, Race, SentRun, time_json, timed_run, with_field, with_server,
+}
 
 with scenarios
 
@@ -15,29 +16,22 @@ fn allotted_race() -> Race {
   race
 }
 
-data TimedPunch is json.Json { control: Int, time: Text }
-
-// Uploads a run from a day of 2027, such as "04-24". Only `finish` has its seconds.
-fn upload(race: Race, chip: Int, day: Str, on_chip: Str?, punches: [(Int, Str)], finish: Str) {
-  timed = punches.map(((control, clock)) => TimedPunch { control, time: "2027-{day}T{clock}:00Z" })
-  body = json.object()
-    .put("chip", chip)
-    .put("start", on_chip.map(clock => "2027-{day}T{clock}:00Z"))
-    .put("finish", "2027-{day}T{finish}Z")
-    .put("punches", timed)
-  expect race.meet.staff.post("/downloads", body.finish()).status() == 201
+// Uploads a run from this many days before the race.
+fn upload(race: Race, run: SentRun, days_before: Int = 0) {
+  expect race.meet.send(run.earlier_by(24h * days_before)).status() == 201
 }
 
 fn upload_last_weeks(race: Race, chip: Int, on_chip: Str? = "10:00") {
-  upload(race, chip, "04-24", on_chip, [(31, "10:05"), (32, "10:07"), (33, "10:10")], "10:15:00")
+  run = timed_run(chip, [(31, "10:05"), (32, "10:07"), (33, "10:10")], on_chip, "10:15")
+  upload(race, run, days_before: 7)
 }
 
 test "last week's run isn't ranked, and the jury can choose the real one" {
   with_server(() => {
     race = allotted_race()
     Race { meet, long, ann, bob, .. } = race
-    punches: [(Int, Str)] = [(31, "10:05"), (32, "10:10"), (33, "10:20")]
-    upload(race, 1, "05-01", "10:00", punches, "10:35:00")
+    punches: [(Int, Text)] = [(31, "10:05"), (32, "10:10"), (33, "10:20")]
+    upload(race, timed_run(1, punches, finish: "10:35"))
     upload_last_weeks(race, 2)
     if each(false, true) {
       kill()
@@ -55,7 +49,7 @@ test "last week's run isn't ranked, and the jury can choose the real one" {
     expect own.text_at("start") == "2027-04-24T10:00:00.000Z"
     expect own.text_at("start_source") == "chip"
 
-    upload(race, 2, "05-01", "10:00", punches, "10:30:00")
+    upload(race, timed_run(2, punches, finish: "10:30"))
     choice = `{"download":2,"out_of":2,"reason":"The first is last week's."}`
     expect meet.jury.post("/entries/{bob.id}/choices", choice).status() == 201
     expect meet.results(long) == "1 Bob, 2 Ann, no_download Cy"
@@ -67,10 +61,11 @@ test "a run is old from just over 12 hours, even if it's a mispunch, until the j
   with_server(() => {
     race = allotted_race()
     Race { meet, ann, bob, cy, .. } = race
-    punches: [(Int, Str)] = [(31, "21:35"), (32, "21:40"), (33, "21:45")]
-    upload(race, 1, "04-30", "21:30", punches, "22:00:00")
-    upload(race, 2, "04-30", "21:30", punches, "21:59:59.999999")
-    upload(race, 3, "04-30", "21:30", [punches[0], punches[2]], "21:59:59.999999")
+    punches: [(Int, Text)] = [(31, "21:35"), (32, "21:40"), (33, "21:45")]
+    upload(race, timed_run(1, punches, "21:30", "22:00:00"), days_before: 1)
+    upload(race, timed_run(2, punches, "21:30", "21:59:59.999999"), days_before: 1)
+    mispunch = timed_run(3, [punches[0], punches[2]], "21:30", "21:59:59.999999")
+    upload(race, mispunch, days_before: 1)
     expect race.outcome(ann.id).starts_with("valid 1800 ")
     for runner in [bob, cy] { expect race.outcome(runner.id).starts_with("old_run null ") }
 

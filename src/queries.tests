@@ -1,7 +1,7 @@
 // Writes that are sent with a query parameter, which no route reads.
 import server/scenarios { anonymous, served_routes, stored_rows }
 import ./scenes {
-  admin, Write, delay_body, entry_body, new_race, Race, refusal, time_json, with_field, with_server,
+  admin, delay_body, entry_body, new_race, Race, refusal, time_json, with_field, with_server, Write,
 }
 
 with scenarios

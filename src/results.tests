@@ -1,5 +1,5 @@
 import server/scenarios
-import ./scenes { Meet, new_meet, new_race, Race, with_server }
+import ./scenes { Meet, new_meet, new_race, Race, timed_run, with_server }
 
 with scenarios
 
@@ -48,9 +48,9 @@ test "a runner sees the reason for their own status, and nobody else's" {
 test "each way of failing has its reason" {
   (times, reason) = each(
     ("", "no_start"),
-    (`,"start":"2027-03-01T08:00:00Z"`, "no_finish"),
-    (`,"start":"2027-03-01T08:00:00Z","finish":"2027-03-01T07:00:00Z"`, "finish_not_after_start"),
-    (`,"start":"2027-03-01T08:00:00Z","finish":"2027-03-01T09:00:00Z"`, "mispunch"),
+    (`,"start":"2027-05-01T10:00:00Z"`, "no_finish"),
+    (`,"start":"2027-05-01T10:00:00Z","finish":"2027-05-01T09:00:00Z"`, "finish_not_after_start"),
+    (`,"start":"2027-05-01T10:00:00Z","finish":"2027-05-01T11:00:00Z"`, "mispunch"),
   )
 
   with_server(() => {
@@ -61,25 +61,12 @@ test "each way of failing has its reason" {
   })
 }
 
-data TimedPunch is Json { control: Int, time: Text }
-
-// A run from 10:00 to 10:40.
-fn timed_run(chip: Int, punches: [(Int, Text)]) -> Text {
-  timed = punches.map(((control, time)) => TimedPunch { control, time: "2027-03-01T{time}:00Z" })
-  json.object()
-    .put("chip", chip)
-    .put("start", "2027-03-01T10:00:00Z")
-    .put("finish", "2027-03-01T10:40:00Z")
-    .put("punches", timed)
-    .finish()
-}
-
 test "a runner is told when the missing control's punch is on their chip, but outside the run" {
   with_server(() => {
     Race { meet, ann, bob, cy, .. } = new_race()
-    _ = meet.staff.post("/downloads", timed_run(1, [(31, "11:10"), (32, "10:20"), (33, "10:30")]))
-    _ = meet.staff.post("/downloads", timed_run(2, [(31, "10:10"), (33, "10:30")]))
-    _ = meet.staff.post("/downloads", timed_run(3, [(31, "10:10"), (32, "09:20"), (33, "10:30")]))
+    _ = meet.send(timed_run(1, [(31, "11:10"), (32, "10:20"), (33, "10:30")]))
+    _ = meet.send(timed_run(2, [(31, "10:10"), (33, "10:30")]))
+    _ = meet.send(timed_run(3, [(31, "10:10"), (32, "09:20"), (33, "10:30")]))
 
     missed = "Control 32 (number 2 of 3 required) wasn't punched in its turn, after control 31."
     expect bob.client.get("/me/result").text_at("explanation") == missed
@@ -101,7 +88,7 @@ fn punches_at(controls: [Int], first: Str = "10:10") -> List<(Int, Text)> {
 // Enters a runner, uploads these punches, and returns what the runner is told.
 fn told(meet: Meet, course: Str, chip: Int, punches: [(Int, Text)]) -> Text {
   runner = meet.enter("Runner {chip}", course, chip)
-  expect meet.staff.post("/downloads", timed_run(chip, punches)).status() == 201
+  expect meet.send(timed_run(chip, punches)).status() == 201
   own = runner.client.get("/me/result")
   expect own.text_at("reason") == "mispunch"
   own.text_at("explanation")
@@ -176,8 +163,7 @@ test "a runner with no download, a clean run or a missing time is told so in pla
     others = [race.meet.enter("Di", race.long, 4).id, race.meet.enter("Ed", race.long, 5).id]
     _ = race.read_chip(2, "10:00")
     _ = race.read_chip(3, none)
-    clean = timed_run(4, [(31, "10:10"), (32, "10:20"), (33, "10:30")])
-    _ = race.meet.staff.post("/downloads", clean.replace(`"finish":"2027-03-01T10:40:00Z",`, ""))
+    _ = race.read_chip(4, "10:00", finish: none)
     _ = race.read_chip(5, "10:00", "10:00:00")
 
     results = (ids[..] + others[..]).map(id => race.meet.jury.get("/entries/{id}/result"))

@@ -1,5 +1,5 @@
 // Helpers for the tests that run the real server on a simulated network, disk and clock.
-import json
+import json { Json }
 import time
 import server/scenarios { Reply, TestClient, as_user }
 import ./main
@@ -67,25 +67,68 @@ pub fn Meet.enter(self, name: Str, course: Str, chip: Int) -> Runner {
   }
 }
 
-data SentPunch is json.Json { control: Int, time: Moment }
+// A time such as "10:05" or "10:40:00.9" on the day of the race.
+pub fn race_time(clock: Str) -> Moment {
+  seconds = if clock.count(":") == 1 { ":00" } else { "" }
+  time.parse("2027-05-01T{clock}{seconds}Z") else panic("that's a time")
+}
 
-// A download of a run that takes this many seconds, with a punch in each of its first.
-pub fn download_body(chip: Int, controls: [Int], seconds: Int) -> Text {
-  start = time.parse("2027-03-01T08:00:00Z") else panic("that's a time")
+// A whole minute on that day, written as the server writes it.
+pub fn time_of(clock: Str) -> Text { "2027-05-01T{clock}:00.000Z" }
+
+// The same as JSON, where none is null.
+pub fn time_json(clock: Str?) -> Text { json.quote(time_of(clock else return "null")) }
+
+// The body of an upload. These aren't the server's own types, so that a change to those would show.
+pub data SentPunch is Json { control: Int, time: Moment }
+
+pub data SentRun is Json {
+  chip: Int,
+  start: Moment? = none,
+  finish: Moment? = none,
+  punches: List<SentPunch> = [],
+}
+
+pub fn SentRun.body(self) -> Text { json.encode(self) }
+
+pub fn SentRun.earlier_by(self, gap: Duration) -> SentRun {
+  SentRun {
+    chip: @chip,
+    start: @start.map(start => start - gap),
+    finish: @finish.map(finish => finish - gap),
+    punches: @punches.map(punch => SentPunch { ..punch, time: punch.time - gap }),
+  }
+}
+
+// A run on the day of the race. Each punch is a control and a time, as in (31, "10:10").
+pub fn timed_run(
+  chip: Int,
+  punches: [(Int, Text)],
+  start: Str? = "10:00",
+  finish: Str? = "10:40",
+) -> SentRun {
+  SentRun {
+    chip,
+    start: start.map(race_time),
+    finish: finish.map(race_time),
+    punches: punches.map(((control, clock)) => SentPunch { control, time: race_time(clock) }),
+  }
+}
+
+// A run from 10:00 that takes this many seconds, with a punch in each of its first.
+pub fn quick_run(chip: Int, controls: [Int], seconds: Int) -> SentRun {
+  start = race_time("10:00")
   punches = List.filled_by(controls.size, i => {
     SentPunch { control: controls[i], time: start + 1s * (i + 1) }
   })
 
-  json.object()
-    .put("chip", chip)
-    .put("start", start)
-    .put("finish", start + 1s * seconds)
-    .put("punches", punches)
-    .finish()
+  SentRun { chip, start, finish: start + 1s * seconds, punches }
 }
 
+pub fn Meet.send(self, run: SentRun) -> Reply { @staff.post("/downloads", run.body()) }
+
 pub fn Meet.upload(self, chip: Int, controls: [Int], seconds: Int) -> Reply {
-  @staff.post("/downloads", download_body(chip, controls, seconds))
+  @send(quick_run(chip, controls, seconds))
 }
 
 pub fn rename_body(name: Str, reason: Str = "Misspelt on the form.") -> Text {
@@ -117,12 +160,6 @@ pub fn new_race() -> Race {
   Race { meet, long, ann, bob, cy }
 }
 
-// A time such as "10:05" on the day of the race, written as the server writes it.
-pub fn time_of(clock: Str) -> Text { "2027-05-01T{clock}:00.000Z" }
-
-// The same as JSON, where none is null.
-pub fn time_json(clock: Str?) -> Text { json.quote(time_of(clock else return "null")) }
-
 // Adds a field to a body. The value is JSON.
 pub fn with_field(body: Str, name: Str, value: Str) -> Text {
   body.trim_suffix("}") + ",{json.quote(name)}:{value}" + "}"
@@ -153,27 +190,16 @@ pub fn Race.enter_di(self, start: Str) -> Reply {
   @meet.organizer.post("/entries", with_field(entry_body("Di", @long, 4), "start", start))
 }
 
-// Uploads a run on the day of the race, with 31 punched at 10:10, 32 at 10:20 and 33 at 10:30.
+// Uploads a run with 31 punched at 10:10, 32 at 10:20 and 33 at 10:30.
 pub fn Race.read_chip(
   self,
   chip: Int,
   start: Str?,
-  finish: Str = "10:40:00",
+  finish: Str? = "10:40",
   controls: [Int] = [31, 32, 33],
 ) -> Reply {
-  punches = controls.map(control => {
-    SentPunch {
-      control,
-      time: time.parse(time_of("10:{control - 30}0")) else panic("that's a time"),
-    }
-  })
-
-  body = json.object()
-    .put("chip", chip)
-    .raw("start", time_json(start))
-    .put("finish", "2027-05-01T{finish}Z")
-    .put("punches", punches)
-  @meet.staff.post("/downloads", body.finish())
+  punches = controls.map(control => (control, "10:{control - 30}0"))
+  @meet.send(timed_run(chip, punches, start, finish))
 }
 
 pub fn start_ruling_body(clock: Str, reason: Str = "The start was held up.") -> Text {
@@ -201,7 +227,7 @@ pub fn body_for(method: Str, route: Str, course: Str) -> Text {
     "POST /entries" => entry_body("Di", course, 4)
     "PUT /entries/:id" => entry_body("Ann", course, 1)
     "POST /starts/delay" => delay_body("10:00", 600)
-    "POST /downloads" => download_body(2, [31], 600)
+    "POST /downloads" => quick_run(2, [31], 600).body()
     "POST /voids" => `{"control":32,"reason":"Its battery was flat."}`
     "POST /entries/:id/choices" => `{"download":1,"out_of":1,"reason":"It's the only one."}`
     "POST /entries/:id/renames" => rename_body("Anne")

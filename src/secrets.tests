@@ -4,7 +4,8 @@ import json
 import server/scenarios { anonymous, Reply, TestClient }
 import server/two_worlds
 import ./scenes {
-  download_body, entry_body, Meet, new_meet, new_race, rename_body, Runner, with_server,
+  entry_body, Meet, new_meet, new_race, quick_run, rename_body, Runner, SentRun, timed_run,
+  with_server,
 }
 
 with scenarios
@@ -20,28 +21,25 @@ fn set_up() -> Scene {
   Scene { meet, ann, outsiders: [bo.client] }
 }
 
-fn Scene.upload(self, body: Str) -> Reply { @meet.staff.post("/downloads", body) }
-
 // Chooses one of Ann's two downloads.
 fn Scene.choose(self, download: Int, reason: Str) -> Reply {
   body = json.object().put("download", download).put("out_of", 2).put("reason", reason).finish()
   @meet.jury.post("/entries/{@ann.id}/choices", body)
 }
 
-const no_start = `{"chip":1,"finish":"2027-03-01T08:10:00Z","punches":[]}`
-const no_finish = `{"chip":1,"start":"2027-03-01T08:00:00Z","punches":[]}`
+fn no_start() -> SentRun { timed_run(1, [], start: none) }
+fn no_finish() -> SentRun { timed_run(1, [], finish: none) }
 
 test "another runner can't tell why Ann's run didn't count" {
   set_time_limit(5m)
-  other_fault: Text =
-    each(download_body(1, [32], 700), no_start, no_finish, download_body(1, [31, 32], -5))
+  other_fault = each(quick_run(1, [32], 700), no_start(), no_finish(), quick_run(1, [31, 32], -5))
   two_worlds.run(with_server, worlds => {
     scene = set_up()
     _ = worlds.secretly_either(
       owner: scene.ann.client,
       outsiders: scene.outsiders,
-      () => scene.upload(download_body(1, [31], 600)),
-      () => scene.upload(other_fault),
+      () => scene.meet.upload(1, [31], 600),
+      () => scene.meet.send(other_fault),
     )
   })
 }
@@ -50,8 +48,8 @@ test "another runner can't tell which download the jury chose for Ann, or why" {
   set_time_limit(5m)
   two_worlds.run(with_server, worlds => {
     scene = set_up()
-    _ = scene.upload(download_body(1, [31], 600))
-    _ = scene.upload(no_finish)
+    _ = scene.meet.upload(1, [31], 600)
+    _ = scene.meet.send(no_finish())
     _ = worlds.secretly_either(
       owner: scene.ann.client,
       outsiders: scene.outsiders,
@@ -65,7 +63,7 @@ test "another runner sees only Ann's new name, and not the ruling behind it" {
   set_time_limit(5m)
   two_worlds.run(with_server, worlds => {
     scene = set_up()
-    _ = scene.upload(download_body(1, [31, 32], 600))
+    _ = scene.meet.upload(1, [31, 32], 600)
     (jury, path) = (scene.meet.jury, "/entries/{scene.ann.id}/renames")
     _ = worlds.secretly_either(
       owner: scene.ann.client,
@@ -87,8 +85,8 @@ test "another runner can't tell whether Ann's run counts only because of a void"
     _ = worlds.secretly_either(
       owner: scene.ann.client,
       outsiders: scene.outsiders,
-      () => scene.upload(download_body(1, [31], 600)),
-      () => scene.upload(download_body(1, [31, 99, 32], 600)),
+      () => scene.meet.upload(1, [31], 600),
+      () => scene.meet.upload(1, [31, 99, 32], 600),
     )
   })
 }
@@ -97,20 +95,15 @@ test "another runner learns nothing of Ann's times but her whole seconds" {
   set_time_limit(5m)
   two_worlds.run(with_server, worlds => {
     scene = set_up()
-    run = download_body(1, [31, 32], 600)
+    run = quick_run(1, [31, 32], 600)
 
     // She starts an hour earlier, is slower to each control, and takes half a second more.
-    other_run = run
-      .replace("T08:00:01", "T08:04:00")
-      .replace("T08:00:02", "T08:09:00")
-      .replace("T08:10:00.000", "T08:10:00.500")
-      .replace("T08:", "T07:")
-    expect other_run.contains("T07:04:00") and other_run.contains("T07:10:00.500")
+    other_run = timed_run(1, [(31, "09:04"), (32, "09:09")], "09:00", "09:10:00.5")
     _ = worlds.secretly_either(
       owner: scene.ann.client,
       outsiders: scene.outsiders,
-      () => scene.upload(run),
-      () => scene.upload(other_run),
+      () => scene.meet.send(run),
+      () => scene.meet.send(other_run),
     )
   })
 }
@@ -169,13 +162,13 @@ test "another runner can't tell how many different downloads Ann has" {
   set_time_limit(5m)
   two_worlds.run(with_server, worlds => {
     scene = set_up()
-    _ = scene.upload(download_body(1, [31, 32], 600))
-    _ = scene.upload(no_finish)
+    _ = scene.meet.upload(1, [31, 32], 600)
+    _ = scene.meet.send(no_finish())
     _ = worlds.secretly_either(
       owner: scene.ann.client,
       outsiders: scene.outsiders,
-      () => scene.upload(no_finish),
-      () => scene.upload(no_start),
+      () => scene.meet.send(no_finish()),
+      () => scene.meet.send(no_start()),
     )
   })
 }
@@ -189,8 +182,8 @@ test "another event's people can't tell that Ann has run, or has a conflict" {
       owner: scene.ann.client,
       outsiders: [other.organizer, other.staff, other.jury, cy.client, anonymous()],
       () => {
-        _ = scene.upload(no_start)
-        scene.upload(download_body(1, [31, 32], 600))
+        _ = scene.meet.send(no_start())
+        scene.meet.upload(1, [31, 32], 600)
       },
     )
 

@@ -1,10 +1,13 @@
 // Takes the server and the model in src/model.tests through the same steps, and compares all that
 // they say of the results after each one.
-import json { Json }
+import json
 import random
 import server/scenarios { kill, Reply, start, TestClient }
 import ./model { Limit, PunchTime, Reading, Route, Small, StartTime, Timing }
-import ./scenes { course_body, entry_body, Meet, new_meet, rename_body, with_field, with_server }
+import ./scenes {
+  course_body, entry_body, Meet, new_meet, race_time, rename_body, SentPunch, SentRun, with_field,
+  with_server,
+}
 
 with scenarios
 
@@ -56,20 +59,17 @@ fn set_up(name: Str, routes: [Route; 2]) -> Pair {
 
 fn codes(route: [Small]) -> List<Int> { route.map(control => Int(control)) }
 
-data SentPunch is Json { control: Int, time: Moment }
-data Sent is Json { chip: Int, start: Moment?, finish: Moment?, punches: List<SentPunch> }
-
-fn at(ms: Int) -> Moment { Moment.from_seconds(1_800_000_000) + 1ms * ms }
+fn at(ms: Int) -> Moment { race_time("10:00") + 1ms * ms }
 
 fn ms_json(ms: Int?) -> Text { json.encode(at(ms else return "null")) }
 
-fn sent(runner: RunnerIndex, reading: Reading) -> Text {
-  json.encode(Sent {
+fn sent(runner: RunnerIndex, reading: Reading) -> SentRun {
+  SentRun {
     chip: runner + 1,
     start: reading.timing.start.map(at),
     finish: reading.timing.finish.map(at),
     punches: reading.punches.map(((control, time)) => SentPunch { control, time: at(time.ms) }),
-  })
+  }
 }
 
 // Whatever the model says, the request mustn't change a byte of the result of anyone whose chip has
@@ -100,7 +100,7 @@ fn Pair.put_course(self, index: Size, field: Str, value: Str) -> Int {
 fn Pair.take_step(edit self, step: Step) {
   match step {
     :upload(runner, reading) => {
-      reply = @meet.staff.post("/downloads", sent(runner, reading))
+      reply = @meet.send(sent(runner, reading))
       expect reply.status() == @model.upload(runner, reading)
     }
     :choose(runner, number, miscount) => {
