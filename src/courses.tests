@@ -1,5 +1,7 @@
 import server/scenarios
-import ./scenes { admin, course_body, new_meet, new_race, refusal, with_field, with_server }
+import ./scenes {
+  admin, allotted_race, course_body, new_meet, new_race, refusal, with_field, with_server,
+}
 
 with scenarios
 
@@ -98,9 +100,7 @@ test "a course keeps its timing and its limit once it has been run, or is locked
   )
 
   with_server(() => {
-    race = new_race()
-    expect race.put_long("timing", `"allotted"`).status() == 200
-    expect race.put_long("time_limit", "2400").status() == 200
+    race = allotted_race([])
     if has_run { _ = race.read_chip(1, "10:00") }
     if is_locked { _ = race.meet.jury.post("/lock", "") }
 

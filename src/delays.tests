@@ -1,8 +1,8 @@
 import tasks
 import server/scenarios { kill, Reply, start }
 import ./scenes {
-  admin, delay_body, entry_body, new_meet, new_race, Race, refusal, SentRun, time_json, time_of,
-  timed_run, with_field, with_server,
+  admin, allotted_race, delay_body, new_meet, Race, refusal, SentRun, time_json, time_of, timed_run,
+  with_field, with_server,
 }
 
 with scenarios
@@ -10,17 +10,11 @@ with scenarios
 const as_allotted = "Ann 10:00, Bob 10:02, Cy 10:04, Di null; Ed 10:03"
 const as_delayed = "Ann 10:00, Bob 10:12, Cy 10:14, Di null; Ed 10:13"
 
-// Long is timed from its start list, with a limit of 40 minutes. Ed is on Short.
-fn race_with_starts(di_start: Str = "null") -> Race {
-  race = new_race()
-  expect race.put_long("timing", `"allotted"`).status() == 200
-  expect race.put_long("time_limit", "2400").status() == 200
-  for i, clock in ["10:00", "10:02", "10:04"] { race.allot(i + 1, clock) }
+// The start lists are `as_allotted`, unless Di is given this JSON as her start.
+fn race_to_delay(di_start: Str = "null") -> Race {
+  race = allotted_race(["10:00", "10:02", "10:04"])
   expect race.enter_di(di_start).status() == 201
-
-  ed = entry_body("Ed", race.meet.add_course([31], "Short"), 5)
-  entered = race.meet.organizer.post("/entries", with_field(ed, "start", time_json("10:03")))
-  expect entered.status() == 201
+  _ = race.enter_ed("10:03")
   race
 }
 
@@ -56,7 +50,7 @@ fn start_lists(race: Race) -> Text {
 
 test "a delay moves each start from its time on, changes nothing else, and outlasts a restart" {
   with_server(() => {
-    race = race_with_starts()
+    race = race_to_delay()
     var entries = race.meet.staff.get("/entries").body
     for minute in 2..=4 {
       entries = entries.replace(time_of("10:0{minute}"), time_of("10:1{minute}"))
@@ -75,7 +69,7 @@ test "a delay moves each start from its time on, changes nothing else, and outla
 
 test "a delay can cover one course, moves its starts each time it's sent, and may move nobody" {
   with_server(() => {
-    race = race_with_starts()
+    race = race_to_delay()
     body = `{"from":"2027-05-01T12:02:00+02:00","seconds":600}`
     for _ in 0..2 {
       expect moved_by(race, with_field(body, "course", json.quote(race.long))) == 2
@@ -90,7 +84,7 @@ test "a delay can cover one course, moves its starts each time it's sent, and ma
 
 test "a retry under the same idempotency key isn't a new delay" {
   with_server(() => {
-    race = race_with_starts()
+    race = race_to_delay()
     organizer = race.meet.organizer.with_header("idempotency-key", "the-hold-at-two-minutes-past")
     for _ in 0..2 {
       expect organizer.post("/starts/delay", delay_body("10:02", 600)).body == receipt(3, [])
@@ -102,7 +96,7 @@ test "a retry under the same idempotency key isn't a new delay" {
 
 test "a lock doesn't prevent a delay, and runs are timed from the moved starts" {
   with_server(() => {
-    race = race_with_starts()
+    race = race_to_delay()
     expect race.meet.jury.post("/lock", "").status() == 201
     expect moved_by(race, delay_body("10:02", 600)) == 3
 
@@ -118,7 +112,7 @@ test "a lock doesn't prevent a delay, and runs are timed from the moved starts" 
 test "a runner whose chip has been read keeps their start and result, and the others move" {
   on_chip: Str? = each(none, "10:01", "10:09")
   with_server(() => {
-    race = race_with_starts()
+    race = race_to_delay()
     expect race.read_chip(2, on_chip, "10:45:00").status() == 201
     own = race.bob.client.get("/me/result")
     expect own.text_at("reason") == "over_time"
@@ -134,15 +128,11 @@ test "a runner whose chip has been read keeps their start and result, and the ot
 
 test "a delay lists those whom it passed over, in order of entry" {
   with_server(() => {
-    race = new_race()
+    race = allotted_race(["10:00", "10:06", "10:04"])
     Race { meet, long, bob, .. } = race
-    expect race.put_long("timing", `"allotted"`).status() == 200
-    for i, clock in ["10:00", "10:06", "10:04"] { race.allot(i + 1, clock) }
     di = race.enter_di(time_json("10:02")).text_at("id")
-    _ = meet.enter("Flo", long, 5)
-    on_short = entry_body("Ed", meet.add_course([31], "Short"), 6)
-    ed = meet.organizer.post("/entries", with_field(on_short, "start", time_json("10:03")))
-      .text_at("id")
+    _ = meet.enter("Flo", long, 6)
+    ed = race.enter_ed("10:03")
     for chip in [1, 2, 4, 5, 6] { expect meet.send(SentRun { chip }).status() == 201 }
 
     on_long = with_field(delay_body("10:02", 600), "course", json.quote(long))
@@ -154,7 +144,7 @@ test "a delay lists those whom it passed over, in order of entry" {
 
 test "only an event's own organizer delays its starts" {
   with_server(() => {
-    (race, other) = (race_with_starts(), new_meet("autumn"))
+    (race, other) = (race_to_delay(), new_meet("autumn"))
     body = delay_body("10:02", 600)
     for client in [race.meet.staff, race.meet.jury, race.ann.client, admin()] {
       expect refusal(client.post("/starts/delay", body)) == "403 not_allowed"
@@ -171,7 +161,7 @@ test "only an event's own organizer delays its starts" {
 
 test "a missing or bad value gets 400, and a delay can be from a second to a day" {
   with_server(() => {
-    race = race_with_starts()
+    race = race_to_delay()
     no_seconds = json.object().put("from", time_of("10:02")).finish()
     var bodies: List<Text> = [
       no_seconds,
@@ -200,7 +190,7 @@ test "a missing or bad value gets 400, and a delay can be from a second to a day
 
 test "a delay that would take one start beyond the year 9999 moves nobody" {
   with_server(() => {
-    race = race_with_starts(di_start: `"9999-12-31T23:55:00Z"`)
+    race = race_to_delay(di_start: `"9999-12-31T23:55:00Z"`)
     before = start_lists(race)
     expect refusal(send_delay(race, delay_body("10:02", 300))) == "409 start_too_late"
     expect start_lists(race) == before
@@ -217,7 +207,7 @@ test "a delay that would take one start beyond the year 9999 moves nobody" {
 
 test "two delays that are sent at once both move everyone" {
   with_server(() => {
-    race = race_with_starts()
+    race = race_to_delay()
     moved = simulate(only: [], () => {
       tasks.map_index(2, i => moved_by(race, delay_body("10:02", [240, 360][i])))
     })
@@ -229,7 +219,7 @@ test "two delays that are sent at once both move everyone" {
 
 test "a start that's delayed as the chip is read moves before the download, or not at all" {
   with_server(() => {
-    race = race_with_starts()
+    race = race_to_delay()
     seen = simulate(only: [], () => tasks.map_index(2, i => {
       if i == 0 { return send_delay(race, delay_body("10:02", 300)).body }
 
@@ -246,7 +236,7 @@ test "a start that's delayed as the chip is read moves before the download, or n
 test "whatever fails, a delay moves everyone or nobody, and one that was acknowledged is kept" {
   set_time_limit(5m)
   with_server(() => {
-    race = race_with_starts()
+    race = race_to_delay()
     reply = simulate(() => send_delay(race, delay_body("10:02", 600)))
     lists = start_lists(race)
     expect lists == as_delayed or (lists == as_allotted and reply.end is not :status(200))

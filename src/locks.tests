@@ -49,7 +49,7 @@ test "once the courses are locked, only a void changes which controls they requi
 
     expect meet.upload(2, [31, 33], 2_400).status() == 201
     expect meet.results(long) == "no_download Ann, not_ranked Bob, no_download Di"
-    expect meet.jury.post("/voids", `{"control":32,"reason":"It was stolen."}`).status() == 201
+    expect meet.void(32).status() == 201
     expect meet.results(long) == "1 Bob, no_download Ann, no_download Di"
     expect meet.jury.get("/courses/{long}/results").int_at("results.0.seconds") == 2_400
   })

@@ -5,13 +5,11 @@ import server/access_test { Customer }
 import server/request_search
 import server/scenarios { TestClient }
 import ./scenes {
-  admin, appoint, course_body, delay_body, entry_body, new_meet, new_race, Race, rename_body,
-  start_ruling_body, time_json, with_field, with_server, with_token,
+  admin, appoint, choice_body, course_body, delay_body, entry_body, new_meet, new_race, Race,
+  rename_body, start_ruling_body, time_json, void_body, with_field, with_server, with_token,
 }
 
 with scenarios
-
-const void_32 = `{"control":32,"reason":"Its battery was flat."}`
 
 test "two desks that upload the same download at once store it once" {
   with_server(() => {
@@ -64,7 +62,7 @@ test "whatever fails, what was acknowledged is kept, and a retry doesn't save it
     course = meet.add_course([31, 32])
     ann = meet.enter("Ann", course, 1)
     replies = simulate(() => tasks.map_index(2, i => {
-      if i == 0 { meet.upload(1, [31], 600) } else { meet.jury.post("/voids", void_32) }
+      if i == 0 { meet.upload(1, [31], 600) } else { meet.void(32) }
     }))
 
     downloads = "/entries/{ann.id}/downloads"
@@ -75,7 +73,7 @@ test "whatever fails, what was acknowledged is kept, and a retry doesn't save it
     if replies[1].end is :status(201) { expect ann.client.get("/voids").int_at("voids.size") == 1 }
 
     _ = meet.upload(1, [31], 600)
-    _ = meet.jury.post("/voids", void_32)
+    _ = meet.void(32)
     expect ann.client.get(downloads).int_at("downloads.size") == 1
     expect ann.client.get("/voids").int_at("voids.size") == 1
     expect meet.results(course) == "1 Ann"
@@ -90,8 +88,8 @@ test "an invisible name or reason gets the same refusal as a blank one" {
 
     // The text goes in place of the question mark.
     requests: List<(TestClient, Text, Text, Text)> = [
-      (meet.jury, "POST", "/voids", `{"control":32,"reason":"?"}`),
-      (meet.jury, "POST", "/entries/{ann.id}/choices", `{"download":1,"out_of":1,"reason":"?"}`),
+      (meet.jury, "POST", "/voids", void_body(32, "?")),
+      (meet.jury, "POST", "/entries/{ann.id}/choices", choice_body(1, 1, "?")),
       (meet.jury, "POST", "/entries/{ann.id}/renames", rename_body("?")),
       (meet.jury, "POST", "/entries/{ann.id}/renames", rename_body("Anne", "?")),
       (meet.jury, "POST", "/entries/{ann.id}/start-rulings", start_ruling_body("10:00", "?")),
@@ -130,10 +128,7 @@ fn set_up_event(name: Str) -> Customer {
   delay = with_field(delay_body("10:00", 60), "course", json.quote(course))
   _ = meet.organizer.post("/starts/delay", delay)
   for seconds in [600, 500] { _ = meet.upload(1, [31], seconds) }
-  _ = meet.jury.post(
-    "/entries/{runner.id}/choices",
-    json.object().put("download", 1).put("out_of", 2).put("reason", "{name} choice").finish(),
-  )
+  _ = meet.jury.post("/entries/{runner.id}/choices", choice_body(1, 2, "{name} choice"))
   _ = meet.jury.post("/entries/{runner.id}/renames", rename_body("{name} winner", "{name} slip"))
   _ = meet.jury.post(
     "/entries/{runner.id}/start-rulings",
@@ -141,10 +136,7 @@ fn set_up_event(name: Str) -> Customer {
   )
   _ = meet.enter("{name} rival", course, 3)
   for seconds in [400, 300] { _ = meet.upload(3, [31, 33], seconds) }
-  _ = meet.jury.post(
-    "/voids",
-    json.object().put("control", 32).put("reason", "{name} fault").finish(),
-  )
+  _ = meet.jury.post("/voids", void_body(32, "{name} fault"))
 
   spare = appoint(meet.id, "{name} spare", "organizer")
   dismissal = admin().new_request("DELETE", "/events/{meet.id}/officials/{spare.text_at("id")}", "")

@@ -1,20 +1,8 @@
 // Chips that still hold a run from before the event.
 import server/scenarios { kill, start }
-import ./scenes {
-  delay_body, entry_body, new_race, Race, SentRun, time_json, timed_run, with_field, with_server,
-}
+import ./scenes { allotted_race, delay_body, Race, SentRun, timed_run, with_server }
 
 with scenarios
-
-// Long is timed from its start list, with a limit of 40 minutes. Ann, Bob and Cy are allotted 10:00
-// on 1 May.
-fn allotted_race() -> Race {
-  race = new_race()
-  expect race.put_long("timing", `"allotted"`).status() == 200
-  expect race.put_long("time_limit", "2400").status() == 200
-  for chip in 1..=3 { race.allot(chip, "10:00") }
-  race
-}
 
 // Uploads a run from this many days before the race.
 fn upload(race: Race, run: SentRun, days_before: Int = 0) {
@@ -50,8 +38,7 @@ test "last week's run isn't ranked, and the jury can choose the real one" {
     expect own.text_at("start_source") == "chip"
 
     upload(race, timed_run(2, punches, finish: "10:30"))
-    choice = `{"download":2,"out_of":2,"reason":"The first is last week's."}`
-    expect meet.jury.post("/entries/{bob.id}/choices", choice).status() == 201
+    expect meet.choose(bob.id, 2, out_of: 2).status() == 201
     expect meet.results(long) == "1 Bob, 2 Ann, no_download Cy"
     expect race.outcome(bob.id) == "valid 1800 from 10:00 by allotted"
   })
@@ -83,10 +70,9 @@ test "an old run isn't caught without an allotted start, or on a chip course" {
   with_server(() => {
     race = allotted_race()
     di = race.enter_di("null").text_at("id")
-    on_short = entry_body("Ed", race.meet.add_course([31], "Short"), 5)
-    ed = race.meet.organizer.post("/entries", with_field(on_short, "start", time_json("10:00")))
+    ed = race.enter_ed("10:00")
     for chip in [4, 5] { upload_last_weeks(race, chip) }
-    for id in [di, ed.text_at("id")] { expect race.outcome(id).starts_with("valid 900 ") }
+    for id in [di, ed] { expect race.outcome(id).starts_with("valid 900 ") }
   })
 }
 
@@ -100,8 +86,7 @@ test "an old run with no start of its own finishes before the allotted one" {
 
 test "a delay of over 12 hours makes a real run old, until the jury rules on its start" {
   with_server(() => {
-    race = allotted_race()
-    for chip in [2, 3] { _ = race.put_start(chip, "null") }
+    race = allotted_race(["10:00"])
     expect race.meet.organizer.post("/starts/delay", delay_body("10:00", 86_400)).int_at("moved")
       == 1
     _ = race.read_chip(1, "10:00")

@@ -1,24 +1,23 @@
 // Writes that are sent with a query parameter, which no route reads.
 import server/scenarios { anonymous, served_routes, stored_rows }
 import ./scenes {
-  admin, delay_body, entry_body, new_race, Race, refusal, time_json, with_field, with_server, Write,
+  admin, delay_body, new_race, Race, refusal, time_json, void_body, with_server, Write,
 }
 
 with scenarios
 
 test "a write that names a course in its query is refused, and doesn't cover every course" {
   with_server(() => {
-    Race { meet, long, .. } = new_race()
-    on_short = entry_body("Ed", meet.add_course([31], "Short"), 5)
-    ed = meet.organizer.post("/entries", with_field(on_short, "start", time_json("10:03")))
+    race = new_race()
+    Race { meet, long, .. } = race
+    ed = race.enter_ed("10:03")
 
-    void = `{"control":31,"reason":"Its battery was flat."}`
-    expect meet.jury.post("/voids?course={long}", void).status() == 400
+    expect meet.jury.post("/voids?course={long}", void_body(31)).status() == 400
     expect meet.jury.get("/voids").json_at("voids") == "[]"
 
     delay = delay_body("10:00", 600)
     expect meet.organizer.post("/starts/delay?course={long}", delay).status() == 400
-    expect meet.organizer.delete("/entries/{ed.text_at("id")}?dry_run=1").status() == 400
+    expect meet.organizer.delete("/entries/{ed}?dry_run=1").status() == 400
     expect meet.jury.get("/entries").json_at("entries.3.start") == time_json("10:03")
     expect meet.jury.get("/courses?x=1").status() == 200
   })

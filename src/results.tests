@@ -106,7 +106,7 @@ test "on a course with loops, a runner is told of the visit that they missed" {
     expect told(meet, loops, 4, punches_at([31, 32, 31, 33, 31, 34], first: "09:59"))
       == "Control 31 (number 1 of 6 required) wasn't punched in its turn, after the start. The chip has a punch at control 31 timed before the start, which doesn't count."
 
-    expect meet.jury.post("/voids", `{"control":32,"reason":"It was stolen."}`).status() == 201
+    expect meet.void(32).status() == 201
     expect told(meet, loops, 5, punches_at([31, 33, 31, 34]))
       == "Control 31 (number 2 of 5 required) wasn't punched in its turn, after control 31."
   })
@@ -145,7 +145,7 @@ test "a run that's over time isn't ranked, and the course's results don't say wh
     expect listed.json_at("results.1").replace(bob.id, cy.id).replace("Bob", "Cy")
       == listed.json_at("results.2")
 
-    _ = meet.jury.post("/voids", `{"control":32,"reason":"It was stolen."}`)
+    _ = meet.void(32)
     expect race.outcome(cy.id) == "over_time null from 10:00 by chip"
     expect cy.client.get("/me/result").text_at("explanation")
       == "The run took 2700 seconds, and the limit is 2400."

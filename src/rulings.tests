@@ -5,12 +5,10 @@ import ./scenes { new_race, Race, refusal, rename_body, with_server }
 
 with scenarios
 
-const only_download = `{"download":1,"out_of":1,"reason":"It's the only one."}`
-
 // A choice, a rename and a start ruling on Ann's run.
 fn rule_on_ann(race: Race) -> List<Reply> {
   [
-    race.meet.jury.post("/entries/{race.ann.id}/choices", only_download),
+    race.meet.choose(race.ann.id, 1, out_of: 1),
     race.meet.jury.post("/entries/{race.ann.id}/renames", rename_body("Anne")),
     race.rule_start(race.ann.id, "10:00"),
   ]
@@ -36,7 +34,7 @@ test "each ruling's reply ends with its reason, juror and time, and has nothing 
   with_server(() => {
     race = new_race()
     _ = race.read_chip(1, "10:00")
-    voided = race.meet.jury.post("/voids", `{"control":32,"reason":"It was stolen."}`)
+    voided = race.meet.void(32)
     replies = rule_on_ann(race) + [voided]
     expect replies.map(fields) == [
       "download out_of reason ruled_by ruled_at",

@@ -131,6 +131,24 @@ pub fn Meet.upload(self, chip: Int, controls: [Int], seconds: Int) -> Reply {
   @send(quick_run(chip, controls, seconds))
 }
 
+pub fn void_body(control: Int, reason: Str = "Its battery was flat.") -> Text {
+  json.object().put("control", control).put("reason", reason).finish()
+}
+
+pub fn Meet.void(self, control: Int) -> Reply { @jury.post("/voids", void_body(control)) }
+
+pub fn choice_body(
+  download: Int,
+  out_of: Int,
+  reason: Str = "The other read was cut short.",
+) -> Text {
+  json.object().put("download", download).put("out_of", out_of).put("reason", reason).finish()
+}
+
+pub fn Meet.choose(self, entry: Str, download: Int, out_of: Int) -> Reply {
+  @jury.post("/entries/{entry}/choices", choice_body(download, out_of))
+}
+
 pub fn rename_body(name: Str, reason: Str = "Misspelt on the form.") -> Text {
   json.object().put("name", name).put("reason", reason).finish()
 }
@@ -158,6 +176,15 @@ pub fn new_race() -> Race {
   (ann, bob, cy) =
     (meet.enter("Ann", long, 1), meet.enter("Bob", long, 2), meet.enter("Cy", long, 3))
   Race { meet, long, ann, bob, cy }
+}
+
+// Long is timed from its start list, with a limit of 40 minutes. Ann, Bob and Cy have these starts.
+pub fn allotted_race(starts: [Str] = ["10:00", "10:00", "10:00"]) -> Race {
+  race = new_race()
+  expect race.put_long("timing", `"allotted"`).status() == 200
+  expect race.put_long("time_limit", "2400").status() == 200
+  for i, clock in starts { race.allot(i + 1, clock) }
+  race
 }
 
 // Adds a field to a body. The value is JSON.
@@ -188,6 +215,14 @@ pub fn Race.put_long(self, field: Str, value: Str) -> Reply {
 // Enters Di with chip 4, and this JSON as her start.
 pub fn Race.enter_di(self, start: Str) -> Reply {
   @meet.organizer.post("/entries", with_field(entry_body("Di", @long, 4), "start", start))
+}
+
+// Adds Short, whose one control is 31, and enters Ed on it with chip 5. Returns his id.
+pub fn Race.enter_ed(self, clock: Str) -> Text {
+  on_short = entry_body("Ed", @meet.add_course([31], "Short"), 5)
+  entered = @meet.organizer.post("/entries", with_field(on_short, "start", time_json(clock)))
+  expect entered.status() == 201
+  entered.text_at("id")
 }
 
 // Uploads a run with 31 punched at 10:10, 32 at 10:20 and 33 at 10:30.
@@ -228,8 +263,8 @@ pub fn body_for(method: Str, route: Str, course: Str) -> Text {
     "PUT /entries/:id" => entry_body("Ann", course, 1)
     "POST /starts/delay" => delay_body("10:00", 600)
     "POST /downloads" => quick_run(2, [31], 600).body()
-    "POST /voids" => `{"control":32,"reason":"Its battery was flat."}`
-    "POST /entries/:id/choices" => `{"download":1,"out_of":1,"reason":"It's the only one."}`
+    "POST /voids" => void_body(32)
+    "POST /entries/:id/choices" => choice_body(1, out_of: 1)
     "POST /entries/:id/renames" => rename_body("Anne")
     "POST /entries/:id/start-rulings" => start_ruling_body("10:00")
     else => ""

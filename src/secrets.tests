@@ -1,11 +1,10 @@
 // Plays each scene in two worlds that differ only in Ann's secret. Outsiders then call every route,
 // including any that's added later, and have to be sent the same bytes in both.
-import json
 import server/scenarios { anonymous, Reply, TestClient }
 import server/two_worlds
 import ./scenes {
-  entry_body, Meet, new_meet, new_race, quick_run, rename_body, Runner, SentRun, timed_run,
-  with_server,
+  choice_body, entry_body, Meet, new_meet, new_race, quick_run, rename_body, Runner, SentRun,
+  timed_run, with_server,
 }
 
 with scenarios
@@ -23,8 +22,7 @@ fn set_up() -> Scene {
 
 // Chooses one of Ann's two downloads.
 fn Scene.choose(self, download: Int, reason: Str) -> Reply {
-  body = json.object().put("download", download).put("out_of", 2).put("reason", reason).finish()
-  @meet.jury.post("/entries/{@ann.id}/choices", body)
+  @meet.jury.post("/entries/{@ann.id}/choices", choice_body(download, 2, reason))
 }
 
 fn no_start() -> SentRun { timed_run(1, [], start: none) }
@@ -81,7 +79,7 @@ test "another runner can't tell whether Ann's run counts only because of a void"
   set_time_limit(5m)
   two_worlds.run(with_server, worlds => {
     scene = set_up()
-    _ = scene.meet.jury.post("/voids", `{"control":32,"reason":"Its battery was flat."}`)
+    _ = scene.meet.void(32)
     _ = worlds.secretly_either(
       owner: scene.ann.client,
       outsiders: scene.outsiders,

@@ -105,15 +105,10 @@ fn Pair.take_step(edit self, step: Step) {
     }
     :choose(runner, number, miscount) => {
       out_of = @model.runners[runner].readings.size + miscount
-      body =
-        json.object().put("download", number).put("out_of", out_of).put("reason", "Better").finish()
-      reply = @meet.jury.post("/entries/{@model.runners[runner].id}/choices", body)
+      reply = @meet.choose(@model.runners[runner].id, number, out_of)
       expect reply.status() == @model.choose(runner, number, out_of)
     }
-    :void(control) => {
-      body = json.object().put("control", control).put("reason", "Flat").finish()
-      expect @meet.jury.post("/voids", body).status() == @model.void(control)
-    }
+    :void(control) => expect @meet.void(control).status() == @model.void(control)
     :lock => expect @meet.jury.post("/lock", "").status() == @model.lock()
     :reroute(course, route) => {
       body = course_body(@model.courses[course].name, codes(route))

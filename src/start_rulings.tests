@@ -76,10 +76,7 @@ test "the latest of up to 20 rulings holds, whichever download counts, and settl
     expect race.outcome(ann.id) == "valid 2220 from 10:03 by jury"
     expect ann.client.get("/me/result").json_at("has_conflict") == "true"
 
-    _ = meet.jury.post(
-      "/entries/{ann.id}/choices",
-      `{"download":2,"out_of":2,"reason":"It's hers."}`,
-    )
+    _ = meet.choose(ann.id, 2, out_of: 2)
     expect race.outcome(ann.id) == "valid 2340 from 10:03 by jury"
     _ = race.rule_start(ann.id, "10:42")
     expect race.outcome(ann.id) == "finish_not_after_start null from 10:42 by jury"

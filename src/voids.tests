@@ -1,9 +1,7 @@
 import server/scenarios { anonymous, wait }
-import ./scenes { admin, new_meet, new_race, with_server }
+import ./scenes { admin, new_meet, new_race, void_body, with_server }
 
 with scenarios
-
-const void_32 = `{"control":32,"reason":"Its battery was flat."}`
 
 test "a void reranks every course that visits the control, in its own event alone" {
   with_server(() => {
@@ -22,7 +20,7 @@ test "a void reranks every course that visits the control, in its own event alon
     expect meet.results(long) == "1 Ann, not_ranked Bo, not_ranked Cy, no_download Di"
     originals = ed.client.get("/entries/{ed.id}/downloads").body
 
-    expect meet.jury.post("/voids", void_32).json_at("courses") == json.encode([long, short])
+    expect meet.void(32).json_at("courses") == json.encode([long, short])
     _ = meet.upload(4, [31, 33], 650)
     expect meet.results(long) == "1 Bo, 2 Di, 3 Ann, not_ranked Cy"
     expect meet.results(short) == "1 Ed"
@@ -43,7 +41,7 @@ test "voiding the control between two visits to another leaves both visits requi
     for i, name in ["Ann", "Bo"] { _ = meet.enter(name, course, i + 1) }
     _ = meet.upload(1, [31], 500)
     _ = meet.upload(2, [31, 31], 600)
-    _ = meet.jury.post("/voids", void_32)
+    _ = meet.void(32)
     expect meet.results(course) == "1 Bo, not_ranked Ann"
   })
 }
@@ -52,7 +50,7 @@ test "a void outlasts the only course that visited its control, and covers one t
   with_server(() => {
     race = new_race()
     (meet, short) = (race.meet, race.meet.add_course([34], "Short"))
-    expect meet.jury.post("/voids", void_32.replace("32", "34")).status() == 201
+    expect meet.void(34).status() == 201
     expect meet.organizer.delete("/courses/{short}").status() == 204
     expect meet.jury.get("/voids").json_at("voids.0.courses") == "[]"
 
@@ -71,10 +69,10 @@ test "only the jury voids a control" {
     meet = new_meet()
     ann = meet.enter("Ann", meet.add_course([32]), 1)
     for client in [admin(), meet.organizer, meet.staff, ann.client] {
-      expect client.post("/voids", void_32).status() == 403
+      expect client.post("/voids", void_body(32)).status() == 403
     }
 
-    expect anonymous().post("/voids", void_32).status() == 401
+    expect anonymous().post("/voids", void_body(32)).status() == 401
     expect meet.jury.get("/voids").int_at("voids.size") == 0
   })
 }
@@ -83,14 +81,13 @@ test "a void needs a reason, which outlasts a second void and the juror's dismis
   with_server(() => {
     meet = new_meet()
     ann = meet.enter("Ann", meet.add_course([32]), 1)
-    for body in [`{"control":32}`, `{"control":32,"reason":" \n"}`] {
+    for body in [`{"control":32}`, void_body(32, " \n")] {
       expect meet.jury.post("/voids", body).status() == 400
     }
 
-    expect meet.jury.post("/voids", void_32.replace("32", "23")).text_at("error")
-      == "unknown_control"
-    expect meet.jury.post("/voids", void_32).status() == 201
-    expect meet.jury.post("/voids", void_32.replace("flat", "gone")).text_at("error")
+    expect meet.void(23).text_at("error") == "unknown_control"
+    expect meet.void(32).status() == 201
+    expect meet.jury.post("/voids", void_body(32, "It was stolen.")).text_at("error")
       == "already_void"
     juror = meet.jury.get("/me").text_at("id")
     expect admin().delete("/events/{meet.id}/officials/{juror}").status() == 204
