@@ -6,8 +6,8 @@ import json { Json }
 pub type Small = Int where 1 <= it <= 3
 pub type Route = List<Small> where 1 <= it.size <= 3
 
-// In milliseconds. The first three all take 60 whole seconds.
-pub table Timing       | start: Int? | finish: Int? {
+// The start and finish on a chip, in milliseconds. The first three all take 60 whole seconds.
+pub table ChipTimes    | start: Int? | finish: Int? {
   minute               | 0           | 60_000
   nearly_a_second_more | 0           | 60_999
   late_start           | 500         | 61_400
@@ -42,7 +42,7 @@ pub table StartTime  | ms: Int {
 }
 
 pub type Punches = List<(Small, PunchTime)> where it.size <= 5
-pub data Reading { timing: Timing, punches: Punches }
+pub data Reading { times: ChipTimes, punches: Punches }
 
 // In seconds. Most runs take about this long.
 pub type Limit = Int where 59 <= it <= 61
@@ -222,7 +222,7 @@ pub fn Event.required(self, course: Size) -> List<Small> {
 pub fn Event.start(self, runner: Runner) -> (Int, Text)? {
   reading = try runner.readings.get(runner.chosen)
   var starts = List<(Int, Text)>()
-  if reading.timing.start is some(ms) { starts.push((ms, "chip")) }
+  if reading.times.start is some(ms) { starts.push((ms, "chip")) }
   if runner.allotted is some(ms) { starts.push((ms, "allotted")) }
 
   // Of two equal times, "allotted" sorts first.
@@ -245,7 +245,7 @@ pub data Outcome { reason: Text, seconds: Int? = none, explanation: Text? = none
 pub fn Event.outcome(self, runner: Runner) -> Outcome {
   reading = runner.readings.get(runner.chosen) else return Outcome { reason: "no_download" }
   (start, _) = @start(runner) else return Outcome { reason: "no_start" }
-  finish = reading.timing.finish else return Outcome { reason: "no_finish" }
+  finish = reading.times.finish else return Outcome { reason: "no_finish" }
   if start >= finish { return Outcome { reason: "finish_not_after_start" } }
 
   if @courses[runner.course].is_allotted and runner.ruled_starts.is_empty() {

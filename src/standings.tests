@@ -3,7 +3,7 @@
 import json
 import random
 import server/scenarios { kill, Reply, start, TestClient }
-import ./model { Limit, PunchTime, Reading, Route, Small, StartTime, Timing }
+import ./model { ChipTimes, Limit, PunchTime, Reading, Route, Small, StartTime }
 import ./scenes {
   course_body, entry_body, Meet, new_meet, race_time, rename_body, SentPunch, SentRun, with_field,
   with_server,
@@ -66,8 +66,8 @@ fn ms_json(ms: Int?) -> Text { json.encode(at(ms else return "null")) }
 fn sent(runner: RunnerIndex, reading: Reading) -> SentRun {
   SentRun {
     chip: runner + 1,
-    start: reading.timing.start.map(at),
-    finish: reading.timing.finish.map(at),
+    start: reading.times.start.map(at),
+    finish: reading.times.finish.map(at),
     punches: reading.punches.map(((control, time)) => SentPunch { control, time: at(time.ms) }),
   }
 }
@@ -240,7 +240,7 @@ test "results agree with a plain model after every step" (routes: [Route; 2], st
 }
 
 test "they agree on a punch at each edge of each kind of run" {
-  reading = Reading { timing: each(Timing.all), punches: [(1, each(PunchTime.all))] }
+  reading = Reading { times: each(ChipTimes.all), punches: [(1, each(PunchTime.all))] }
   play([[1], [1]], [(0, :upload(0, reading))], _ => {})
 }
 
@@ -248,11 +248,11 @@ test "they agree on which punch a mispunch's explanation mentions" {
   // The second visit to control 1 is missed unless both punches are there, and within the run.
   times: [PunchTime] = [:before_zero, :at_zero, :at_a_minute, :after_a_minute]
   punches: List<(Small, PunchTime)> = [(each(1, 2), each(times)), (1, each(times))]
-  play([[1, 1], [1]], [(0, :upload(0, Reading { timing: :minute, punches }))], _ => {})
+  play([[1, 1], [1]], [(0, :upload(0, Reading { times: :minute, punches }))], _ => {})
 }
 
 test "they agree on each allotted start, with each kind of run and of timing" {
-  reading = Reading { timing: each(Timing.all), punches: [(1, :early)] }
+  reading = Reading { times: each(ChipTimes.all), punches: [(1, :early)] }
   steps: List<(EventIndex, Step)> = [
     (0, :set_timing(0, each(false, true))),
     (0, :allot(0, each(StartTime.all))),
@@ -263,7 +263,7 @@ test "they agree on each allotted start, with each kind of run and of timing" {
 }
 
 test "they agree on a run from half a day before its allotted start, and after a ruling on it" {
-  reading = Reading { timing: each(:minute, :two_minutes), punches: [(each(1, 2), :early)] }
+  reading = Reading { times: each(:minute, :two_minutes), punches: [(each(1, 2), :early)] }
   steps: List<(EventIndex, Step)> = [
     (0, :set_timing(0, true)),
     (0, :set_limit(0, each(59, 60))),
@@ -276,7 +276,7 @@ test "they agree on a run from half a day before its allotted start, and after a
 }
 
 test "they agree on a delay from each time, before and after a chip is read" {
-  reading = Reading { timing: :no_start, punches: [(1, :late)] }
+  reading = Reading { times: :no_start, punches: [(1, :late)] }
   course: CourseIndex? = each(none, 0, 1)
   delay: Step = :delay(from: each(StartTime.all), seconds: 2, course: course)
   var steps = List<(EventIndex, Step)>()
@@ -304,7 +304,7 @@ fn busy_step(edit rng: random.Rng) -> Step {
   if rng.below(2) == 0 {
     time = PunchTime.all[rng.below(PunchTime.all.size)]
     clean: List<(Small, PunchTime)> = [(1, :late), (2, time), (1, :early), (3, :middle)]
-    return :upload(runner, Reading { timing: Timing.all[rng.below(5)], punches: clean })
+    return :upload(runner, Reading { times: ChipTimes.all[rng.below(5)], punches: clean })
   }
 
   var punches = List<(Small, PunchTime)>()
@@ -312,20 +312,25 @@ fn busy_step(edit rng: random.Rng) -> Step {
     punches.push((rng.below(3) + 1, PunchTime.all[rng.below(PunchTime.all.size)]))
   }
 
-  :upload(runner, Reading { timing: Timing.all[rng.below(Timing.all.size)], punches })
+  :upload(runner, Reading { times: ChipTimes.all[rng.below(ChipTimes.all.size)], punches })
 }
 
 test "they also agree on busy days, which have every reason, a tie and a conflict" {
   set_time_limit(5m)
   var rng = random.new(1), seen = Set<Text>()
-  for day in 0..16 {
+  for day in 0..20 {
     var steps = List<(EventIndex, Step)>()
+
+    // On the last few days a run can also be over time, or old.
+    if day >= 16 {
+      steps += [(0, :set_timing(0, true)), (0, :set_limit(0, 60)), (0, :allot(0, :just_past_that))]
+    }
 
     // Chance seldom ranks all three runners on a course, so half of the days begin that way.
     if day % 2 == 0 {
       for runner in 0..3 {
         punches: List<(Small, PunchTime)> = [(1, :early), (2, :middle), (1, :late)]
-        steps.push((0, :upload(runner, Reading { timing: Timing.all[rng.below(6)], punches })))
+        steps.push((0, :upload(runner, Reading { times: ChipTimes.all[rng.below(6)], punches })))
       }
     }
 
@@ -340,7 +345,7 @@ test "they also agree on busy days, which have every reason, a tie and a conflic
   }
 
   expect seen.keys().sorted().join(" ")
-    == "conflict finish_not_after_start mispunch no_download no_finish no_start third place tie valid"
+    == "conflict finish_not_after_start mispunch no_download no_finish no_start old_run over_time third place tie valid"
 }
 
 test "they agree on busy days with a start list, where each kind of start is in time and over it" {
