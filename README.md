@@ -181,7 +181,7 @@ The proofs share these limits:
   reads the request, calls that function and sends its answer is only tested. No refusal's status or
   error code is proved.
 
-**Results** (src/results.stet):
+**Results** (src/results.stet and src/own_result.stet):
 - Everyone at an event gets its courses' results, and nobody else does. They list each entry once,
   under its name, and say truly whether it has a download or a conflict, and which controls are void.
 - The download that counts is the jury's latest choice, or else the first.

@@ -8,3 +8,6 @@ limits src/main.stet
   may edit ($DATA or data) including $MORE_DATA
   // It would take a route out of the proofs of `State.rules`.
   nobody may use saved_state.Tx.skip_proof
+  // Why a run doesn't count is for that runner's own result, and no other reply.
+  only src/own_result may use src/explanations.stet
+  only src/explanations may use src/mispunches.stet

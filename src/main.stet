@@ -16,6 +16,7 @@ import ./start_list
 import ./delays
 import ./downloads
 import ./results
+import ./own_result
 import ./voids
 import ./conflicts
 import ./renames
@@ -38,6 +39,7 @@ fn add_routes(edit router: http.Router<Text>) {
   delays.add_routes(edit router)
   downloads.add_routes(edit router)
   results.add_routes(edit router)
+  own_result.add_routes(edit router)
   voids.add_routes(edit router)
   conflicts.add_routes(edit router)
   renames.add_routes(edit router)

@@ -9,6 +9,7 @@ import ./entries
 import ./events
 import ./judging { counts, took }
 import ./listing { entry_keys_on, entry_rows, run_keys }
+import ./own_result
 import ./results
 import ./runs { Run }
 import ./standings { standings, without_voids }
@@ -134,7 +135,7 @@ pub fn explained_keeps_secrets(
   claim result
 
   proof secrets_change_no_standings(one, other, user_id)
-  keeps_secrets(one, other, user_id, state => results.explained(state, user_id, entry))
+  keeps_secrets(one, other, user_id, state => own_result.explained(state, user_id, entry))
 }
 
 pub fn download_list_keeps_secrets(

@@ -1,27 +1,21 @@
-// The routes for a course's results, and for the reason behind one runner's.
+// The route for a course's results, which everyone at the event sees. They mustn't say why a run
+// doesn't count: that's for src/own_result.stet.
 import error
-import format
 import json { Json }
 import server/http { Request, SignedIn }
 import server/verbs { Verbs }
 import ./access
-import ./judging { Attempt, completes, Control, counts, is_old, judge, TimeLimit, took, Verdict }
-import ./mispunches { missed_visit }
+import ./judging { Control, counts, took }
 import ./ranking { Placing }
-import ./runs { Run }
-import ./standings { is_entered, required_controls, standings, stored_attempt, without_voids }
-import ./starts { attempt_of, Source, start_of, true_attempt, true_source, true_start }
-import ./state { Course, database, Entry, State }
+import ./standings { is_entered, standings, stored_attempt, without_voids }
+import ./starts { true_attempt }
+import ./state { database, State }
 
-pub fn add_routes(edit router: http.Router<Text>) {
-  router.read("GET /courses/:id/results", list)
-  router.read("GET /entries/:id/result", show)
-  router.read("GET /me/result", show_own)
-}
+pub fn add_routes(edit router: http.Router<Text>) { router.read("GET /courses/:id/results", list) }
 
 pub type Status = ranked | not_ranked | no_download
 
-// What everyone at the event sees of a runner. It mustn't say why a run doesn't count.
+// What everyone at the event sees of a runner.
 pub data Line {
   entry: Text,
   name: Text,
@@ -85,7 +79,7 @@ spec fn ran_before_the_race(state: State, event: Str, course: Str, entry: Str) -
     and allotted.micros() - finish.micros() > 43_200 * 1_000_000
 }
 
-fn line(state: State, event: Str, placing: Placing) -> Line {
+pub fn line(state: State, event: Str, placing: Placing) -> Line {
   id = placing.competitor.entry
   entry = state.entries.get((event, id)) else panic("only entries are placed")
   key = (event, entry.course, id)
@@ -191,166 +185,4 @@ pub fn course_results(state: State, user_id: Str, course: Str) -> Results {
       .filter(control => state.voids.has((event, control))),
     results: placings.map(placing => line(state, event, placing)),
   }
-}
-
-pub type Reason =
-  | valid
-  | no_download
-  | no_start
-  | no_finish
-  | finish_not_after_start
-  | old_run
-  | mispunch
-  | over_time
-
-// What the runner and the officials see.
-pub data Explained {
-  result: format.Flat<Line>,
-  course: Text,
-  required_controls: List<Control>,
-  start: Moment?,  // the one that they're timed from
-  start_source: Source?,
-  reason: Reason,
-  explanation: Text,
-}
-
-Explained is Json { writes_null = true }
-
-fn show(caller: SignedIn<Text>, request: Request, id: Str) -> Explained {
-  database.read(request, state => explained(state, caller.id, id))
-}
-
-fn show_own(caller: SignedIn<Text>, request: Request) -> Explained {
-  show(caller, request, caller.id)
-}
-
-// Whether this is the first thing that's wrong with the attempt, or nothing is and it's `valid`.
-spec fn is_true_reason(
-  reason: Reason,
-  required: [Control],
-  limit: TimeLimit?,
-  attempt: Attempt,
-) -> Bool {
-  start = attempt.start else return reason is :no_start
-  finish = attempt.finish else return reason is :no_finish
-  if finish <= start { return reason is :finish_not_after_start }
-  if is_old(attempt) { return reason is :old_run }
-  if not completes(required, attempt) { return reason is :mispunch }
-  if counts(required, limit, attempt) { reason is :valid } else { reason is :over_time }
-}
-
-// The run is judged again here, so that what the course's results are made from never holds a
-// reason. The claims say that the two agree.
-pub fn explained(state: State, user_id: Str, id: Str) -> Explained {
-  // The runner and their event's officials get it, and nobody else does.
-  claim succeeds
-    == (state.people.row(user_id) is some(user)
-      and (user_id == id or user.role is not :runner)
-      and state.entries.row((user.event, id)) is not none)
-
-  // It has the very line that the course's results have for this runner.
-  claim if succeeds { result.result.value.entry == id }
-  claim if succeeds and course_results(state, user_id, result.course) returns listed {
-    listed.results.has(result.result.value)
-  }
-
-  claim if succeeds {
-    (result.reason is :valid) == (result.result.value.status is :ranked)
-      and (result.reason is :no_download) == (result.result.value.status is :no_download)
-  }
-
-  claim if succeeds and state.people.row(user_id) is some(user) {
-    state.courses.row((user.event, result.course)) is some(course)
-      and result.required_controls == without_voids(state, user.event, course.controls)
-  }
-
-  claim if succeeds and state.people.row(user_id) is some(user) {
-    if state.runs.row((user.event, result.course, id)) is some(run) {
-      state.courses.row((user.event, result.course)) is some(course)
-        and state.entries.row((user.event, id)) is some(entry)
-        and is_true_reason(
-          result.reason,
-          result.required_controls,
-          course.time_limit,
-          true_attempt(course, entry, run),
-        )
-        and result.start == true_start(course.timing, entry.start, run)
-        and result.start_source == true_source(course.timing, entry.start, run)
-    } else {
-      result.start is none and result.start_source is none
-    }
-  }
-
-  // Nobody is timed from later than their chip's start, but from one that the jury has on record.
-  claim if succeeds
-      and state.people.row(user_id) is some(user)
-      and state.runs.row((user.event, result.course, id)) is some(run)
-      and run.counted().readout.start is some(on_chip) {
-    result.start is some(start)
-      and (start <= on_chip or run.start_rulings.any(ruled => ruled.start == start))
-  }
-
-  // Their seconds really are from the start that they're shown.
-  claim if succeeds
-      and state.people.row(user_id) is some(user)
-      and result.result.value.seconds is some(seconds) {
-    state.runs.row((user.event, result.course, id)) is some(run)
-      and result.start is some(start)
-      and run.counted().readout.finish is some(finish)
-      and 0 <= finish.micros() - start.micros() - seconds * 1_000_000 < 1_000_000
-  }
-
-  viewer = access.viewer(state, user_id)
-  (entry, run) = access.record(state, viewer, id)
-  course = state.courses.get(viewer.key(entry.course)) else panic("every entry has a course")
-  required = required_controls(state, viewer.event, course.controls)
-  placings = standings(state, viewer.event, entry.course)
-  placing =
-    placings.first_where(each => each.competitor.entry == id) else panic("every entry is placed")
-  (reason, explanation) = explain(required, course, entry, run)
-  start = if run is some(stored) { start_of(course.timing, entry.start, stored) } else { none }
-  Explained {
-    result: format.Flat(line(state, viewer.event, placing)),
-    course: entry.course,
-    required_controls: required,
-    start: start?.time,
-    start_source: start?.source,
-    reason,
-    explanation,
-  }
-}
-
-fn explain(required: [Control], course: Course, entry: Entry, run: Run?) -> (Reason, Text) {
-  stored = run else return (:no_download, "The chip hasn't been read yet.")
-  attempt = attempt_of(course.timing, entry.start, stored)
-  match judge(required, course.time_limit, attempt) {
-    :valid(_) => (:valid, "Every required control was punched in order.")
-    :no_start => (:no_start, "The chip has no start time.")
-    :no_finish => (:no_finish, "The chip has no finish time.")
-    :finish_not_after_start =>
-      (:finish_not_after_start, "The finish time isn't after the start time.")
-    :old_run => (:old_run, "The chip's finish is more than 12 hours before the allotted start.")
-    :mispunch => {
-      missed = missed_visit(required, attempt)
-      previous = if missed == 0 { "the start" } else { "control {required[missed - 1]}" }
-      (
-        :mispunch,
-        "Control {required[missed]} (number {missed + 1} of {required.size} required) wasn't punched in its turn, after {previous}."
-          + note_on_timing(attempt, required[missed]),
-      )
-    }
-    :over_time(seconds, limit) =>
-      (:over_time, "The run took {seconds} seconds, and the limit is {limit}.")
-  }
-}
-
-// A sentence to add about the first punch at this control that's timed outside the run, if any.
-fn note_on_timing(attempt: Attempt, control: Control) -> Text {
-  (some(start), some(finish)) =
-    (attempt.start, attempt.finish) else panic("a mispunch has both times")
-  outside = attempt.punches.first_where(
-    punch => punch.control == control and not (start <= punch.time <= finish)
-  ) else return ""
-  when = if outside.time < start { "before the start" } else { "after the finish" }
-  " The chip has a punch at control {control} timed {when}, which doesn't count."
 }
