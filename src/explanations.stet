@@ -1,7 +1,7 @@
 // Says why a runner has their status. Other runners mustn't learn that, so package.stet keeps this
 // module to src/own_result.stet.
-import ./judging { Attempt, Control, judge }
-import ./mispunches { missed_visit }
+import ./judging { Control, judge }
+import ./mispunches { find_mispunch, Mispunch }
 import ./runs { Run }
 import ./starts { attempt_of }
 import ./state { Course, Entry }
@@ -31,27 +31,22 @@ pub fn explain(
     :finish_not_after_start =>
       (:finish_not_after_start, "The finish time isn't after the start time.")
     :old_run => (:old_run, "The chip's finish is more than 12 hours before the allotted start.")
-    :mispunch => {
-      missed = missed_visit(required, attempt)
-      previous = if missed == 0 { "the start" } else { "control {required[missed - 1]}" }
-      (
-        :mispunch,
-        "Control {required[missed]} (number {missed + 1} of {required.size} required) wasn't punched in its turn, after {previous}."
-          + note_on_timing(attempt, required[missed]),
-      )
-    }
+    :mispunch => (:mispunch, describe(find_mispunch(required, attempt), required))
     :over_time(seconds, limit) =>
       (:over_time, "The run took {seconds} seconds, and the limit is {limit}.")
   }
 }
 
-// A sentence to add about the first punch at this control that's timed outside the run, if any.
-fn note_on_timing(attempt: Attempt, control: Control) -> Text {
-  (some(start), some(finish)) =
-    (attempt.start, attempt.finish) else panic("a mispunch has both times")
-  outside = attempt.punches.first_where(
-    punch => punch.control == control and not (start <= punch.time <= finish)
-  ) else return ""
-  when = if outside.time < start { "before the start" } else { "after the finish" }
-  " The chip has a punch at control {control} timed {when}, which doesn't count."
+fn describe(mispunch: Mispunch, required: [Control]) -> Text {
+  Mispunch { visit, mistiming } = mispunch
+  control = required[visit]
+  previous = if visit == 0 { "the start" } else { "control {required[visit - 1]}" }
+  missed = "Control {control} (number {visit + 1} of {required.size} required) wasn't punched in its turn, after {previous}."
+  when = match mistiming {
+    none => return missed
+    some(:before_start) => "before the start"
+    some(:after_finish) => "after the finish"
+  }
+
+  "{missed} The chip has a punch at control {control} timed {when}, which doesn't count."
 }

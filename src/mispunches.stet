@@ -1,6 +1,15 @@
-// Finds the visit that a runner who mispunched is told they missed. This takes a step for each pair
-// of a visit and a punch, so it's for one runner's own result, and never for a course's.
-import ./judging { appear_in_order, Attempt, completes, Control, punched_between, punched_during }
+// Finds what a runner who mispunched is told they missed. This takes a step for each pair of a
+// visit and a punch, so it's for one runner's own result, and never for a course's.
+import ./judging {
+  appear_in_order, Attempt, completes, Control, Punch, punched_between, punched_during,
+}
+
+pub data Mispunch {
+  visit: Size,            // its position among the required controls
+  mistiming: Mistiming?,  // of the first punch at that control that's timed outside the run
+}
+
+pub type Mistiming = before_start | after_finish
 
 // A way to excuse some required visits: how many, and if there are any, where the first one is.
 data Excuses { count: Int, first: Int }
@@ -34,26 +43,26 @@ spec fn is_best(wanted: [Control], punched: [Control], best: Excuses) -> Bool {
   }
 }
 
-// Returns the first of the fewest visits that would have to be excused, and the latest if there's
-// a tie.
-pub fn missed_visit(required: [Control], attempt: Attempt) -> Size {
+// The visit is the first of the fewest that would have to be excused, and the latest if there's a
+// tie.
+pub fn find_mispunch(required: [Control], attempt: Attempt) -> Mispunch {
   proved require attempt.start is some(start)
     and attempt.finish is some(finish)
     and start < finish
     and not completes(required, attempt)
-  claim result < required.size
+  claim result.visit < required.size
   claim if attempt.start is some(start) and attempt.finish is some(finish) {
     any best: Excuses {
       is_best(required, punched_between(attempt.punches, start, finish), best)
         and best.count > 0
-        and best.first == result
+        and best.first == result.visit
     }
   }
 
   // If excusing one visit would complete the course, the visit that's named is such a one.
   claim every visit in 0..required.size {
     if completes(required[..visit] + required[visit + 1..], attempt) {
-      completes(required[..result] + required[result + 1..], attempt)
+      completes(required[..result.visit] + required[result.visit + 1..], attempt)
     }
   }
 
@@ -69,7 +78,20 @@ pub fn missed_visit(required: [Control], attempt: Attempt) -> Size {
     excusing_one(required, punched, visit)
   }
 
-  best.first
+  mistiming = first_mistiming(required[best.first], attempt.punches, start, finish)
+  Mispunch { visit: best.first, mistiming }
+}
+
+fn first_mistiming(
+  control: Control,
+  punches: [Punch],
+  start: Moment,
+  finish: Moment,
+) -> Mistiming? {
+  outside = try punches.first_where(
+    punch => punch.control == control and not (start <= punch.time <= finish)
+  )
+  if outside.time < start { :before_start } else { :after_finish }
 }
 
 fn best_excuses(required: [Control], punched: [Control]) -> Excuses {

@@ -1,4 +1,4 @@
-import ./judging { judge, Punch }
+import ./judging { judge }
 import ./model { Small }
 
 // The visit that's named after a run with these punches, or none if it counts.
@@ -6,7 +6,8 @@ fn named(required: [Control], punched: [Control]) -> Size? {
   began = Moment.from_seconds(0)
   punches = punched.map(control => Punch { control, time: began + 1s })
   attempt = Attempt { start: began, finish: began + 10m, punches, due: none }
-  if judge(required, none, attempt) is :valid(_) { none } else { missed_visit(required, attempt) }
+  if judge(required, none, attempt) is :valid(_) { return none }
+  find_mispunch(required, attempt).visit
 }
 
 test "a control that's missing or out of turn is named" {
