@@ -20,8 +20,8 @@ pub data Attempt {
   start: ChipTime?,
   finish: ChipTime?,
   punches: [Punch],
-  // the allotted start, if a finish long before it means that the run is an old one
-  due: ChipTime?,
+  // A run that finished before this is an old one. It's none where no run is too old.
+  earliest_finish: Moment?,
 }
 
 pub type Verdict =
@@ -55,9 +55,7 @@ pub spec fn completes(required: [Control], attempt: Attempt) -> Bool {
 }
 
 pub spec fn is_old(attempt: Attempt) -> Bool {
-  attempt.due is some(due)
-    and attempt.finish is some(finish)
-    and due.micros() - finish.micros() > 43_200 * 1_000_000
+  attempt.earliest_finish is some(earliest) and attempt.finish is some(finish) and finish < earliest
 }
 
 // A fraction of a second past the limit is still in time.
@@ -96,7 +94,7 @@ pub fn judge(required: [Control], limit: TimeLimit?, attempt: Attempt) -> Verdic
   start = attempt.start else return :no_start
   finish = attempt.finish else return :no_finish
   if finish <= start { return :finish_not_after_start }
-  if attempt.due is some(due) and due - finish > 12h { return :old_run }
+  if attempt.earliest_finish is some(earliest) and finish < earliest { return :old_run }
 
   punched = punched_during(attempt.punches, start, finish)
   if count_found(required, punched) < required.size { return :mispunch }
@@ -152,7 +150,8 @@ pub proof fn an_extra_punch_keeps_the_verdict(
   longer: Attempt,
   at: Size,
 ) {
-  require longer.start == attempt.start, longer.finish == attempt.finish, longer.due == attempt.due
+  require longer.start == attempt.start, longer.finish == attempt.finish
+  require longer.earliest_finish == attempt.earliest_finish
   require at < longer.punches.size,
     attempt.punches == longer.punches[..at] + longer.punches[at + 1..]
 

@@ -8,7 +8,7 @@ fn run(controls: [Control]) -> Readout {
 
 fn judge_chip(required: [Control], readout: Readout, limit: TimeLimit? = none) -> Verdict {
   Readout { start, finish, punches } = readout
-  judge(required, limit, Attempt { start, finish, punches, due: none })
+  judge(required, limit, Attempt { start, finish, punches, earliest_finish: none })
 }
 
 test "the required controls have to appear in order, whatever lies between" {

@@ -5,7 +5,7 @@ import ./model { Small }
 fn named(required: [Control], punched: [Control]) -> Size? {
   began = Moment.from_seconds(0)
   punches = punched.map(control => Punch { control, time: began + 1s })
-  attempt = Attempt { start: began, finish: began + 10m, punches, due: none }
+  attempt = Attempt { start: began, finish: began + 10m, punches, earliest_finish: none }
   if judge(required, none, attempt) is :valid(_) { return none }
   find_mispunch(required, attempt).visit
 }

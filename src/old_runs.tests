@@ -66,6 +66,15 @@ test "a run is old from just over 12 hours, even if it's a mispunch, until the j
   })
 }
 
+test "a run isn't old when its allotted start is the earliest that there can be" {
+  with_server(() => {
+    race = allotted_race([])
+    expect race.put_start(1, `"0000-01-01T00:00:00Z"`).status() == 200
+    _ = race.read_chip(1, "10:00")
+    expect race.outcome(race.ann.id).starts_with("over_time null ")
+  })
+}
+
 test "an old run isn't caught without an allotted start, or on a chip course" {
   with_server(() => {
     race = allotted_race()

@@ -1,4 +1,4 @@
-// Decides which start a run is timed from.
+// Decides which start a run is timed from, and how early it may have finished.
 import ./judging { Attempt, ChipTime }
 import ./runs { Run }
 import ./state { Course, Entry, Timing }
@@ -27,7 +27,11 @@ pub spec fn true_attempt(course: Course, entry: Entry, run: Run) -> Attempt {
     start: true_start(course.timing, entry.start, run),
     finish: run.counted().readout.finish,
     punches: run.counted().readout.punches,
-    due: if course.timing is :chip or run.start_rulings.size > 0 { none } else { entry.start },
+    earliest_finish: if course.timing is :chip or run.start_rulings.size > 0 {
+      none
+    } else {
+      entry.start.map(time => time - 43_200s)
+    },
   }
 }
 
@@ -55,6 +59,12 @@ pub fn attempt_of(timing: Timing, allotted: ChipTime?, run: Run) -> Attempt {
     start: start_of(timing, allotted, run)?.time,
     finish: readout.finish,
     punches: readout.punches,
-    due: if timing is :allotted and run.start_rulings.is_empty() { allotted } else { none },
+    earliest_finish: earliest_finish(timing, allotted, run),
   }
+}
+
+// A chip may still hold an earlier event's run. Only an `allotted` course looks for one, and only
+// until the jury rules on the runner's start.
+fn earliest_finish(timing: Timing, allotted: ChipTime?, run: Run) -> Moment? {
+  if timing is :allotted and run.start_rulings.is_empty() { (try allotted) - 12h } else { none }
 }
