@@ -104,7 +104,7 @@ pub fn record(state: State, reader: Viewer, id: Str) -> (Entry, Run?) {
   if reader.id != id and not may(reader.role, :see_records) { fail not_allowed() }
 
   entry = error.found(state.entries.get(reader.key(id)))
-  (entry, state.runs.get((reader.event, entry.course, id)))
+  (entry, state.runs.get(entry.run_key(reader.event, id)))
 }
 
 fn not_allowed() -> error.Error {

@@ -4,11 +4,11 @@ import json { Json }
 import server/http { Created, Reply, Request, Response, SignedIn }
 import server/verbs { Verbs }
 import ./access
-import ./audit
+import ./hearings
 import ./listing { run_keys }
 import ./rulings { Reason }
 import ./runs { Choice }
-import ./state { database, max_choices, State }
+import ./state { database, max_choices, RunKey, State }
 
 pub fn add_routes(edit router: http.Router<Text>) {
   router.read("GET /conflicts", list)
@@ -28,7 +28,7 @@ pub fn conflict_list(state: State, user_id: Str) -> ConflictList {
   ConflictList { conflicts: found.filter_map(conflict => conflict) }
 }
 
-fn conflict_at(state: State, key: (Text, Text, Text)) -> Conflict? {
+fn conflict_at(state: State, key: RunKey) -> Conflict? {
   if state.runs.read(key, run => run.has_conflict()) != true { return none }
   (event, course, id) = key
   entry = state.entries.get((event, id)) else panic("every run has an entry")
@@ -58,9 +58,8 @@ pub fn view(choice: Choice) -> ChoiceView {
 
 fn choose(caller: SignedIn<Text>, request: Request, id: Str, new: NewChoice) -> Response {
   database.write(request, caller, (state, tx) => {
-    juror = access.permit(state, tx.user_id, :rule)
-    key = (juror.event, error.found(state.entries.get(juror.key(id))).course, id)
-    var run = state.runs.get(key) else fail no_such_download()
+    var hearing = hearings.open(state, tx, id) else fail no_such_download()
+    edit run = hearing.run
     if not (1 <= new.download <= run.downloads.size) { fail no_such_download() }
     if new.out_of != run.downloads.size {
       fail error.conflict(
@@ -76,9 +75,8 @@ fn choose(caller: SignedIn<Text>, request: Request, id: Str, new: NewChoice) -> 
       )
     }
 
-    choice = run.choose(new.download - 1, new.out_of, juror.ruling(new.reason, tx.now))
-    state.runs.put(key, run)
-    audit.log_change(edit tx, request, id)
+    choice = run.choose(new.download - 1, new.out_of, hearing.juror.ruling(new.reason, tx.now))
+    hearing.close(edit state, edit tx, request)
     Created(view(choice)).respond()
   })
 }

@@ -142,7 +142,7 @@ fn move_starts(edit state: State, event: Str, delay: Delay) -> Receipt {
     if start < delay.from or (delay.course is some(course) and course != entry.course) { continue }
 
     // Once a chip has been read, only the jury can change the start that it's timed from.
-    if state.runs.has((event, entry.course, key.1)) {
+    if state.runs.has(entry.run_key(event, key.1)) {
       passed_over.push(key.1)
       continue
     }

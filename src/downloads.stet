@@ -72,7 +72,7 @@ fn store_download(edit state: State, event: Str, chip: Chip, download: Download)
 
   ((_, id), entry) = state.entries.find(it => it.chip, (event, chip))
     else fail error.conflict("Nobody is entered with this chip.", code: "unknown_chip")
-  key = (event, entry.course, id)
+  key = entry.run_key(event, id)
 
   var run = state.runs.get(key) else {
     first = Run(download)

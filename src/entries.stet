@@ -98,7 +98,7 @@ fn remove(caller: SignedIn<Text>, request: Request, id: Str) -> Response {
 }
 
 fn check_not_run(state: State, key: (Text, Text), entry: Entry) {
-  if state.runs.has((key.0, entry.course, key.1)) {
+  if state.runs.has(entry.run_key(key.0, key.1)) {
     fail error.conflict(
       "This runner's chip has been read. Only their name can change, and only by the jury.",
       code: "already_run",

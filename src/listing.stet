@@ -1,9 +1,9 @@
 // Lists one event's rows, in the order of their keys. Each list is fixed by that event's rows
 // alone, which is how src/privacy.stet knows that another event's can't change it.
-import ./state { Entry, State }
+import ./state { Entry, RunKey, State }
 
-pub fn run_keys(state: State, event: Str) -> List<(Text, Text, Text)> {
-  claim every key: (Text, Text, Text) {
+pub fn run_keys(state: State, event: Str) -> List<RunKey> {
+  claim every key: RunKey {
     result.has(key) == (key.0 == event and state.runs.row(key) is not none)
   }
 

@@ -3,8 +3,7 @@ import error
 import json { Json }
 import server/http { Created, Reply, Request, Response, SignedIn }
 import server/verbs { Verbs }
-import ./access
-import ./audit
+import ./hearings { Hearing }
 import ./rulings { Reason }
 import ./runs { Rename }
 import ./state { database, Entry, max_renames, Name }
@@ -21,28 +20,25 @@ pub fn view(rename: Rename) -> RenameView {
 
 fn add(caller: SignedIn<Text>, request: Request, id: Str, new: NewRename) -> Response {
   database.write(request, caller, (state, tx) => {
-    juror = access.permit(state, tx.user_id, :rule)
-    entry = error.found(state.entries.get(juror.key(id)))
-    if not state.courses.has(juror.key(entry.course)) { panic("every entry has a course") }
-
-    run_key = (juror.event, entry.course, id)
-    var run = state.runs.get(run_key) else fail error.conflict(
+    var hearing = hearings.open(state, tx, id) else fail error.conflict(
       "This runner's chip hasn't been read. An organizer can change their name.",
       code: "no_download",
     )
 
-    if run.renames.size >= max_renames {
+    if hearing.run.renames.size >= max_renames {
       fail error.conflict(
         "The jury can rename a runner {max_renames} times.",
         code: "too_many_renames",
       )
     }
 
+    Hearing { juror, entry, .. } = hearing
+    if not state.courses.has(juror.key(entry.course)) { panic("every entry has a course") }
+
     rename = Rename { from: entry.name, to: new.name, ruling: juror.ruling(new.reason, tx.now) }
-    run.record_rename(rename)
-    state.runs.put(run_key, run)
     state.entries.put(juror.key(id), Entry { ..entry, name: new.name })
-    audit.log_change(edit tx, request, id)
+    hearing.run.record_rename(rename)
+    hearing.close(edit state, edit tx, request)
     Created(view(rename)).respond()
   })
 }

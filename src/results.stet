@@ -82,7 +82,7 @@ spec fn ran_before_the_race(state: State, event: Str, course: Str, entry: Str) -
 pub fn line(state: State, event: Str, placing: Placing) -> Line {
   id = placing.competitor.entry
   entry = state.entries.get((event, id)) else panic("only entries are placed")
-  key = (event, entry.course, id)
+  key = entry.run_key(event, id)
   status: Status = if placing.place is not none {
     :ranked
   } else if state.runs.has(key) {

@@ -32,17 +32,10 @@ pub fn required_controls(state: State, event: Str, controls: [Control]) -> List<
 }
 
 // All that the ranking learns of a run is its time, if it counts.
-fn timed(
-  state: State,
-  event: Str,
-  course: Str,
-  stored: Course,
-  required: [Control],
-  entry: Str,
-) -> Competitor {
+fn timed(state: State, event: Str, stored: Course, required: [Control], entry: Str) -> Competitor {
   claim result.entry == entry
-  claim if state.runs.row((event, course, entry)) is some(run)
-      and state.entries.row((event, entry)) is some(entered)
+  claim if state.entries.row((event, entry)) is some(entered)
+      and state.runs.row((event, entered.course, entry)) is some(run)
       and counts(required, stored.time_limit, true_attempt(stored, entered, run)) {
     result.seconds is some(seconds) and took(true_attempt(stored, entered, run), seconds)
   } else {
@@ -50,7 +43,7 @@ fn timed(
   }
 
   entered = state.entries.get((event, entry)) else panic("only entries are timed")
-  verdict = state.runs.read((event, course, entry), run => {
+  verdict = state.runs.read(entered.run_key(event, entry), run => {
     judge(required, stored.time_limit, attempt_of(stored.timing, entered.start, run))
   })
 
@@ -68,7 +61,7 @@ fn competitors_on(state: State, event: Str, course: Str) -> List<Competitor> {
   stored = state.courses.get((event, course)) else panic("callers have found the course")
   required = required_controls(state, event, stored.controls)
   keys = entry_keys_on(state, event, course)
-  competitors = keys.map(((_, entry)) => timed(state, event, course, stored, required, entry))
+  competitors = keys.map(((_, entry)) => timed(state, event, stored, required, entry))
   prove every key in keys { key.0 == event }
   competitors
 }

@@ -3,8 +3,7 @@ import error
 import json { Json }
 import server/http { Created, Reply, Request, Response, SignedIn }
 import server/verbs { Verbs }
-import ./access
-import ./audit
+import ./hearings
 import ./judging { ChipTime }
 import ./rulings { Reason }
 import ./runs { StartRuling }
@@ -24,24 +23,21 @@ pub fn view(ruled: StartRuling) -> StartRulingView {
 
 fn add(caller: SignedIn<Text>, request: Request, id: Str, new: NewStartRuling) -> Response {
   database.write(request, caller, (state, tx) => {
-    juror = access.permit(state, tx.user_id, :rule)
-    key = (juror.event, error.found(state.entries.get(juror.key(id))).course, id)
-    var run = state.runs.get(key) else fail error.conflict(
+    var hearing = hearings.open(state, tx, id) else fail error.conflict(
       "This runner's chip hasn't been read. An organizer can change their allotted start.",
       code: "no_download",
     )
 
-    if run.start_rulings.size >= max_start_rulings {
+    if hearing.run.start_rulings.size >= max_start_rulings {
       fail error.conflict(
         "The jury can rule on a runner's start {max_start_rulings} times.",
         code: "too_many_start_rulings",
       )
     }
 
-    ruled = StartRuling { start: new.start, ruling: juror.ruling(new.reason, tx.now) }
-    run.record_start_ruling(ruled)
-    state.runs.put(key, run)
-    audit.log_change(edit tx, request, id)
+    ruled = StartRuling { start: new.start, ruling: hearing.juror.ruling(new.reason, tx.now) }
+    hearing.run.record_start_ruling(ruled)
+    hearing.close(edit state, edit tx, request)
     Created(view(ruled)).respond()
   })
 }

@@ -83,15 +83,21 @@ pub EntryIndexes is store.Indexes<(Text, Text), Entry> {
   }
 }
 
+// An event's id, a course's and an entry's, so that a course's runs can be counted by their keys.
+pub type RunKey = (Text, Text, Text)
+
+// Claims spell this key out, so that a slip here wouldn't change them too.
+pub fn Entry.run_key(self, event: Str, id: Str) -> RunKey { (event, @course, id) }
+
 // A pair as a key is an event's id and the row's own.
 pub type State {
   pub events: store.Table<Text, Event> = store.Table(),
   pub people: store.Table<Text, Person, store.InMemory, PersonIndexes> = store.Table(),
   pub courses: store.Table<(Text, Text), Course> = store.Table(),
   pub entries: store.Table<(Text, Text), Entry, store.InMemory, EntryIndexes> = store.Table(),
-  pub runs: store.Table<(Text, Text, Text), Run> = store.Table(),  // by event, course and entry
-  pub voids: store.Table<(Text, Int), Ruling> = store.Table(),     // by event and control
-  pub locks: store.Table<Text, Lock> = store.Table(),              // by event
+  pub runs: store.Table<RunKey, Run> = store.Table(),
+  pub voids: store.Table<(Text, Int), Ruling> = store.Table(),  // by event and control
+  pub locks: store.Table<Text, Lock> = store.Table(),           // by event
 }
 
 pub State is store.Tables

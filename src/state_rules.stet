@@ -83,7 +83,7 @@ inline fn guard_courses(before: State, after: State, edit tx: Tx) {
 inline fn guard_entries(before: State, after: State, edit tx: Tx) {
   by_organizer = after.entries.all_changes(before.entries, ((event, id), old_entry, _) => {
     before.has_role(tx.user_id, :organizer, event)
-      or (old_entry is some(entry) and after.runs.has((event, entry.course, id)))
+      or (old_entry is some(entry) and after.runs.has(entry.run_key(event, id)))
   })
 
   kept_by_organizer =
@@ -92,9 +92,9 @@ inline fn guard_entries(before: State, after: State, edit tx: Tx) {
 
   fixed_once_run = after.entries.all_changes(before.entries, ((event, id), old_entry, new) => {
     entry = old_entry else return true
-    run = after.runs.get((event, entry.course, id)) else return true
+    run = after.runs.get(entry.run_key(event, id)) else return true
     edited = new else return false
-    renames_before = before.runs.get((event, entry.course, id))?.renames.size else 0
+    renames_before = before.runs.get(entry.run_key(event, id))?.renames.size else 0
     Entry { ..edited, name: entry.name } == entry
       and (edited.name == entry.name or run.renames.size > renames_before)
   })
