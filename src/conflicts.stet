@@ -1,12 +1,13 @@
 // The routes by which the jury settles which of a chip's different downloads counts.
 import error
+import format { Flat }
 import json { Json }
 import server/http { Created, Reply, Request, Response, SignedIn }
 import server/verbs { Verbs }
 import ./access
 import ./hearings
 import ./listing { run_keys }
-import ./rulings { Reason }
+import ./rulings { Reason, RulingView }
 import ./runs { Choice }
 import ./state { database, max_choices, RunKey, State }
 
@@ -36,24 +37,10 @@ fn conflict_at(state: State, key: RunKey) -> Conflict? {
 }
 
 data NewChoice is Json { download: Int, out_of: Int, reason: Reason }
-
-pub data ChoiceView is Json {
-  download: Int,
-  out_of: Int,
-  reason: Text,
-  ruled_by: Text,
-  ruled_at: Moment,
-}
+pub data ChoiceView is Json { download: Int, out_of: Int, ruling: Flat<RulingView> }
 
 pub fn view(choice: Choice) -> ChoiceView {
-  Choice { index, out_of, ruling } = choice
-  ChoiceView {
-    download: index + 1,
-    out_of,
-    reason: ruling.reason,
-    ruled_by: ruling.juror_name,
-    ruled_at: ruling.at,
-  }
+  ChoiceView { download: choice.index + 1, out_of: choice.out_of, ruling: choice.ruling.view() }
 }
 
 fn choose(caller: SignedIn<Text>, request: Request, id: Str, new: NewChoice) -> Response {

@@ -1,21 +1,21 @@
 // The route by which the jury mends the name of a runner whose chip has been read.
 import error
+import format { Flat }
 import json { Json }
 import server/http { Created, Reply, Request, Response, SignedIn }
 import server/verbs { Verbs }
 import ./hearings { Hearing }
-import ./rulings { Reason }
+import ./rulings { Reason, RulingView }
 import ./runs { Rename }
 import ./state { database, Entry, max_renames, Name }
 
 pub fn add_routes(edit router: http.Router<Text>) { router.write("POST /entries/:id/renames", add) }
 
 data NewRename is Json { name: Name, reason: Reason }
-pub data RenameView is Json { from: Text, to: Text, reason: Text, ruled_by: Text, ruled_at: Moment }
+pub data RenameView is Json { from: Text, to: Text, ruling: Flat<RulingView> }
 
 pub fn view(rename: Rename) -> RenameView {
-  Rename { from, to, ruling } = rename
-  RenameView { from, to, reason: ruling.reason, ruled_by: ruling.juror_name, ruled_at: ruling.at }
+  RenameView { from: rename.from, to: rename.to, ruling: rename.ruling.view() }
 }
 
 fn add(caller: SignedIn<Text>, request: Request, id: Str, new: NewRename) -> Response {

@@ -1,4 +1,6 @@
-// What's recorded of each decision that the jury makes.
+// What's recorded and shown of each decision that the jury makes.
+import format { Flat }
+import json { Json }
 import unicode
 
 // Older data may hold a reason that's invisible.
@@ -12,6 +14,13 @@ pub type Reason = SavedReason
 
 // The juror's name is copied, since they may be dismissed later.
 pub data Ruling { reason: SavedReason, juror_id: Text, juror_name: Text, at: Moment }
+
+// The fields that every kind of ruling ends with in a reply.
+pub data RulingView is Json { reason: Text, ruled_by: Text, ruled_at: Moment }
+
+pub fn Ruling.view(self) -> Flat<RulingView> {
+  Flat(RulingView { reason: @reason, ruled_by: @juror_name, ruled_at: @at })
+}
 
 // Who locked an event's courses, and when. That needs no reason.
 pub data Lock { juror_id: Text, juror_name: Text, at: Moment }

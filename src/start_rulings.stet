@@ -1,11 +1,12 @@
 // The route by which the jury sets the start that a runner is timed from.
 import error
+import format { Flat }
 import json { Json }
 import server/http { Created, Reply, Request, Response, SignedIn }
 import server/verbs { Verbs }
 import ./hearings
 import ./judging { ChipTime }
-import ./rulings { Reason }
+import ./rulings { Reason, RulingView }
 import ./runs { StartRuling }
 import ./state { database, max_start_rulings }
 
@@ -14,11 +15,10 @@ pub fn add_routes(edit router: http.Router<Text>) {
 }
 
 data NewStartRuling is Json { start: ChipTime, reason: Reason }
-pub data StartRulingView is Json { start: Moment, reason: Text, ruled_by: Text, ruled_at: Moment }
+pub data StartRulingView is Json { start: Moment, ruling: Flat<RulingView> }
 
 pub fn view(ruled: StartRuling) -> StartRulingView {
-  StartRuling { start, ruling } = ruled
-  StartRulingView { start, reason: ruling.reason, ruled_by: ruling.juror_name, ruled_at: ruling.at }
+  StartRulingView { start: ruled.start, ruling: ruled.ruling.view() }
 }
 
 fn add(caller: SignedIn<Text>, request: Request, id: Str, new: NewStartRuling) -> Response {

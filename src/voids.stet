@@ -1,11 +1,12 @@
 // The routes for voiding a faulty control.
 import error
+import format { Flat }
 import json { Json }
 import server/http { Created, Reply, Request, Response, SignedIn }
 import server/verbs { Verbs }
 import ./access
 import ./judging { Control }
-import ./rulings { Reason, Ruling }
+import ./rulings { Reason, Ruling, RulingView }
 import ./state { database, max_voids, State }
 
 pub fn add_routes(edit router: http.Router<Text>) {
@@ -14,25 +15,11 @@ pub fn add_routes(edit router: http.Router<Text>) {
 }
 
 data NewVoid is Json { control: Control, reason: Reason }
-
-pub data VoidView is Json {
-  control: Int,
-  courses: List<Text>,
-  reason: Text,
-  ruled_by: Text,
-  ruled_at: Moment,
-}
-
+pub data VoidView is Json { control: Int, courses: List<Text>, ruling: Flat<RulingView> }
 pub data VoidList is Json { voids: List<VoidView> }
 
 fn view(control: Int, ruling: Ruling, courses: List<Text>) -> VoidView {
-  VoidView {
-    control,
-    courses,
-    reason: ruling.reason,
-    ruled_by: ruling.juror_name,
-    ruled_at: ruling.at,
-  }
+  VoidView { control, courses, ruling: ruling.view() }
 }
 
 // The ids of the event's courses that visit each control.
