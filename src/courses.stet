@@ -113,6 +113,15 @@ fn remove(caller: SignedIn<Text>, request: Request, id: Str) -> Response {
   })
 }
 
+// Refuses a body whose `course` isn't one of this event's.
+pub fn check_course_field(state: State, event: Str, course: Str) {
+  _ = error.check_field(
+    "course",
+    state.courses.get((event, course)),
+    "must be the id of one of the event's courses",
+  )
+}
+
 fn check_not_locked(state: State, event: Str) {
   if state.locks.has(event) {
     fail error.conflict(

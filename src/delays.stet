@@ -4,6 +4,7 @@ import json { Json }
 import server/http { Request, Response, SignedIn }
 import server/verbs { Verbs }
 import ./access
+import ./courses { check_course_field }
 import ./judging { ChipTime }
 import ./listing { entry_rows }
 import ./state { database, Entry, State }
@@ -118,13 +119,7 @@ fn move_starts(edit state: State, event: Str, delay: Delay) -> Receipt {
     }
   }
 
-  if delay.course is some(course) {
-    _ = error.check_field(
-      "course",
-      state.courses.get((event, course)),
-      "must be the id of one of the event's courses",
-    )
-  }
+  if delay.course is some(course) { check_course_field(state, event, course) }
 
   var moved = 0, passed_over = List<Text>()
   rows = entry_rows(state, event)

@@ -7,6 +7,7 @@ import server/http { Created, Reply, Request, Response, SignedIn }
 import server/verbs { Verbs }
 import ./access
 import ./audit
+import ./courses { check_course_field }
 import ./judging { ChipTime }
 import ./listing { entry_rows }
 import ./state {
@@ -36,11 +37,7 @@ fn view(id: Str, entry: Entry) -> EntryView {
 
 // Fails unless the entry can be stored under this key.
 fn check_fits(state: State, key: (Text, Text), entry: Entry) {
-  _ = error.check_field(
-    "course",
-    state.courses.get((key.0, entry.course)),
-    "must be the id of one of the event's courses",
-  )
+  check_course_field(state, key.0, entry.course)
   if state.entries.has_conflict(key, entry) {
     fail error.conflict("Another runner has this chip.", code: "chip_taken")
   }
