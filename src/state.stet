@@ -95,9 +95,9 @@ pub type State {
   pub people: store.Table<Text, Person, store.InMemory, PersonIndexes> = store.Table(),
   pub courses: store.Table<(Text, Text), Course> = store.Table(),
   pub entries: store.Table<(Text, Text), Entry, store.InMemory, EntryIndexes> = store.Table(),
-  pub runs: store.Table<RunKey, Run> = store.Table(),
-  pub voids: store.Table<(Text, Int), Ruling> = store.Table(),  // by event and control
-  pub locks: store.Table<Text, Lock> = store.Table(),           // by event
+  pub runs: store.Table<(Text, Text, Text), Run> = store.Table(),  // by event, course and entry
+  pub voids: store.Table<(Text, Int), Ruling> = store.Table(),     // by event and control
+  pub locks: store.Table<Text, Lock> = store.Table(),              // by event
 }
 
 pub State is store.Tables
