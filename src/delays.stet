@@ -147,7 +147,6 @@ fn move_starts(edit state: State, event: Str, delay: Delay) -> Receipt {
       code: "start_too_late",
     )
 
-    if not state.courses.has((event, entry.course)) { panic("every entry has a course") }
     state.entries.put(key, Entry { ..entry, start: later })
     moved += 1
   }

@@ -33,8 +33,6 @@ fn add(caller: SignedIn<Text>, request: Request, id: Str, new: NewRename) -> Res
     }
 
     Hearing { juror, entry, .. } = hearing
-    if not state.courses.has(juror.key(entry.course)) { panic("every entry has a course") }
-
     rename = Rename { from: entry.name, to: new.name, ruling: juror.ruling(new.reason, tx.now) }
     state.entries.put(juror.key(id), Entry { ..entry, name: new.name })
     hearing.run.record_rename(rename)

@@ -128,12 +128,22 @@ pub State is saved_state.Stored {
 
     // These are proved of every route, and never run.
     if not tx.skips_proof {
+      proved require if before.entries_have_courses() { after.entries_have_courses() }
       proved require only_voids_change_locked_courses(before, after, tx.user_id)
       proved require only_jury_changes_results(before, after, tx.user_id)
       proved require nobody_changes_time_limits(before, after)
     }
   }
 }
+
+// This is true of a new state, and every change keeps it true, so code may panic if it's false.
+spec fn State.entries_have_courses(self) -> Bool {
+  every event: Text, id: Text {
+    if @entries.row((event, id)) is some(entry) { @courses.row((event, entry.course)) is not none }
+  }
+}
+
+pub proof fn entries_have_courses_at_first() { claim State {}.entries_have_courses() }
 
 // Whether each course of a locked event requires the controls that it did, less any that this user
 // has voided as one of its jurors.

@@ -103,11 +103,12 @@ inline fn guard_entries(before: State, after: State, edit tx: Tx) {
     tx.keeps_rule("an entry that has run changes only by a rename on record", fixed_once_run)
   proved require kept_fixed_once_run
 
-  has_course = after.entries.all_changes(before.entries, ((event, _), _, new) => {
-    if new is some(entry) { after.courses.has((event, entry.course)) } else { true }
+  has_course = after.entries.all_changes(before.entries, ((event, _), old_entry, new) => {
+    entry = new else return true
+    old_entry?.course == entry.course or after.courses.has((event, entry.course))
   })
 
-  kept_has_course = tx.keeps_rule("every entry has a course", has_course)
+  kept_has_course = tx.keeps_rule("an entry is put only on a course that exists", has_course)
   proved require kept_has_course
 
   names_show =
