@@ -25,6 +25,9 @@ fn list(caller: SignedIn<Text>, request: Request) -> ConflictList {
 
 pub fn conflict_list(state: State, user_id: Str) -> ConflictList {
   official = access.permit(state, user_id, :see_records)
+
+  // With one `filter_map`, or a `filter` and then a `map`, the prover can't find the proof of
+  // `conflict_list_keeps_secrets` in src/privacy.stet.
   found = run_keys(state, official.event).map(key => conflict_at(state, key))
   ConflictList { conflicts: found.filter_map(conflict => conflict) }
 }

@@ -59,7 +59,8 @@ fn store_download(edit state: State, event: Str, chip: Chip, download: Download)
 
   claim if fails or not result.is_new { identical(state, old state) }
 
-  // It's refused only if nobody has the chip, or it would be their 21st different download.
+  // It's refused only if nobody has the chip, or it would be their 21st different download. The
+  // 20 is README.md's, and not `max_downloads`, so that a slip in that constant can't change both.
   claim if fails {
     every id: Text {
       if state.entries.row((event, id)) is some(entry) and entry.chip == chip {
