@@ -11,3 +11,5 @@ limits src/main.stet
   // Why a run doesn't count is for that runner's own result, and no other reply.
   only src/own_result may use src/explanations.stet
   only src/explanations may use src/mispunches.stet
+  // No other module can get the text of ADMIN_TOKEN.
+  only src/admin_token may use settings.Secret.expose, settings.any_to_send, Keys.from_bytes

@@ -1,8 +1,7 @@
 // Who may do what. Handlers don't test the caller themselves.
 import codec
 import error
-import keys { Keys }
-import settings
+import keys
 import server/auth
 import server/http
 import server/saved_state { Tx }
@@ -10,36 +9,8 @@ import ./rulings { Reason, Ruling }
 import ./runs { Run }
 import ./state { admin_role, database, Entry, Role, State }
 
-// `Keys.get` would hide the token's text, which has to be checked.
-pub fn read_admin_token() -> keys.Key {
-  secret = settings.secret("ADMIN_TOKEN") else fail settings.invalid("ADMIN_TOKEN", "is required")
-  token = secret.expose().exact_bytes()
-  if token.size < 16 {
-    fail settings.invalid("ADMIN_TOKEN", "must have at least 16 bytes")
-  }
-
-  if token.size > 2_048 {
-    fail settings.invalid("ADMIN_TOKEN", "must have at most 2,048 bytes")
-  }
-
-  if not can_be_sent(token) {
-    fail settings.invalid(
-      "ADMIN_TOKEN",
-      "must be UTF-8 with no control character, such as a newline, and no space at either end",
-    )
-  }
-
-  Keys.from_bytes(token)
-}
-
-// Whether a request can have this as its bearer token. With any other, the admin is locked out.
-fn can_be_sent(token: [u8]) -> Bool {
-  text = token.utf8() else return false
-  not (text.has_controls() or text.starts_with(" ") or text.ends_with(" "))
-}
-
-pub fn sign_in(admin_token: keys.Key, request: http.SignInRequest) -> auth.SignIn<Text> {
-  admin = auth.verify_key("ADMIN_TOKEN", request.bearer(), admin_token) catch e {
+pub fn sign_in(admin_key: keys.Key, request: http.SignInRequest) -> auth.SignIn<Text> {
+  admin = auth.verify_key("ADMIN_TOKEN", request.bearer(), admin_key) catch e {
     return auth.key_unavailable(e)
   }
 

@@ -8,6 +8,7 @@ import server/config
 import server/http
 import server/saved_state
 import ./access
+import ./admin_token { read_admin_token }
 import ./events
 import ./courses
 import ./locks
@@ -51,7 +52,7 @@ fn main() {
   system.private_file_modes()  // so that this machine's other users can't read what it saves
   host = settings.host("HOST") else "127.0.0.1"
   port = settings.port("PORT") else 8080
-  admin_token = access.read_admin_token()
+  admin_key = read_admin_token()
   http_config = http.Config { max_body: 65_536, staff_role: admin_role }
 
   // Check the settings first, since opening the data may upgrade it, and that can't be undone.
@@ -62,7 +63,7 @@ fn main() {
         host,
         port,
         http_config,
-        request => access.sign_in(admin_token, request),
+        request => access.sign_in(admin_key, request),
         http.coded_errors,
         add_routes,
         store: database.upkeep(),
