@@ -8,8 +8,8 @@ None.
    controls in order, and finished within any time limit, and it isn't an old run. It's old if my
    course is `allotted`, I finished more than 12 hours before my allotted start, and the jury hasn't
    ruled on my start. Extra punches never cost me, and a control that's visited twice needs two.
-2. Nobody slower, from the start that they're timed from, is placed ahead of me, and nobody whose run
-   doesn't count is placed at all.
+2. Nobody slower, from the start that they're timed from, is placed ahead of me, and nobody whose
+   run doesn't count is placed at all.
 3. Only my event's jury can void a control, choose among my downloads or rule on my start, and their
    reason stays on record, with who ruled and when. Once my chip has been read, nobody can change my
    time limit, and no edit of a course or an entry changes my result, the start that I'm timed from
@@ -23,10 +23,10 @@ None.
 8. Other runners can't see my chip's start, the jury's rulings on it, or why my run didn't count,
    even that it was old or over time. They do see my result, whether I await a choice, and how a
    void or a ruling changes those. Other events' people see nothing of mine.
-9. A delay changes nothing but allotted starts, and only at the organizer's own event. Everyone whose
-   start it covers is either moved by exactly its `seconds` or listed as passed over, never both, so
-   those who move keep their order and their gaps. One that's refused moves nobody, and a crash never
-   leaves one half done.
+9. A delay changes nothing but allotted starts, and only at the organizer's own event. Everyone
+   whose start it covers is either moved by exactly its `seconds` or listed as passed over, never
+   both, so those who move keep their order and their gaps. One that's refused moves nobody, and a
+   crash never leaves one half done.
 10. Nobody can make my event's records too long to read: each of its lists has a limit.
 11. No token that's sent in a path is logged.
 12. A write with a query parameter changes nothing.
@@ -36,6 +36,7 @@ Runs and downloads:
 - The order of punches is the order in which the chip recorded them, even if their times disagree.
 - If the counted download has a punch at the control that a mispunch names, timed before the start
   or after the finish, the explanation says so, and whether the first such punch was early or late.
+- On an `allotted` course, if the two starts are equal, the `start_source` is `allotted`.
 - A download is refused whole if it has too many punches, or one with no time or a bad code.
 - Two downloads are the same if their start, finish and punches are. Times are kept in UTC, to the
   microsecond.
@@ -45,9 +46,10 @@ Courses and entries:
 - A runner has one token. Issuing another, or removing the entry, ends the old one.
 - Once a runner's chip has been read, their entry and their course can't be removed.
 - A course's name can change at any time, with no record, so two courses can swap names.
-- An allotted start can be on any date. `timing` can't be null, and nor can a ruling's `start`.
+- An allotted start can be on any date, and runners can share one.
+- `timing` can't be null, and nor can a ruling's `start`.
 - An edit may send back an invisible name that older data holds, since it isn't a new one.
-- A runner whose chip has been read never gets a delay refused as `start_too_late`.
+- Only a start that a delay would move can get it refused as `start_too_late`.
 
 The jury:
 - A control can be voided only while some course visits it. The void covers every visit to it,
